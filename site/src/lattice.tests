@@ -1,0 +1,27 @@
+test "most of the lattice is on the boulder, and each border joins two cells that touch" {
+  lattice = Lattice()
+  expect 4200 < lattice.ways.count(ways => not ways.is_empty()) < 5200
+  for border in lattice.borders {
+    expect ((even_center(border.first) - even_center(border.second)).length() - 1).abs() < 0.001
+  }
+}
+
+test "a cell in the middle has six ways out, each by a border that it shares" {
+  lattice = Lattice()
+  cell = cell_at(extent / 2) else panic("the middle is on the boulder")
+  expect lattice.ways[cell].map(way => way.neighbor - cell).sorted() == [-89, -88, -1, 1, 88, 89]
+  for way in lattice.ways[cell] {
+    border = lattice.borders[way.border]
+    expect (border.first, border.second) == (min(cell, way.neighbor), max(cell, way.neighbor))
+  }
+}
+
+test "the cell at a place is the one with the nearest center" (x: u8, y: u8) {
+  at = vec2(14 + F32(x) * 0.23, 8 + F32(y) * 0.15)
+  distances = Lattice().centers.map(other => (other - at).length())
+  expect cell_at(at) == distances.find_where(distance => distances.all(other => distance <= other))
+}
+
+test "there's no cell off the boulder" {
+  expect cell_at(each(vec2(1, 1), vec2(-30, 27), vec2(120, 27), vec2(44, 900))) is none
+}
