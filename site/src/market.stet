@@ -1,0 +1,166 @@
+// Every cell's goods, and the only ways in which they can move. Other modules can't write a
+// Market's fields, so its rules hold whatever they do.
+import ./barter { Stock, Swap, capacity, haggle, nothing, suits_both }
+import ./lattice { Border, CellId, cell_count }
+import ./promises { held_in, is_carried_out, is_fair, is_sealed, is_unharmed, stays_on_its_side }
+
+pub data Totals { sugar: Int = 0, minerals: Int = 0 }
+
+// A receipt for one swap, with what the two cells had just before it.
+pub data Deal {
+  border: Size,
+  buyer: CellId,
+  seller: CellId,
+  swap: Swap,
+  buyer_had: Stock,
+  seller_had: Stock,
+}
+
+// `cracks` says which of the borders are cracked.
+pub type Market {
+  pub readonly stocks: List<Stock>,
+  pub readonly borders: List<Border>,
+  pub readonly cracks: List<Bool>,
+  pub readonly gathered: Totals = Totals {},
+  pub readonly used: Totals = Totals {},
+} where stocks.size == cell_count and cracks.size == borders.size
+  // The books always balance: the cells hold just what they've gathered and haven't used.
+  claim @stocks.sum(stock => stock.sugar) == @gathered.sugar - @used.sugar
+  claim @stocks.sum(stock => stock.minerals) == @gathered.minerals - @used.minerals
+
+pub fn Market.new(borders: [Border]) -> Market {
+  Market {
+    stocks: List.filled(cell_count, nothing),
+    borders,
+    cracks: List.filled(borders.size, false),
+  }
+}
+
+// Counts what the cells hold, one by one.
+pub fn Market.held(self) -> Totals {
+  Totals {
+    sugar: @stocks.sum(stock => stock.sugar),
+    minerals: @stocks.sum(stock => stock.minerals),
+  }
+}
+
+// Gives a cell goods from outside the market, as far as it has room.
+pub fn Market.gather(edit self, cell: CellId, goods: Stock) {
+  claim @stocks[cell].sugar == min(old @stocks[cell].sugar + goods.sugar, capacity)
+  claim @stocks[cell].minerals == min(old @stocks[cell].minerals + goods.minerals, capacity)
+  claim @stocks == (old @stocks).with_item_at(cell, @stocks[cell])
+  claim identical(self, Market { ..old self, stocks: @stocks, gathered: @gathered })
+
+  had = @stocks[cell]
+  has = Stock {
+    sugar: min(had.sugar + goods.sugar, capacity),
+    minerals: min(had.minerals + goods.minerals, capacity),
+  }
+
+  @gathered.sugar += has.sugar - had.sugar
+  @gathered.minerals += has.minerals - had.minerals
+  @stocks[cell] = has
+}
+
+// Takes goods out of the market. If the cell is short of either, it keeps both and this is false.
+pub fn Market.use_up(edit self, cell: CellId, goods: Stock) -> ignorable Bool {
+  spec before = old @stocks[cell]
+  claim result == (goods.sugar <= before.sugar and goods.minerals <= before.minerals)
+  claim @stocks[cell].sugar == before.sugar - (if result { goods.sugar } else { 0 })
+  claim @stocks[cell].minerals == before.minerals - (if result { goods.minerals } else { 0 })
+  claim @stocks == (old @stocks).with_item_at(cell, @stocks[cell])
+  claim identical(self, Market { ..old self, stocks: @stocks, used: @used })
+
+  had = @stocks[cell]
+  if had.sugar < goods.sugar or had.minerals < goods.minerals { return false }
+  @used.sugar += goods.sugar
+  @used.minerals += goods.minerals
+  @stocks[cell] = Stock { sugar: had.sugar - goods.sugar, minerals: had.minerals - goods.minerals }
+  true
+}
+
+pub fn Market.set_crack(edit self, border: Size, is_cracked: Bool) {
+  require border < @borders.size
+  claim @cracks == (old @cracks).with_item_at(border, is_cracked)
+  claim identical(self, Market { ..old self, cracks: @cracks })
+
+  @cracks[border] = is_cracked
+}
+
+// One round of trade, in which each pair of neighbors has one chance to swap.
+pub fn Market.trade(edit self) -> List<Deal> {
+  // Trading never creates or destroys a unit of either good, or touches the books.
+  claim @stocks.sum(stock => stock.sugar) == (old @stocks).sum(stock => stock.sugar)
+  claim @stocks.sum(stock => stock.minerals) == (old @stocks).sum(stock => stock.minerals)
+  claim identical(self, Market { ..old self, stocks: @stocks })
+
+  // Every swap suits both cells, and is across a border that isn't cracked.
+  claim every deal in result { is_fair(deal, @borders, @cracks) }
+
+  // No cell is harmed: it either has just what it had, or is better off.
+  claim every cell: CellId { is_unharmed((old @stocks)[cell], @stocks[cell]) }
+
+  // Nothing leaks into or out of any group of cells that cracks surround.
+  claim every region: Set<Int> {
+    if is_sealed(region, @borders, @cracks) {
+      held_in(region, @stocks) == held_in(region, old @stocks)
+    }
+  }
+
+  var deals = List<Deal>()
+  for border in 0..@borders.size {
+    invariant every region: Set<Int> {
+      if is_sealed(region, @borders, @cracks) {
+        held_in(region, @stocks) == held_in(region, old @stocks)
+      }
+    }
+
+    spec before = @stocks
+    deal = @trade_across(border) else continue
+    prove every region: Set<Int> {
+      if is_sealed(region, @borders, @cracks) {
+        held_in(region, @stocks) == held_in(region, before)
+      }
+    } by {
+      stays_on_its_side(region, deal, before, @stocks)
+    }
+
+    deals.push(deal)
+  }
+
+  deals
+}
+
+fn Market.trade_across(edit self, border: Size) -> Deal? {
+  proved require border < @borders.size
+  claim identical(self, Market { ..old self, stocks: @stocks })
+  claim match result {
+    none => @stocks == old @stocks
+    some(deal) => is_fair(deal, @borders, @cracks) and is_carried_out(deal, old @stocks, @stocks)
+  }
+
+  // Neighbors who would both gain from a swap of one for one don't miss their chance.
+  spec first = (old @stocks)[(old @borders)[border].first]
+  spec second = (old @stocks)[(old @borders)[border].second]
+  claim if suits_both(first, second, 1, 1) or suits_both(second, first, 1, 1) {
+    (result is none) == @cracks[border]
+  }
+
+  if @cracks[border] { return none }
+  (a, b) = (@borders[border].first, @borders[border].second)
+  (buyer, seller) = if barter.is_keener(@stocks[a], @stocks[b]) { (a, b) } else { (b, a) }
+  (buyer_had, seller_had) = (@stocks[buyer], @stocks[seller])
+  swap = try haggle(buyer_had, seller_had)
+  deal = Deal { border, buyer, seller, swap, buyer_had, seller_had }
+  @stocks[buyer] = deal.buyer_has()
+  @stocks[seller] = deal.seller_has()
+  deal
+}
+
+pub fn Deal.buyer_has(self) -> Stock {
+  Stock { sugar: @buyer_had.sugar - @swap.sugar, minerals: @buyer_had.minerals + @swap.minerals }
+}
+
+pub fn Deal.seller_has(self) -> Stock {
+  Stock { sugar: @seller_had.sugar + @swap.sugar, minerals: @seller_had.minerals - @swap.minerals }
+}

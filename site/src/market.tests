@@ -1,0 +1,57 @@
+fn stock(sugar: barter.Units, minerals: barter.Units) -> Stock { Stock { sugar, minerals } }
+
+// A row of cells, each of which borders the next.
+fn row_of(stocks: [Stock]) -> Market {
+  var market = Market(List.filled_by(stocks.size - 1, k => Border { first: k, second: k + 1 }))
+  for cell, goods in stocks { market.gather(cell, goods) }
+
+  market
+}
+
+test "neighbors swap, whichever of them has the sugar" {
+  var market = row_of(each([stock(90, 10), stock(10, 90)], [stock(10, 90), stock(90, 10)]))
+  expect market.trade().map(deal => deal.swap) == [Swap { sugar: 40, minerals: 40 }]
+  expect market.stocks[..2] == [stock(50, 50), stock(50, 50)]
+  expect market.trade().is_empty()
+}
+
+test "a crack stops trade until it's mended" {
+  var market = row_of([stock(90, 10), stock(10, 90)])
+  market.set_crack(0, true)
+  expect market.trade().is_empty()
+  expect market.stocks[..2] == [stock(90, 10), stock(10, 90)]
+
+  market.set_crack(0, false)
+  expect market.trade().size == 1
+}
+
+test "a cell in the middle ends up with more of both goods, by passing them along" {
+  var market = row_of([stock(5000, 50), stock(100, 100), stock(50, 5000)])
+  for _ in 0..50 { _ = market.trade() }
+
+  expect market.stocks[1].sugar > 500 and market.stocks[1].minerals > 500
+  expect market.stocks[0].minerals > 500 and market.stocks[2].sugar > 500
+  expect market.held() == Totals { sugar: 5150, minerals: 5150 }
+}
+
+test "the books count only what fitted, and only meals that were eaten" {
+  var market = row_of([stock(capacity - 5, 20), nothing])
+  market.gather(0, stock(100, 1))
+  expect market.use_up(0, stock(7, 3))
+  expect not market.use_up(0, stock(1, 19))
+  expect market.gathered == Totals { sugar: capacity, minerals: 21 }
+  expect market.used == Totals { sugar: 7, minerals: 3 }
+  expect market.stocks[0] == stock(capacity - 7, 18)
+}
+
+test "a round's receipts explain all that it changed" (left: Stock, rest: List<Stock>) {
+  var market = row_of([left] + rest[..min(rest.size, 30)])
+  var replayed = copy market.stocks
+  for deal in market.trade() {
+    expect (replayed[deal.buyer], replayed[deal.seller]) == (deal.buyer_had, deal.seller_had)
+    replayed[deal.buyer] = deal.buyer_has()
+    replayed[deal.seller] = deal.seller_has()
+  }
+
+  expect replayed == market.stocks
+}
