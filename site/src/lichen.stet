@@ -1,0 +1,97 @@
+// How cells live and die. Each harvests what its patch of rock offers, eats some of both goods, and
+// dies when it runs out of either.
+import ./barter { Stock, Units, capacity }
+import ./dice { Dice }
+import ./lattice { CellId, Way, cell_count }
+import ./market { Deal, Market }
+
+// Each cell has a turn once in this many rounds of trade.
+pub const rounds_per_turn = 8
+
+// What a turn yields in full sun, or on the richest vein.
+const full_harvest_of_sugar: F32 = 260
+const full_harvest_of_minerals: F32 = 520
+
+// Dew and dust collect on bare rock. They're all that a new cell has until trade reaches it.
+const turns_to_collect = 60
+pub const packed_lunch = Stock { sugar: 200, minerals: 200 }
+
+const spore_chance: F32 = 0.02
+const spread_chance: F32 = 0.6
+
+pub type Patch = bare(turns_to_wait: Size) | living(age_in_turns: Size)
+
+// The light and the ore that reach a cell, each from 0 to 1.
+pub data Supply { sunlight: F32 = 0, ore: F32 = 0 }
+
+// `is_trading` says which cells have made a swap since their last turn.
+pub type Lichen { pub readonly patches: List<Patch>, is_trading: List<Bool>, dice: Dice }
+
+pub fn Lichen.new(seed: u32) -> Lichen {
+  Lichen {
+    patches: List.filled(cell_count, Patch.bare(0)),
+    is_trading: List.filled(cell_count, false),
+    dice: Dice(seed),
+  }
+}
+
+pub fn Lichen.is_alive(self, cell: CellId) -> Bool { @patches[cell] is :living(_) }
+
+pub fn Lichen.notice(edit self, deals: [Deal]) {
+  for deal in deals {
+    @is_trading[deal.buyer] = true
+    @is_trading[deal.seller] = true
+  }
+}
+
+pub fn Lichen.take_turn(edit self, edit market: Market, cell: CellId, ways: [Way], supply: Supply) {
+  match @patches[cell] {
+    :bare(0) => {
+      // Spores are everywhere, but they only take where there's something to harvest.
+      if @dice.chance(spore_chance * (supply.sunlight + supply.ore)) { @sprout(edit market, cell) }
+    }
+    :bare(turns) => @patches[cell] = :bare(turns - 1)
+    :living(age) => {
+      @patches[cell] = :living(age + 1)
+      market.gather(cell, harvest(supply))
+      if not market.use_up(cell, meal(market.stocks[cell])) {
+        @wither(edit market, cell)
+      } else if replace(edit @is_trading[cell], false) {
+        @spread(edit market, ways)
+      }
+    }
+  }
+}
+
+fn harvest(supply: Supply) -> Stock {
+  Stock {
+    sugar: (supply.sunlight * full_harvest_of_sugar).to_int_clamped(0, capacity),
+    minerals: (supply.ore * full_harvest_of_minerals).to_int_clamped(0, capacity),
+  }
+}
+
+// A large store costs more to keep, so only a steady trade keeps a cell rich.
+fn meal(stock: Stock) -> Stock {
+  Stock { sugar: upkeep(stock.sugar), minerals: upkeep(stock.minerals) }
+}
+
+fn upkeep(held: Units) -> Units { 1 + held / 80 }
+
+// Only a cell that's trading spreads, so the lichen explores as far as news of a bargain travels.
+fn Lichen.spread(edit self, edit market: Market, ways: [Way]) {
+  way = @dice.pick(ways) else return
+  if market.cracks[way.border] or @patches[way.neighbor] is not :bare(0) { return }
+  if @dice.chance(spread_chance) { @sprout(edit market, way.neighbor) }
+}
+
+fn Lichen.sprout(edit self, edit market: Market, cell: CellId) {
+  @patches[cell] = :living(0)
+  market.gather(cell, packed_lunch)
+}
+
+// A dead cell's goods go with it, so bare rock has nothing to trade.
+pub fn Lichen.wither(edit self, edit market: Market, cell: CellId) {
+  @patches[cell] = :bare(turns_to_collect)
+  @is_trading[cell] = false
+  market.use_up(cell, market.stocks[cell])
+}

@@ -1,0 +1,61 @@
+import ./barter { nothing }
+import ./lattice { Border }
+
+// Cell 0 is alive, and its only neighbor is cell 1, which is bare.
+const ways_of_first = [Way { border: 0, neighbor: 1 }]
+
+fn one_sprout() -> (Lichen, Market) {
+  var lichen = Lichen(1), market = Market([Border { first: 0, second: 1 }])
+  lichen.sprout(edit market, 0)
+  (lichen, market)
+}
+
+test "a cell harvests sugar from light and minerals from ore, and then eats some of both" {
+  var (lichen, market) = one_sprout()
+  lichen.take_turn(edit market, 0, [], Supply { sunlight: 1, ore: 0.25 })
+  expect market.stocks[0] == Stock { sugar: 200 + 260 - 6, minerals: 200 + 130 - 5 }
+}
+
+test "a cell dies without both goods, however much it has of one" {
+  var (lichen, market) = one_sprout()
+  supply = each(Supply { sunlight: 1 }, Supply { ore: 1 }, Supply {})
+  for _ in 0..100 { lichen.take_turn(edit market, 0, [], supply) }
+
+  expect lichen.is_alive(0)
+  for _ in 0..40 { lichen.take_turn(edit market, 0, [], supply) }
+
+  expect not lichen.is_alive(0) and market.stocks[0] == nothing
+}
+
+test "a cell spreads only if it's trading, and never across a crack" {
+  var (lichen, market) = one_sprout()
+  (is_trading, is_cracked) = (each(false, true), each(false, true))
+  market.set_crack(0, is_cracked)
+  for _ in 0..20 {
+    lichen.is_trading[0] = is_trading
+    lichen.take_turn(edit market, 0, ways_of_first, Supply {})
+  }
+
+  expect lichen.is_alive(1) == (is_trading and not is_cracked)
+}
+
+test "spores take in sunlight or on ore, and not on plain rock" {
+  supply = each(Supply { sunlight: 1 }, Supply { ore: 1 }, Supply {})
+  var lichen = Lichen(1), market = Market([])
+  for cell in 0..1000 { lichen.take_turn(edit market, cell, [], supply) }
+
+  expect lichen.patches.has(:living(0)) == (supply != Supply {})
+}
+
+test "rock where a cell has died stays bare for a while" {
+  var (lichen, market) = one_sprout()
+  lichen.wither(edit market, 1)
+  for _ in 0..turns_to_collect {
+    lichen.is_trading[0] = true
+    lichen.take_turn(edit market, 0, ways_of_first, Supply {})
+    lichen.take_turn(edit market, 1, [], Supply { sunlight: 1 })
+    expect not lichen.is_alive(1)
+  }
+
+  expect lichen.patches[1] == :bare(0)
+}
