@@ -1,0 +1,96 @@
+// The boulder, what's painted on it, and the lichen that lives there.
+import shading { Vec2, noise, smoothstep }
+import ./lattice { CellId, Lattice, cell_count }
+import ./lichen { Lichen, Supply, rounds_per_turn }
+import ./market { Deal, Market }
+import ./stroke { Stroke }
+
+// `reach` is how far from the stroke a brush has any effect.
+pub table Brush | reach: F32 {
+  sun           | 4.6
+  vein          | 1.9
+  crack         | 0.5
+  eraser        | 3.2
+}
+
+// `deals` has the receipts of the latest round.
+pub type Rock {
+  pub readonly lattice: Lattice,
+  pub readonly supplies: List<Supply>,
+  pub readonly market: Market,
+  pub readonly lichen: Lichen,
+  pub readonly deals: List<Deal> = [],
+  pub readonly round: Size = 0,
+}
+
+pub fn Rock.new(seed: u32) -> Rock {
+  honeycomb = Lattice()
+  Rock {
+    market: Market(honeycomb.borders),
+    lattice: honeycomb,
+    supplies: List.filled(cell_count, Supply {}),
+    lichen: Lichen(seed),
+  }
+}
+
+// Every pair of neighbors may swap, and then some of the cells have their turn to eat and grow.
+pub fn Rock.play_round(edit self) {
+  @deals = @market.trade()
+  @lichen.notice(@deals)
+  for cell in @round % rounds_per_turn..cell_count by rounds_per_turn {
+    if @lattice.ways[cell].is_empty() { continue }
+    @lichen.take_turn(edit @market, cell, @lattice.ways[cell], @supplies[cell])
+  }
+
+  @round += 1
+}
+
+pub fn Rock.paint(edit self, brush: Brush, stroke: Stroke) {
+  match brush {
+    :sun | :vein => @paint_supplies(brush, stroke)
+    :crack => @crack(stroke)
+    :eraser => {
+      @paint_supplies(brush, stroke)
+      @mend(stroke)
+    }
+  }
+}
+
+fn Rock.paint_supplies(edit self, brush: Brush, stroke: Stroke) {
+  for cell, at in @lattice.centers {
+    distance = stroke.distance_to(at) / brush.reach
+    if distance >= 1 { continue }
+
+    // Noise roughens the edge, so that nothing on the rock is a perfect circle.
+    strength = smoothstep(1, 0.45, distance * (1 + noise(at * 0.4) * 0.3))
+    edit supply = @supplies[cell]
+    match brush {
+      :sun => supply.sunlight = max(supply.sunlight, strength)
+      :vein => supply.ore = max(supply.ore, strength)
+      else => supply = Supply {}
+    }
+  }
+}
+
+// Cracking every border that a line crosses leaves no way from one side of it to the other.
+fn Rock.crack(edit self, stroke: Stroke) {
+  for border in 0..@lattice.borders.size {
+    if stroke.crosses(@bridge(border)) { @market.set_crack(border, true) }
+  }
+}
+
+fn Rock.mend(edit self, stroke: Stroke) {
+  for border in 0..@lattice.borders.size {
+    if not @market.cracks[border] { continue }
+    Stroke { from, to } = @bridge(border)
+    if stroke.distance_to(from.mix(to, 0.5)) < Brush.eraser.reach {
+      @market.set_crack(border, false)
+    }
+  }
+}
+
+// The line between the centers of the two cells that share a border.
+fn Rock.bridge(self, border: Size) -> Stroke {
+  cells = @lattice.borders[border]
+  Stroke { from: @lattice.centers[cells.first], to: @lattice.centers[cells.second] }
+}

@@ -1,0 +1,107 @@
+import shading { vec2 }
+import ./barter
+
+fn stroke(x1: F32, y1: F32, x2: F32, y2: F32) -> Stroke {
+  Stroke { from: vec2(x1, y1), to: vec2(x2, y2) }
+}
+
+fn cell(x: F32, y: F32) -> CellId {
+  lattice.cell_at(vec2(x, y)) else panic("it's off the boulder")
+}
+
+fn play(edit rock: Rock, rounds: Int) {
+  for _ in 0..rounds { rock.play_round() }
+}
+
+// The sun is on the left and the vein is on the right, with plain rock between them.
+fn sun_and_vein() -> Rock {
+  var rock = Rock(1)
+  rock.paint(:sun, stroke(28, 25, 28, 30))
+  rock.paint(:vein, stroke(60, 21, 60, 34))
+  rock
+}
+
+// The cells halfway across that have outlived any packed lunch several times over.
+fn old_middlemen(rock: Rock) -> Int {
+  var count = 0
+  for id, patch in rock.lichen.patches {
+    if patch is :living(age) and age > 300 and (rock.lattice.centers[id].x - 44).abs() < 2 {
+      count += 1
+    }
+  }
+
+  count
+}
+
+// The cells that goods could get to from this one.
+fn reachable(rock: Rock, start: CellId) -> Set<Int> {
+  var found = Set.of([Int(start)]), waiting: List<CellId> = [start]
+  while waiting.pop() is some(next) {
+    for way in rock.lattice.ways[next] {
+      if rock.market.cracks[way.border] or found.has(way.neighbor) { continue }
+      found.add(way.neighbor)
+      waiting.push(way.neighbor)
+    }
+  }
+
+  found
+}
+
+test "cells far from both supplies live by passing goods along" {
+  var rock = sun_and_vein()
+  play(edit rock, 3200)
+  expect old_middlemen(rock) >= 8
+
+  (sunny, middle, rich) = (cell(28, 27), cell(44, 27), cell(60, 27))
+  expect rock.supplies[middle] == Supply {}
+  expect barter.is_keener(rock.market.stocks[sunny], rock.market.stocks[rich])
+}
+
+test "with a crack between the supplies, nobody in the middle lasts" {
+  var rock = sun_and_vein()
+  rock.paint(:crack, stroke(50, -1, 50, 56))
+  play(edit rock, 3200)
+  expect old_middlemen(rock) == 0
+}
+
+test "bare rock never holds any goods" {
+  var rock = sun_and_vein()
+  play(edit rock, 1400)
+  expect rock.lichen.patches.any(patch => patch is :bare(1..=60))
+  for id in 0..cell_count {
+    expect rock.lichen.is_alive(id) or rock.market.stocks[id] == barter.nothing
+  }
+}
+
+// Draws a crack from top to bottom. It bends exactly on cells' centers, where a gap is likeliest.
+fn is_parted_by_crack(bends: [(u8, u8)]) -> Bool {
+  var rock = Rock(1), pen = vec2(44, -1)
+  for (x, y) in bends {
+    bend = lattice.center(cell(20 + F32(x) * 0.19, 8 + F32(y) * 0.15))
+    rock.paint(:crack, Stroke { from: pen, to: bend })
+    pen = bend
+  }
+
+  rock.paint(:crack, Stroke { from: pen, to: vec2(44, 56) })
+  not reachable(rock, cell(8, 27)).has(cell(80, 27))
+}
+
+test "any crack from top to bottom parts the left from the right" (bends: [(u8, u8); 3]) {
+  expect is_parted_by_crack(bends)
+}
+
+test "a crack that runs from one cell's center to the next leaves no gap" {
+  expect is_parted_by_crack([(0, 0), (7, 0), (0, 13)])
+}
+
+test "the eraser takes away sun, ore and cracks where it goes, and nowhere else" {
+  var rock = sun_and_vein()
+  rock.paint(:crack, stroke(44, -1, 44, 56))
+  expect not reachable(rock, cell(8, 27)).has(cell(80, 27))
+
+  rock.paint(:eraser, stroke(20, 24, 70, 24))
+  expect rock.supplies[cell(28, 24)] == Supply {} and rock.supplies[cell(60, 24)] == Supply {}
+  expect rock.supplies[cell(28, 30)] == Supply { sunlight: 1 }
+  expect rock.supplies[cell(60, 31)] == Supply { ore: 1 }
+  expect reachable(rock, cell(8, 27)).has(cell(80, 27)) and rock.market.cracks.has(true)
+}
