@@ -75,7 +75,7 @@ pub fn beyond_edge(at: Vec2) -> F32 {
 pub fn is_on_boulder(cell: CellId) -> Bool { beyond_edge(even_center(cell)) < -0.8 }
 
 // The cell of a row whose even center is at x, or is the last one before it.
-fn cell_in_row(row: F32, x: F32) -> CellId {
+pub fn cell_in_row(row: F32, x: F32) -> CellId {
   (row * F32(halves_in_row) / 2 + x).floor().to_int_clamped(0, cell_count - 1)
 }
 
