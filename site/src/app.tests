@@ -22,10 +22,25 @@ fn cell_color(tab: BrowserTab, x: F32, y: F32) -> (Int, Int, Int) {
   (color.r, color.g, color.b)
 }
 
-test "the first screen has warm cells in the sun, and cool ones on a vein" {
+test "the first screen has warm cells in the sun, and cool ones beside a vein" {
   set_time_limit(120s)
   tab = open_page()
-  (sunny, rich) = (cell_color(tab, 18, 14), cell_color(tab, 66, 11))
+  (sunny, rich) = (cell_color(tab, 18, 14), cell_color(tab, 66, 15))
   expect sunny.0 > 150 and sunny.2 < 100
-  expect rich.2 > 150 and rich.0 < 100
+  expect rich.2 > rich.0 + 60
+}
+
+// The colors of the pixels in a short row, one unit apart at most.
+fn colors_across(tab: BrowserTab, from_x: Int, to_x: Int, y: Int) -> List<(Int, Int, Int)> {
+  List.filled_by((to_x - from_x) / 2, k => {
+    color = tab.color_at(canvas, F64(from_x + 2 * k), F64(y))
+    (color.r, color.g, color.b)
+  })
+}
+
+test "a crack is black, and a vein has pale crystals" {
+  set_time_limit(120s)
+  tab = open_page()
+  expect colors_across(tab, 390, 410, 160).any(((r, g, b)) => r + g + b < 40)
+  expect colors_across(tab, 645, 675, 110).any(((r, g, b)) => r > 150 and b > 200)
 }

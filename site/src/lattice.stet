@@ -72,7 +72,7 @@ pub fn beyond_edge(at: Vec2) -> F32 {
   outside_box + 0.6 + noise(at * 0.085 + 3) * 2.6 + noise(at * 0.3) * 0.7
 }
 
-pub fn is_on_boulder(cell: CellId) -> Bool { beyond_edge(even_center(cell)) < -0.8 }
+pub fn is_on_boulder(cell: CellId) -> Bool { beyond_edge(even_center(cell)) < -1.1 }
 
 // The cell of a row whose even center is at x, or is the last one before it.
 pub fn cell_in_row(row: F32, x: F32) -> CellId {
@@ -90,4 +90,17 @@ pub fn cell_at(at: Vec2) -> CellId? {
   }
 
   if is_on_boulder(nearest) { nearest } else { none }
+}
+
+// The two corners between which a border's cells touch.
+pub fn Border.corners(self) -> (Vec2, Vec2) {
+  side = steps.find_where(step => @first + step == @second) else panic("its cells are neighbors")
+  (corner(@first, (side + 5) % 6), corner(@first, side))
+}
+
+// The corner at the clockwise end of a side. It's equally far from the three centers around it.
+fn corner(cell: CellId, side: Side) -> Vec2 {
+  middle = center(cell)
+  (a, b) = (center(neighbor(cell, side)) - middle, center(neighbor(cell, (side + 1) % 6)) - middle)
+  middle + (b * a.length_squared() - a * b.length_squared()).perpendicular() / (2 * b.cross(a))
 }

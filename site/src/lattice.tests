@@ -25,3 +25,15 @@ test "the cell at a place is the one with the nearest center" (x: u8, y: u8) {
 test "there's no cell off the boulder" {
   expect cell_at(each(vec2(1, 1), vec2(-30, 27), vec2(120, 27), vec2(44, 900))) is none
 }
+
+test "a border's corners are apart, and each is as near to one of its cells as to the other" {
+  for border in Lattice().borders {
+    (from, to) = border.corners()
+    expect (from - to).length() > 0.001
+    for end in [from, to] {
+      (first, second) =
+        ((end - center(border.first)).length(), (end - center(border.second)).length())
+      expect first < 0.95 and (first - second).abs() < 0.001
+    }
+  }
+}

@@ -12,3 +12,6 @@ pub fn World.play(edit self, rounds: Size) {
 
   crust.follow(edit @cushions, @rock, 1 - (F32(rounds) * -0.1).exp())
 }
+
+// The seconds that have passed on the rock.
+pub fn World.time(self) -> F32 { F32(@rock.round) / 60 }

@@ -1,6 +1,6 @@
 // The light that everything on the rock is seen by.
 import gpu
-import shading { Rgb, Vec2, Vec3, floor, fract, rgb, saturate, vec2, vec3 }
+import shading { Rgb, Vec2, floor, fract, noise, rgb, saturate, smoothstep, vec2 }
 import ../lattice { cell_in_row, row_height }
 import ../lichen { Supply }
 
@@ -32,4 +32,11 @@ pub fn supply_at(supplies: gpu.Buffer<Supply>, at: Vec2) -> Supply {
 fn along_row(supplies: gpu.Buffer<Supply>, row: F32, x: F32) -> Vec2 {
   (left, right) = (supplies.items()[cell_in_row(row, x)], supplies.items()[cell_in_row(row, x + 1)])
   vec2(left.sunlight, left.ore).mix(vec2(right.sunlight, right.ore), fract(x + row / 2))
+}
+
+// The haze that hangs in a patch of sun, with a shimmering line around it.
+pub fn sun_haze(at: Vec2, sunlight: F32, shot: Shot) -> Rgb {
+  dapples = noise(at * 0.45 + shot.time * 0.25) * noise(at * 0.6 - shot.time * 0.2)
+  halo = smoothstep(0.14, 0, (sunlight - 0.2).abs())
+  sunshine * (sunlight * (0.03 + dapples * 0.22) + halo * (0.05 + dapples * 0.2))
 }

@@ -1,12 +1,14 @@
 // Draws the world, from the stone upward.
 import browser
 import gpu
-import graphics { Frame, RenderPass }
-import shading { Camera2d, black }
+import graphics { Frame, RenderPass, Texture }
+import shading { Camera2d, Rgb, Vec2, black, direction, exp, smoothstep, tanh }
 import ../lichen { Supply }
 import ../viewport { Viewport }
 import ../world { World }
-import ./light { Shot, supply_at }
+import ./cracks
+import ./crystals
+import ./light { Shot, sun_haze, supply_at }
 import ./stone
 
 pub fn draw(world: World, canvas: HTMLCanvasElement) {
@@ -17,18 +19,55 @@ pub fn draw(world: World, canvas: HTMLCanvasElement) {
     draw_scene(edit pass, world, viewport.camera, viewport.height)
   })
 
-  frame.render_to_screen(black, (edit pass) => {
-    pass.fill(pixel => pixel.sample(scene, viewport.upright(pixel.uv)).rgb())
+  glow = frame.render_to_texture(320, 200, black.opaque(), (edit pass) => {
+    pass.fill(pixel => glow_at(scene, pixel.uv, viewport.camera))
   })
+
+  frame.render_to_screen(black, (edit pass) => pass.fill(pixel => {
+    uv = viewport.upright(pixel.uv)
+
+    // The curve lets the brightest colors fade gently to white.
+    (scene.sample(uv) + glow.sample(uv)).rgb().map(tanh)
+  }))
+}
+
+const glow_samples = 32
+
+// Turning by this much each time spreads samples evenly around a point.
+const golden_angle: F32 = 2.4
+
+// The light that spills onto a place from the bright things around it.
+fn glow_at(scene: Texture, uv: Vec2, camera: Camera2d) -> Rgb {
+  var sum = black
+  for k in 0..glow_samples {
+    offset = direction(F32(k) * golden_angle) * (F32(k) * 1.8 / glow_samples)
+    nearby = scene.sample(uv + offset / camera.size).rgb()
+    sum += nearby * smoothstep(0.7, 2.6, nearby.r + nearby.g + nearby.b)
+  }
+
+  sum * 0.45 / glow_samples
 }
 
 fn draw_scene(edit pass: RenderPass, world: World, camera: Camera2d, height_in_pixels: F32) {
-  shot = Shot { time: 0, pixel_size: camera.size.y / height_in_pixels }
+  shot = Shot { time: world.time(), pixel_size: camera.size.y / height_in_pixels }
   supplies = gpu.Buffer.of(world.rock.supplies)
   pass.camera = camera
-  pass.fill(
-    pixel => stone.color_at(pixel.position_2d(), supply_at(supplies, pixel.position_2d()), shot)
-  )
+  pass.fill(pixel => {
+    at = pixel.position_2d()
+    stone.color_at(at, supply_at(supplies, at), shot)
+  })
+
+  draw_lichen(edit pass, world, supplies, shot)
+  pass.fill_with_alpha(:add, pixel => {
+    at = pixel.position_2d()
+    sun_haze(at, supply_at(supplies, at).sunlight, shot).opaque()
+  })
+
+  draw_crystals(edit pass, world, shot)
+  draw_cracks(edit pass, world, shot)
+}
+
+fn draw_lichen(edit pass: RenderPass, world: World, supplies: gpu.Buffer<Supply>, shot: Shot) {
   pass.draw_quads(
     gpu.Buffer.of(world.cushions.filter(cushion => cushion.is_visible())),
     :premultiplied,
@@ -38,5 +77,30 @@ fn draw_scene(edit pass: RenderPass, world: World, camera: Camera2d, height_in_p
       supplies.items()[cushion.cell].sunlight,
       shot,
     ),
+  )
+}
+
+fn draw_crystals(edit pass: RenderPass, world: World, shot: Shot) {
+  pass.draw_quads(
+    gpu.Buffer.of(crystals.on_veins(world.rock)),
+    :premultiplied,
+    crystal => crystal.quad(),
+    (pixel, crystal) => crystal.color_at(pixel.position_2d(), shot),
+  )
+}
+
+fn draw_cracks(edit pass: RenderPass, world: World, shot: Shot) {
+  walls = gpu.Buffer.of(cracks.walls(world.rock.market))
+  pass.draw_quads(
+    walls,
+    :alpha,
+    cracks.quad,
+    (pixel, wall) => cracks.lip_at(wall, pixel.position_2d(), shot),
+  )
+  pass.draw_quads(
+    walls,
+    :alpha,
+    cracks.quad,
+    (pixel, wall) => cracks.gap_at(wall, pixel.position_2d(), shot),
   )
 }

@@ -4,8 +4,8 @@ import ../lattice { beyond_edge }
 import ../lichen { Supply }
 import ./light { Shot, light_on, toward_light }
 
-const dark_granite = rgb(0.035, 0.037, 0.043)
-const pale_granite = rgb(0.085, 0.082, 0.08)
+const dark_granite = rgb(0.035, 0.034, 0.036)
+const pale_granite = rgb(0.105, 0.095, 0.083)
 const ore = rgb(0.25, 0.5, 0.9)
 pub const ground = rgb(0.005, 0.007, 0.008)
 
