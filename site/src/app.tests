@@ -25,8 +25,8 @@ fn cell_color(tab: BrowserTab, x: F32, y: F32) -> (Int, Int, Int) {
 test "the first screen has warm cells in the sun, and cool ones beside a vein" {
   set_time_limit(120s)
   tab = open_page()
-  (sunny, rich) = (cell_color(tab, 18, 14), cell_color(tab, 66, 15))
-  expect sunny.0 > 150 and sunny.2 < 100
+  (sunny, rich) = (cell_color(tab, 28, 24), cell_color(tab, 62, 12))
+  expect sunny.0 > 150 and sunny.0 > sunny.2 + 60
   expect rich.2 > rich.0 + 60
 }
 
@@ -41,6 +41,6 @@ fn colors_across(tab: BrowserTab, from_x: Int, to_x: Int, y: Int) -> List<(Int, 
 test "a crack is black, and a vein has pale crystals" {
   set_time_limit(120s)
   tab = open_page()
-  expect colors_across(tab, 390, 410, 160).any(((r, g, b)) => r + g + b < 40)
-  expect colors_across(tab, 645, 675, 110).any(((r, g, b)) => r > 150 and b > 200)
+  expect colors_across(tab, 470, 490, 170).any(((r, g, b)) => r + g + b < 40)
+  expect colors_across(tab, 665, 695, 90).any(((r, g, b)) => r > 150 and b > 200)
 }

@@ -17,7 +17,7 @@ pub type Side = Int where 0 <= it < 6
 const steps: [i32; 6] = [1, 89, 88, -1, -89, -88]
 
 // The wall that two neighbors share.
-pub data Border { first: CellId, second: CellId } where first != second
+pub data Border { first: CellId, second: CellId } where first < second
 
 // One of a cell's ways out. `border` is a position in the lattice's list.
 pub data Way { border: Size, neighbor: CellId }

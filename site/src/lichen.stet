@@ -13,7 +13,7 @@ const full_harvest_of_sugar: F32 = 260
 const full_harvest_of_minerals: F32 = 520
 
 // Dew and dust collect on bare rock. They're all that a new cell has until trade reaches it.
-const turns_to_collect = 60
+const turns_to_collect = 25
 pub const packed_lunch = Stock { sugar: 200, minerals: 200 }
 
 const spore_chance: F32 = 0.02

@@ -67,7 +67,7 @@ test "with a crack between the supplies, nobody in the middle lasts" {
 test "bare rock never holds any goods" {
   var rock = sun_and_vein()
   play(edit rock, 1400)
-  expect rock.lichen.patches.any(patch => patch is :bare(1..=60))
+  expect rock.lichen.patches.any(patch => patch is :bare(1..=25))
   for id in 0..cell_count {
     expect rock.lichen.is_alive(id) or rock.market.stocks[id] == barter.nothing
   }

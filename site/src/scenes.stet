@@ -5,15 +5,15 @@ import ./stroke { Stroke }
 
 pub fn hillside() -> Rock {
   var rock = Rock(1)
-  draw(edit rock, :sun, [(15, 15), (19, 12), (20, 16)])
-  draw(edit rock, :sun, [(31, 43), (35, 44)])
-  draw(edit rock, :sun, [(75, 41), (76, 38)])
-  draw(edit rock, :vein, [(59, 8), (66, 11), (72, 17)])
-  draw(edit rock, :vein, [(50, 26), (54, 33)])
-  draw(edit rock, :vein, [(9, 36), (12, 43)])
-  draw(edit rock, :crack, [(37, 10), (40, 16), (37, 22), (39, 28)])
-  draw(edit rock, :crack, [(55, 56), (57, 47), (61, 42), (62, 36)])
-  draw(edit rock, :crack, [(-1, 25), (8, 27), (14, 26)])
+  draw(edit rock, :sun, [(24, 24), (28, 21), (29, 27), (25, 29)])
+  draw(edit rock, :sun, [(76, 43), (77, 40)])
+  draw(edit rock, :vein, [(62, 7), (68, 9), (74, 14)])
+  draw(edit rock, :vein, [(50, 47), (55, 44)])
+  draw(edit rock, :vein, [(10, 44), (14, 48)])
+  draw(edit rock, :vein, [(9, 11), (11, 8)])
+  draw(edit rock, :crack, [(46, 12), (48, 17), (46, 22), (48, 26)])
+  draw(edit rock, :crack, [(66, 56), (65, 48), (67, 43), (65, 38)])
+  draw(edit rock, :crack, [(-1, 33), (8, 35), (16, 36)])
   rock
 }
 

@@ -1,16 +1,35 @@
 // The rock, and all that's kept in order to show it.
+import ./parcels { Parcels }
 import ./picture/crust { Cushion }
-import ./rock { Rock }
+import ./rock { Brush, Rock }
+import ./stroke { Stroke }
+import ./traffic { Traffic }
 
-pub type World { pub readonly rock: Rock, pub readonly cushions: List<Cushion> }
+pub type World {
+  pub readonly rock: Rock,
+  pub readonly traffic: Traffic,
+  pub readonly parcels: Parcels = Parcels(),
+  pub readonly cushions: List<Cushion> = crust.bare(),
+}
 
-pub fn World.new(take rock: Rock) -> World { World { rock, cushions: crust.bare() } }
+pub fn World.new(take rock: Rock) -> World { World { traffic: Traffic(rock), rock } }
 
 // Plays some rounds of trade. At the usual speed there are 60 in a second.
 pub fn World.play(edit self, rounds: Size) {
-  for _ in 0..rounds { @rock.play_round() }
+  if rounds == 0 { return }
+  for _ in 0..rounds {
+    @rock.play_round()
+    @traffic.record(@rock)
+    @parcels.play_round(@rock, @traffic)
+  }
 
+  @traffic.straighten(@rock)
   crust.follow(edit @cushions, @rock, 1 - (F32(rounds) * -0.1).exp())
+}
+
+pub fn World.paint(edit self, brush: Brush, stroke: Stroke) {
+  @rock.paint(brush, stroke)
+  @traffic.stop_at_cracks(@rock)
 }
 
 // The seconds that have passed on the rock.

@@ -19,16 +19,25 @@ pub fn bare() -> List<Cushion> { List.filled_by(cell_count, cell => Cushion { ce
 // Moves each cushion part of the way, from 0 to 1, toward the state of its cell.
 pub fn follow(edit cushions: [Cushion], rock: Rock, part: F32) {
   for edit cushion in cushions {
+    :living(age) = rock.lichen.patches[cushion.cell] else {
+      cushion.vigor *= 1 - part
+      continue
+    }
+
     stock = rock.market.stocks[cushion.cell]
-    is_alive = rock.lichen.is_alive(cushion.cell)
-    cushion.vigor = mix(cushion.vigor, if is_alive { vigor(stock) } else { 0 }, part)
-    if is_alive { cushion.level = mix(cushion.level, rates.level(stock), part) }
+    cushion.vigor = mix(cushion.vigor, vigor(stock, age), part)
+    cushion.level = mix(cushion.level, rates.level(stock), part)
   }
 }
 
-fn vigor(stock: Stock) -> F32 { 0.08 + ln(1 + F32(stock.welfare()).sqrt() / 25) / 6 }
+// A new cell takes a couple of seconds to fill out.
+fn vigor(stock: Stock, age: Size) -> F32 {
+  (0.1 + ln(1 + F32(stock.welfare()).sqrt() / 25) / 6) * min(F32(age + 3) / 18, 1)
+}
 
 pub fn Cushion.is_visible(self) -> Bool { @vigor > 0.02 }
+
+pub fn Cushion.band_color(self) -> Rgb { colors[band_at(@level)] }
 
 pub fn Cushion.quad(self) -> Quad { Quad.square(center(@cell), 0.75) }
 
@@ -36,7 +45,7 @@ pub fn Cushion.color_at(self, at: Vec2, sunlight: F32, shot: Shot) -> Rgba {
   (inside, outward) = @outline(at)
   slope = outward * smoothstep(0.24, 0, inside) * 0.55
   mottle = 0.78 + random(@cell) * 0.24 + noise(at * 7) * 0.2
-  hue = withered.mix(colors[band_at(@level)], smoothstep(0.05, 0.5, @vigor))
+  hue = withered.mix(@band_color(), smoothstep(0.05, 0.5, @vigor))
   lit = hue * light_on(slope, sunlight * 0.55) * mottle * (0.3 + @vigor * 0.55)
 
   // A dark rim parts each cell from the next, as in a map lichen.

@@ -9,6 +9,7 @@ import ../world { World }
 import ./cracks
 import ./crystals
 import ./light { Shot, sun_haze, supply_at }
+import ./rivers
 import ./stone
 
 pub fn draw(world: World, canvas: HTMLCanvasElement) {
@@ -45,7 +46,7 @@ fn glow_at(scene: Texture, uv: Vec2, camera: Camera2d) -> Rgb {
     sum += nearby * smoothstep(0.7, 2.6, nearby.r + nearby.g + nearby.b)
   }
 
-  sum * 0.45 / glow_samples
+  sum * 0.3 / glow_samples
 }
 
 fn draw_scene(edit pass: RenderPass, world: World, camera: Camera2d, height_in_pixels: F32) {
@@ -63,6 +64,7 @@ fn draw_scene(edit pass: RenderPass, world: World, camera: Camera2d, height_in_p
     sun_haze(at, supply_at(supplies, at).sunlight, shot).opaque()
   })
 
+  draw_rivers(edit pass, world, shot)
   draw_crystals(edit pass, world, shot)
   draw_cracks(edit pass, world, shot)
 }
@@ -77,6 +79,22 @@ fn draw_lichen(edit pass: RenderPass, world: World, supplies: gpu.Buffer<Supply>
       supplies.items()[cushion.cell].sunlight,
       shot,
     ),
+  )
+}
+
+fn draw_rivers(edit pass: RenderPass, world: World, shot: Shot) {
+  // Keeping the brighter color hides the joints where threads overlap.
+  pass.draw_quads(
+    gpu.Buffer.of(rivers.threads(world.rock, world.traffic, world.cushions)),
+    :max,
+    thread => thread.quad(),
+    (pixel, thread) => thread.color_at(pixel.position_2d(), shot),
+  )
+  pass.draw_quads(
+    gpu.Buffer.of(rivers.sparks(world.parcels, world.traffic)),
+    :premultiplied,
+    spark => spark.quad(),
+    (pixel, spark) => spark.color_at(pixel.position_2d(), shot),
   )
 }
 

@@ -1,0 +1,49 @@
+import shading { vec2 }
+import ./traffic { Good }
+
+fn upright(x: F32, top: F32, bottom: F32) -> Stroke {
+  Stroke { from: vec2(x, top), to: vec2(x, bottom) }
+}
+
+// A river has formed from the sun on the left to the vein on the right.
+fn one_river() -> World {
+  var world = World(Rock(1))
+  world.paint(:sun, upright(28, 25, 30))
+  world.paint(:vein, upright(60, 21, 34))
+  world.play(1500)
+  world
+}
+
+// Which way each parcel of a good is heading in midstream. A positive number is to the right.
+fn headings(world: World, good: Good) -> List<F32> {
+  world.parcels.all.filter_map(parcel => {
+    (at, heading) = parcel.course(world.traffic)
+    if parcel.good == good and 38 < at.x < 52 { some(heading.x) } else { none }
+  })
+}
+
+test "sugar travels toward the vein, and minerals toward the sun" {
+  world = one_river()
+  (sugar, minerals) = (headings(world, :sugar), headings(world, :minerals))
+  expect sugar.size > 10 and sugar.count(x => x > 0) * 10 > sugar.size * 9
+  expect minerals.size > 10 and minerals.count(x => x < 0) * 10 > minerals.size * 9
+}
+
+test "a new crack cuts the river at once, and no parcel passes over it" {
+  var world = one_river()
+  world.paint(:crack, upright(45, -1, 56))
+  for border, is_cracked in world.rock.market.cracks {
+    expect not is_cracked or world.traffic.flows[border] == 0
+  }
+
+  // The parcels that had crossed just before the crack have this long to move on.
+  world.play(13)
+  for _ in 0..60 {
+    world.play(1)
+    for parcel in world.parcels.all {
+      way_back =
+        world.rock.lattice.ways[parcel.here].first_where(way => way.neighbor == parcel.behind)
+      expect way_back is some(way) and not world.rock.market.cracks[way.border]
+    }
+  }
+}
