@@ -9,17 +9,17 @@ import ./market { Deal, Market }
 pub const rounds_per_turn = 8
 
 // What a turn yields in full sun, or on the richest vein.
-const full_harvest_of_sugar: F32 = 260
+const full_harvest_of_sugar: F32 = 360
 const full_harvest_of_minerals: F32 = 520
 
-// Dew and dust collect on bare rock. They're all that a new cell has until trade reaches it.
-const turns_to_collect = 25
-pub const packed_lunch = Stock { sugar: 200, minerals: 200 }
+// A new cell has just this much to live on, until trade reaches it.
+pub const packed_lunch = Stock { sugar: 300, minerals: 300 }
 
 const spore_chance: F32 = 0.02
 const spread_chance: F32 = 0.6
 
-pub type Patch = bare(turns_to_wait: Size) | living(age_in_turns: Size)
+// The lichen can only spread to bare rock that's damp.
+pub type Patch = dry | damp | living(age_in_turns: Size)
 
 // The light and the ore that reach a cell, each from 0 to 1.
 pub data Supply { sunlight: F32 = 0, ore: F32 = 0 }
@@ -29,13 +29,17 @@ pub type Lichen { pub readonly patches: List<Patch>, is_trading: List<Bool>, dic
 
 pub fn Lichen.new(seed: u32) -> Lichen {
   Lichen {
-    patches: List.filled(cell_count, Patch.bare(0)),
+    patches: List.filled(cell_count, Patch.damp),
     is_trading: List.filled(cell_count, false),
     dice: Dice(seed),
   }
 }
 
 pub fn Lichen.is_alive(self, cell: CellId) -> Bool { @patches[cell] is :living(_) }
+
+pub fn Lichen.dampen(edit self, cell: CellId) {
+  if @patches[cell] is :dry { @patches[cell] = :damp }
+}
 
 pub fn Lichen.notice(edit self, deals: [Deal]) {
   for deal in deals {
@@ -46,11 +50,10 @@ pub fn Lichen.notice(edit self, deals: [Deal]) {
 
 pub fn Lichen.take_turn(edit self, edit market: Market, cell: CellId, ways: [Way], supply: Supply) {
   match @patches[cell] {
-    :bare(0) => {
+    :dry | :damp => {
       // Spores are everywhere, but they only take where there's something to harvest.
       if @dice.chance(spore_chance * (supply.sunlight + supply.ore)) { @sprout(edit market, cell) }
     }
-    :bare(turns) => @patches[cell] = :bare(turns - 1)
     :living(age) => {
       @patches[cell] = :living(age + 1)
       market.gather(cell, harvest(supply))
@@ -80,7 +83,7 @@ fn upkeep(held: Units) -> Units { 1 + held / 80 }
 // Only a cell that's trading spreads, so the lichen explores as far as news of a bargain travels.
 fn Lichen.spread(edit self, edit market: Market, ways: [Way]) {
   way = @dice.pick(ways) else return
-  if market.cracks[way.border] or @patches[way.neighbor] is not :bare(0) { return }
+  if market.cracks[way.border] or @patches[way.neighbor] is not :damp { return }
   if @dice.chance(spread_chance) { @sprout(edit market, way.neighbor) }
 }
 
@@ -91,7 +94,7 @@ fn Lichen.sprout(edit self, edit market: Market, cell: CellId) {
 
 // A dead cell's goods go with it, so bare rock has nothing to trade.
 pub fn Lichen.wither(edit self, edit market: Market, cell: CellId) {
-  @patches[cell] = :bare(turns_to_collect)
+  @patches[cell] = :dry
   @is_trading[cell] = false
   market.use_up(cell, market.stocks[cell])
 }

@@ -13,16 +13,16 @@ fn one_sprout() -> (Lichen, Market) {
 test "a cell harvests sugar from light and minerals from ore, and then eats some of both" {
   var (lichen, market) = one_sprout()
   lichen.take_turn(edit market, 0, [], Supply { sunlight: 1, ore: 0.25 })
-  expect market.stocks[0] == Stock { sugar: 200 + 260 - 6, minerals: 200 + 130 - 5 }
+  expect market.stocks[0] == Stock { sugar: 300 + 360 - 9, minerals: 300 + 130 - 6 }
 }
 
 test "a cell dies without both goods, however much it has of one" {
   var (lichen, market) = one_sprout()
   supply = each(Supply { sunlight: 1 }, Supply { ore: 1 }, Supply {})
-  for _ in 0..100 { lichen.take_turn(edit market, 0, [], supply) }
+  for _ in 0..150 { lichen.take_turn(edit market, 0, [], supply) }
 
   expect lichen.is_alive(0)
-  for _ in 0..40 { lichen.take_turn(edit market, 0, [], supply) }
+  for _ in 0..20 { lichen.take_turn(edit market, 0, [], supply) }
 
   expect not lichen.is_alive(0) and market.stocks[0] == nothing
 }
@@ -47,15 +47,15 @@ test "spores take in sunlight or on ore, and not on plain rock" {
   expect lichen.patches.has(:living(0)) == (supply != Supply {})
 }
 
-test "rock where a cell has died stays bare for a while" {
+test "the lichen doesn't return to rock where it has died, until that's damp again" {
   var (lichen, market) = one_sprout()
   lichen.wither(edit market, 1)
-  for _ in 0..turns_to_collect {
+  is_damp = each(false, true)
+  if is_damp { lichen.dampen(1) }
+  for _ in 0..20 {
     lichen.is_trading[0] = true
     lichen.take_turn(edit market, 0, ways_of_first, Supply {})
-    lichen.take_turn(edit market, 1, [], Supply { sunlight: 1 })
-    expect not lichen.is_alive(1)
   }
 
-  expect lichen.patches[1] == :bare(0)
+  expect lichen.is_alive(1) == is_damp
 }

@@ -4,6 +4,7 @@ import ./lattice { CellId, Lattice, cell_count }
 import ./lichen { Lichen, Supply, rounds_per_turn }
 import ./market { Deal, Market }
 import ./stroke { Stroke }
+import ./weather { Weather, daylight }
 
 // `reach` is how far from the stroke a brush has any effect.
 pub table Brush | reach: F32 {
@@ -19,6 +20,7 @@ pub type Rock {
   pub readonly supplies: List<Supply>,
   pub readonly market: Market,
   pub readonly lichen: Lichen,
+  pub readonly weather: Weather = Weather {},
   pub readonly deals: List<Deal> = [],
   pub readonly round: Size = 0,
 }
@@ -38,12 +40,21 @@ pub fn Rock.play_round(edit self) {
   @deals = @market.trade()
   @lichen.notice(@deals)
   for cell in @round % rounds_per_turn..cell_count by rounds_per_turn {
-    if @lattice.ways[cell].is_empty() { continue }
-    @lichen.take_turn(edit @market, cell, @lattice.ways[cell], @supplies[cell])
+    if not @lattice.ways[cell].is_empty() { @give_turn(cell) }
   }
 
+  @weather.play_round()
   @round += 1
 }
+
+fn Rock.give_turn(edit self, cell: CellId) {
+  rain = if @weather.is_raining() { @weather.shower().rain_at(@lattice.centers[cell]) } else { 0 }
+  if rain > 0.5 { @lichen.dampen(cell) }
+  supply = Supply { ..@supplies[cell], sunlight: @supplies[cell].sunlight * daylight(rain) }
+  @lichen.take_turn(edit @market, cell, @lattice.ways[cell], supply)
+}
+
+pub fn Rock.start_shower(edit self) { @weather.start_shower() }
 
 pub fn Rock.paint(edit self, brush: Brush, stroke: Stroke) {
   match brush {

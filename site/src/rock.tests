@@ -64,10 +64,27 @@ test "with a crack between the supplies, nobody in the middle lasts" {
   expect old_middlemen(rock) == 0
 }
 
+test "plain rock where the lichen has died stays bare until a shower, and is then overgrown" {
+  var rock = sun_and_vein()
+  play(edit rock, 3250)
+  var dried = List<CellId>()
+  for id, patch in rock.lichen.patches {
+    // The far corners hear of no bargains, so only the rock near the river counts.
+    is_near = (rock.lattice.centers[id] - lattice.extent / 2).length() < 22
+    if patch is :dry and is_near and rock.supplies[id] == Supply {} { dried.push(id) }
+  }
+
+  play(edit rock, 100)
+  expect dried.size > 100 and not dried.any(id => rock.lichen.is_alive(id))
+
+  play(edit rock, 700)
+  expect dried.count(id => rock.lichen.is_alive(id)) > dried.size / 2
+}
+
 test "bare rock never holds any goods" {
   var rock = sun_and_vein()
-  play(edit rock, 1400)
-  expect rock.lichen.patches.any(patch => patch is :bare(1..=25))
+  play(edit rock, 2000)
+  expect rock.lichen.patches.has(:dry)
   for id in 0..cell_count {
     expect rock.lichen.is_alive(id) or rock.market.stocks[id] == barter.nothing
   }

@@ -3,6 +3,7 @@ import gpu
 import shading { Rgb, Vec2, floor, fract, noise, rgb, saturate, smoothstep, vec2 }
 import ../lattice { cell_in_row, row_height }
 import ../lichen { Supply }
+import ../weather { Shower }
 
 const skylight = rgb(0.6, 0.66, 0.76)
 const sunshine = rgb(1.5, 1.1, 0.5)
@@ -11,7 +12,7 @@ const sunshine = rgb(1.5, 1.1, 0.5)
 pub const toward_light = vec2(-0.6, -0.8)
 
 // What a shader needs to know about the picture. `pixel_size` is in the rock's units.
-pub data Shot { time: F32, pixel_size: F32 }
+pub data Shot { time: F32, shower: Shower, pixel_size: F32 }
 
 // How much of a pixel a shape covers, given how far inside the shape the pixel's center is.
 pub fn Shot.coverage(self, inside: F32) -> F32 { saturate(inside / @pixel_size + 0.5) }

@@ -9,6 +9,7 @@ import ../world { World }
 import ./cracks
 import ./crystals
 import ./light { Shot, sun_haze, supply_at }
+import ./rain
 import ./rivers
 import ./stone
 
@@ -50,7 +51,12 @@ fn glow_at(scene: Texture, uv: Vec2, camera: Camera2d) -> Rgb {
 }
 
 fn draw_scene(edit pass: RenderPass, world: World, camera: Camera2d, height_in_pixels: F32) {
-  shot = Shot { time: world.time(), pixel_size: camera.size.y / height_in_pixels }
+  shot = Shot {
+    time: world.time(),
+    shower: world.rock.weather.shower(),
+    pixel_size: camera.size.y / height_in_pixels,
+  }
+
   supplies = gpu.Buffer.of(world.rock.supplies)
   pass.camera = camera
   pass.fill(pixel => {
@@ -67,6 +73,7 @@ fn draw_scene(edit pass: RenderPass, world: World, camera: Camera2d, height_in_p
   draw_rivers(edit pass, world, shot)
   draw_crystals(edit pass, world, shot)
   draw_cracks(edit pass, world, shot)
+  if world.rock.weather.is_raining() { draw_rain(edit pass, shot) }
 }
 
 fn draw_lichen(edit pass: RenderPass, world: World, supplies: gpu.Buffer<Supply>, shot: Shot) {
@@ -105,6 +112,10 @@ fn draw_crystals(edit pass: RenderPass, world: World, shot: Shot) {
     crystal => crystal.quad(),
     (pixel, crystal) => crystal.color_at(pixel.position_2d(), shot),
   )
+}
+
+fn draw_rain(edit pass: RenderPass, shot: Shot) {
+  pass.fill_with_alpha(:premultiplied, pixel => rain.color_at(pixel.position_2d(), shot))
 }
 
 fn draw_cracks(edit pass: RenderPass, world: World, shot: Shot) {

@@ -11,7 +11,8 @@ pub const ground = rgb(0.005, 0.007, 0.008)
 
 pub fn color_at(at: Vec2, supply: Supply, shot: Shot) -> Rgb {
   beyond = beyond_edge(at)
-  surface = granite(at).mix(ore * (0.4 + noise(at * 3)), smoothstep(0.2, 0.7, supply.ore))
+  bare = granite(at) * (1 - shot.shower.wetness_at(at) * 0.45)
+  surface = bare.mix(ore * (0.4 + noise(at * 3)), smoothstep(0.2, 0.7, supply.ore))
   lit = surface * light_on(slope_at(at, beyond), supply.sunlight) * smoothstep(1.5, -3, beyond)
   shadow = smoothstep(-1, 3, beyond_edge(at + toward_light * 1.5))
   (ground * (0.3 + 0.7 * shadow)).mix(lit, shot.coverage(-beyond))
