@@ -2,6 +2,9 @@
 import browser
 import gpu
 import graphics
+import ./controls
+import ./panels/toolbar { Toolbar }
+import ./picture/cursor { Ring }
 import ./picture/picture
 import ./scenes
 import ./world { World }
@@ -44,15 +47,50 @@ task play {
     rounds_due -= rounds
     if @has_gpu != true { continue }
 
+    for order in controls.take_orders() {
+      match order {
+        :paint(brush, stroke) => world.paint(brush, stroke)
+      }
+    }
+
     world.play(rounds.to_int_clamped(0, 100))
     graphics.resize_to_display(canvas)
-    picture.draw(world, canvas)
+    picture.draw(world, rings(), canvas)
   }
 }
 
+fn rings() -> List<Ring> {
+  (some(at), some(brush)) = (controls.pointer, controls.tool.brush) else return []
+  [Ring { at, radius: brush.reach * 0.85 }]
+}
+
 view Page() {
-  <main>
-    <canvas role="img" aria-label="A lichen on a boulder" on.mount={@screen = element}></canvas>
-    if @has_gpu == false { <p>"This page needs WebGPU."</p> }
+  <main class="page dark">
+    <header class="top">
+      <h1><span class="sugar">"Sugar"</span> " for " <span class="minerals">"Minerals"</span></h1>
+    </header>
+    <div class="rock">
+      <canvas
+        role="img"
+        aria-label="A lichen on a boulder, with rivers of trade between sunny places and mineral veins"
+        on.mount={@screen = element}
+        on.pointerdown={controls.press(event)}
+        on.pointermove={controls.move(event)}
+        on.pointerup={controls.release(event)}
+        on.pointercancel={controls.release(event)}
+        on.pointerleave={controls.leave()}
+      ></canvas>
+      if @has_gpu == false {
+        <p class="alert">"This page needs a browser that has WebGPU."</p>
+      }
+    </div>
+    <Toolbar/>
+    <aside class="notes">
+      <p>
+        "Every cell of this lichen needs both " <b class="sugar">"sugar"</b> " and "
+        <b class="minerals">"minerals"</b>
+        ". Neighbors swap only when both gain, and nobody plans the rivers."
+      </p>
+    </aside>
   </main>
 }

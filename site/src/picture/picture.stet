@@ -8,17 +8,18 @@ import ../viewport { Viewport }
 import ../world { World }
 import ./cracks
 import ./crystals
+import ./cursor { Ring }
 import ./light { Shot, sun_haze, supply_at }
 import ./rain
 import ./rivers
 import ./stone
 
-pub fn draw(world: World, canvas: HTMLCanvasElement) {
+pub fn draw(world: World, rings: [Ring], canvas: HTMLCanvasElement) {
   var frame = Frame(canvas)
   viewport = Viewport(F32(frame.width), F32(frame.height))
   (width, height) = (max(frame.width, frame.height), min(frame.width, frame.height))
   scene = frame.render_to_texture(width, height, black.opaque(), (edit pass) => {
-    draw_scene(edit pass, world, viewport.camera, viewport.height)
+    draw_scene(edit pass, world, rings, viewport.camera, viewport.height)
   })
 
   glow = frame.render_to_texture(320, 200, black.opaque(), (edit pass) => {
@@ -50,7 +51,13 @@ fn glow_at(scene: Texture, uv: Vec2, camera: Camera2d) -> Rgb {
   sum * 0.3 / glow_samples
 }
 
-fn draw_scene(edit pass: RenderPass, world: World, camera: Camera2d, height_in_pixels: F32) {
+fn draw_scene(
+  edit pass: RenderPass,
+  world: World,
+  rings: [Ring],
+  camera: Camera2d,
+  height_in_pixels: F32,
+) {
   shot = Shot {
     time: world.time(),
     shower: world.rock.weather.shower(),
@@ -74,6 +81,12 @@ fn draw_scene(edit pass: RenderPass, world: World, camera: Camera2d, height_in_p
   draw_crystals(edit pass, world, shot)
   draw_cracks(edit pass, world, shot)
   if world.rock.weather.is_raining() { draw_rain(edit pass, shot) }
+  pass.draw_quads(
+    gpu.Buffer.of(rings),
+    :premultiplied,
+    ring => ring.quad(),
+    (pixel, ring) => ring.color_at(pixel.position_2d(), shot),
+  )
 }
 
 fn draw_lichen(edit pass: RenderPass, world: World, supplies: gpu.Buffer<Supply>, shot: Shot) {

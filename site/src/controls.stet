@@ -1,0 +1,59 @@
+// What the viewer has chosen and done. The page's loop collects it on each frame.
+import shading { Vec2, vec2 }
+import ./rock { Brush }
+import ./stroke { Stroke }
+import ./viewport { Viewport }
+
+pub table Tool | label: Str | brush: Brush? | tip: Str {
+  sun          | "Sunlight" | :sun          | "Drag to paint sunlight, where algae make sugar."
+  vein         | "Vein"     | :vein         | "Drag to paint a vein, where the fungus gathers minerals."
+  crack        | "Crack"    | :crack        | "Drag to crack the rock. Nothing is traded across a crack."
+  eraser       | "Erase"    | :eraser       | "Drag to wipe away sunlight and veins, and to mend cracks."
+}
+
+// Something that's to be done to the world.
+pub type Order = paint(Brush, Stroke)
+
+pub var tool = Tool.sun
+
+// The place on the rock that the pointer is over.
+pub var pointer: Vec2? = none
+
+// The id of the pointer that's drawing. A second finger is ignored.
+var pen: Int? = none
+var orders: List<Order> = []
+
+pub fn choose(chosen: Tool) { @tool = chosen }
+
+pub fn take_orders() -> List<Order> { replace(edit @orders, []) }
+
+pub fn press(event: PointerEvent) {
+  if event.button != 0 or @pen is not none { return }
+  at = place_of(event)
+  (@pen, @pointer) = (event.id, at)
+  draw(Stroke.dot(at))
+}
+
+pub fn move(event: PointerEvent) {
+  if @pen is some(id) and id != event.id { return }
+  at = place_of(event)
+  if @pen is not none { draw(Stroke { from: @pointer else at, to: at }) }
+  @pointer = at
+}
+
+pub fn release(event: PointerEvent) {
+  if @pen == event.id { @pen = none }
+}
+
+pub fn leave() {
+  if @pen is none { @pointer = none }
+}
+
+fn draw(stroke: Stroke) {
+  if @tool.brush is some(brush) { @orders.push(:paint(brush, stroke)) }
+}
+
+fn place_of(event: PointerEvent) -> Vec2 {
+  size = vec2(F32(max(event.width, 1)), F32(max(event.height, 1)))
+  Viewport(size.x, size.y).place_at(vec2(F32(event.x), F32(event.y)) / size)
+}

@@ -1,0 +1,66 @@
+// Helpers for tests that open the page. They take places on the rock, and not pixels.
+import shading { Vec2 }
+import test_tabs { BrowserTab, css, open_blank_tab, wait }
+import ./lattice
+
+pub const canvas = css("canvas")
+
+pub data Color { r: Int, g: Int, b: Int }
+
+pub fn Color.brightness(self) -> Int { @r + @g + @b }
+
+pub fn open_page(width: Int = 1100, height: Int = 640) -> BrowserTab {
+  tab = open_blank_tab()
+  tab.add_gpu()
+  tab.resize(width, height)
+  tab.set_gpu_drawing(false)
+  tab.visit("/")
+  wait(50ms)
+  tab
+}
+
+// Drawing is slow in a test, so it's only on for the two frames before a look.
+pub fn redraw(tab: BrowserTab) {
+  tab.set_gpu_drawing(true)
+  wait(34ms)
+}
+
+// Works out by hand where the rock should be: as large as fits, in the middle, and on its side if
+// the canvas is tall.
+fn pixel_at(tab: BrowserTab, at: Vec2) -> (F64, F64) {
+  box = tab.bounding_box(canvas)
+  (long, short) = (max(box.width, box.height), min(box.width, box.height))
+  scale = min(long / 88, short / 55)
+  (along, across) = (long / 2 + (F64(at.x) - 44) * scale, short / 2 + (F64(at.y) - 27.5) * scale)
+  if box.height > box.width { (across, along) } else { (along, across) }
+}
+
+pub fn color_at(tab: BrowserTab, at: Vec2) -> Color {
+  (x, y) = pixel_at(tab, at)
+  color = tab.color_at(canvas, x, y)
+  Color { r: color.r, g: color.g, b: color.b }
+}
+
+// The colors at close steps along a line.
+pub fn colors_along(tab: BrowserTab, from: Vec2, to: Vec2) -> List<Color> {
+  List.filled_by(16, k => color_at(tab, from.mix(to, F32(k) / 15)))
+}
+
+// The color in the middle of a cell, clear of its dark rim.
+pub fn cell_color(tab: BrowserTab, at: Vec2) -> Color {
+  color_at(tab, lattice.center(lattice.cell_at(at) else panic("it's off the boulder")))
+}
+
+pub fn point_at(tab: BrowserTab, at: Vec2) {
+  (x, y) = pixel_at(tab, at)
+  tab.point_at(canvas, x, y)
+}
+
+pub fn drag(tab: BrowserTab, tool: Str, from: Vec2, to: Vec2) {
+  tab.click(tool)
+  point_at(tab, from)
+  tab.pointer_down()
+  point_at(tab, to)
+  tab.pointer_up()
+  tab.hover(css("h1"))
+}

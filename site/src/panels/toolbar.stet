@@ -1,0 +1,28 @@
+// The row of tools under the rock.
+import icons { Icon }
+import ../controls { Tool }
+
+table icon(tool: Tool) -> icons.Drawing {
+  :sun    => icons.sun
+  :vein   => icons.gem
+  :crack  => icons.zap
+  :eraser => icons.eraser
+}
+
+pub view Toolbar() {
+  <footer class="toolbar">
+    <div class="tools" role="group" aria-label="Tools">
+      for tool in Tool.all {
+        <button
+          class="tool-{tool.name}"
+          aria-pressed={controls.tool == tool}
+          on.click={controls.choose(tool)}
+        >
+          <Icon name={icon(tool)}/>
+          {tool.label}
+        </button>
+      }
+    </div>
+    <p class="muted">{controls.tool.tip}</p>
+  </footer>
+}
