@@ -25,6 +25,8 @@ body { margin: 0; background: var(--ground); }
 
 .top { grid-area: top; display: flex; flex-wrap: wrap; align-items: center; gap: 0.5rem 1rem; padding: 0.9rem 1.5rem 0.3rem; }
 .top h1 { margin: 0 auto 0 0; font-size: 1.7rem; font-weight: 500; }
+.buttons { display: flex; align-items: center; gap: 0.15rem; }
+.buttons select { width: auto; margin-right: 0.35rem; }
 .sugar { color: var(--sugar); }
 .minerals { color: var(--minerals); }
 
@@ -43,6 +45,24 @@ body { margin: 0; background: var(--ground); }
 
 .notes { grid-area: side; overflow-y: auto; padding: 1.1rem 1.25rem; border-left: 1px solid var(--line); font-size: 0.875rem; }
 .notes p { margin: 0.5rem 0 0; }
+.notes .question { padding-left: 0.7rem; border-left: 2px solid var(--primary); color: var(--primary-text); }
+
+.notes section { margin-top: 1rem; padding-top: 0.8rem; border-top: 1px solid var(--line); }
+.notes h2 { display: flex; align-items: baseline; justify-content: space-between; margin: 0 0 0.5rem; font-size: 1.1rem; font-weight: 500; }
+.notes h2 small { font: 0.75rem var(--font-sans); color: var(--muted-foreground); }
+.notes dl, .notes dd { display: block; margin: 0; font-variant-numeric: tabular-nums; }
+.notes dt { color: var(--muted-foreground); font-size: inherit; font-weight: normal; }
+
+.bands { display: flex; align-items: end; gap: 2px; height: 3rem; }
+.bands .swatch { flex: 1; border-radius: 2px; transition: height 250ms linear; }
+.scale { display: flex; justify-content: space-between; margin-top: 0.15rem; font-size: 0.75rem; }
+
+.notes .counts { display: flex; justify-content: space-between; margin-bottom: 0.6rem; }
+.counts div { display: flex; flex-direction: column-reverse; font-size: 0.72rem; }
+.counts dd { font-size: 1.15rem; }
+.books div { position: relative; display: grid; grid-template-columns: 1.1fr 1fr 1fr; font-size: 0.8rem; }
+.books dd { text-align: right; }
+.books div:last-child { margin-top: 0.2rem; padding-top: 0.2rem; border-top: 1px dashed var(--line); }
 
 @media (max-width: 52rem) {
   .page {

@@ -2,20 +2,28 @@
 import browser
 import gpu
 import graphics
-import ./controls
+import widgets/tooltips { Tooltips }
+import ./census { Census }
+import ./controls { Order }
+import ./panels/figures { Books, RateKey }
 import ./panels/toolbar { Toolbar }
+import ./panels/top_bar { TopBar }
 import ./picture/cursor { Ring }
 import ./picture/picture
-import ./scenes
 import ./world { World }
 
-const round_ms = 1000.0 / 60.0
+// A hidden tab gets no frames, and a slow one mustn't fall ever further behind.
+const longest_frame_ms = 67.0
+
+// The figures change this often, which is slowly enough to read.
+const report_ms = 250.0
 
 // The first rock has already been growing for this many rounds, so that there's something to see.
 const head_start = 1100
 
 var screen: HTMLCanvasElement? = none
 var has_gpu: Bool? = none
+var census = Census {}
 
 // A browser may take its GPU away, as after a long sleep, and then have none for a while.
 task find_gpu {
@@ -34,28 +42,37 @@ task find_gpu {
 task play {
   run while @screen is some(canvas)
 
-  var world = World(scenes.hillside())
+  var world = World(controls.scene.rock())
   world.play(head_start)
-  var last_frame = await Window.next_frame(), rounds_due = 0.25
+  var last_frame = await Window.next_frame(), rounds_due = 0.25, next_report = 0.0
   loop {
     now = await Window.next_frame()
 
-    // A hidden tab gets no frames, so the gap is limited.
-    rounds_due += min((now - last_frame) / round_ms, 4.0)
+    rounds_due += min(now - last_frame, longest_frame_ms) / 1000.0 * controls.rounds_per_second
     last_frame = now
     rounds = rounds_due.floor()
     rounds_due -= rounds
     if @has_gpu != true { continue }
 
-    for order in controls.take_orders() {
-      match order {
-        :paint(brush, stroke) => world.paint(brush, stroke)
-      }
-    }
+    for order in controls.take_orders() { carry_out(edit world, order) }
 
     world.play(rounds.to_int_clamped(0, 100))
+    if now >= next_report {
+      @census = Census.of(world.rock)
+      next_report = now + report_ms
+    }
+
     graphics.resize_to_display(canvas)
     picture.draw(world, rings(), canvas)
+  }
+}
+
+fn carry_out(edit world: World, order: Order) {
+  match order {
+    :paint(brush, stroke) => world.paint(brush, stroke)
+    :rain => world.start_shower()
+    :play_one_round => world.play(1)
+    :start_over(scene) => world = World(scene.rock())
   }
 }
 
@@ -66,9 +83,7 @@ fn rings() -> List<Ring> {
 
 view Page() {
   <main class="page dark">
-    <header class="top">
-      <h1><span class="sugar">"Sugar"</span> " for " <span class="minerals">"Minerals"</span></h1>
-    </header>
+    <TopBar/>
     <div class="rock">
       <canvas
         role="img"
@@ -91,6 +106,10 @@ view Page() {
         <b class="minerals">"minerals"</b>
         ". Neighbors swap only when both gain, and nobody plans the rivers."
       </p>
+      <p class="question">{controls.scene.question}</p>
+      <RateKey census={@census}/>
+      <Books census={@census}/>
     </aside>
+    <Tooltips/>
   </main>
 }

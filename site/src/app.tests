@@ -1,5 +1,6 @@
 import shading { vec2 }
-import test_tabs { css, open_blank_tab, wait }
+import test_tabs { BrowserTab, css, open_blank_tab, wait }
+import ./scenes { Scene }
 import ./page { Color, cell_color, color_at, colors_along, drag, open_page, point_at, redraw }
 
 with test_tabs
@@ -34,6 +35,101 @@ test "each tool paints where it's dragged, on a wide screen and on a phone" {
   expect colors_along(tab, vec2(30, 7), vec2(34, 7)).any(is_crystal)
   expect colors_along(tab, vec2(32, 45), vec2(34, 45)).any(is_crack)
   expect not colors_along(tab, vec2(47, 17), vec2(49, 17)).any(is_crack)
+}
+
+test "choosing another rock replaces the picture and the question" {
+  set_time_limit(120s)
+  tab = open_page()
+  tab.type("Rock", "Sealed wall")
+  redraw(tab)
+  expect tab.texts(css(".question"))
+    == ["Each side has a glut of one good. Erase a little of the wall. Who gains?"]
+  expect colors_along(tab, vec2(44, 47), vec2(46, 47)).any(is_crack)
+  expect not colors_along(tab, vec2(66.5, 9), vec2(69.5, 9)).any(is_crystal)
+}
+
+test "asking for rain brings a shower, which darkens the rock where it falls" {
+  set_time_limit(120s)
+  tab = open_page()
+  redraw(tab)
+  (left, right) = (vec2(26, 25), vec2(76, 41))
+  (left_before, right_before) = (cell_color(tab, left), cell_color(tab, right))
+  tab.set_gpu_drawing(false)
+  tab.click("Make it rain")
+  wait(3s)
+  redraw(tab)
+  expect cell_color(tab, left).r < left_before.r - 30
+  expect cell_color(tab, right).r > right_before.r - 15
+}
+
+fn round_shown(tab: BrowserTab) -> Int {
+  wait(300ms)
+  words = tab.texts(css("#round"))[0]
+  words.replace("round ", "").replace(",", "").to_int() else panic("it's a number")
+}
+
+// The rounds that are played in a second.
+fn pace(tab: BrowserTab) -> Int {
+  before = round_shown(tab)
+  wait(1700ms)
+  (round_shown(tab) - before) / 2
+}
+
+test "time can be hurried, paused and stepped" {
+  set_time_limit(120s)
+  tab = open_page()
+  expect 52 <= pace(tab) <= 68
+  tab.click("Fast forward")
+  expect 208 <= pace(tab) <= 272
+  tab.click("Pause")
+  expect pace(tab) == 0
+
+  before = round_shown(tab)
+  tab.click("Play one round")
+  expect round_shown(tab) == before + 1
+  tab.click("Start over")
+  expect round_shown(tab) < 100
+}
+
+// Pauses the page, and plays the same rounds here. That gives the world that it should be showing.
+fn pause_and_replay(tab: BrowserTab) -> World {
+  tab.click("Pause")
+  var world = World(Scene.hillside.rock())
+  world.play(round_shown(tab))
+  world
+}
+
+test "the books show what the cells hold, and that trade has made nothing" {
+  set_time_limit(120s)
+  tab = open_page()
+  wait(5s)
+  world = pause_and_replay(tab)
+  (market, counted) = (world.rock.market, Census.of(world.rock))
+  for (good, figures) in [
+    (
+      "sugar",
+      [market.gathered.sugar, market.used.sugar, market.stocks.sum(stock => stock.sugar), 0],
+    ),
+    (
+      "minerals",
+      [
+        market.gathered.minerals,
+        market.used.minerals,
+        market.stocks.sum(stock => stock.minerals),
+        0,
+      ],
+    ),
+  ] {
+    expect tab.texts(css(".books .{good}"))
+      == figures.map(figure => "{figure.with_commas()} {good}")
+  }
+
+  expect tab.texts(css(".books dt")) == ["Gathered", "Eaten or lost", "Held now", "Made by trade"]
+  expect counted.middlemen > 0
+  expect tab.texts(css(".counts dd"))
+    == [counted.living(), counted.middlemen, world.rock.deals.size].map(
+      count => count.with_commas()
+    )
 }
 
 test "a browser with no GPU is told so" {

@@ -1,6 +1,7 @@
 // What the viewer has chosen and done. The page's loop collects it on each frame.
 import shading { Vec2, vec2 }
 import ./rock { Brush }
+import ./scenes { Scene }
 import ./stroke { Stroke }
 import ./viewport { Viewport }
 
@@ -12,9 +13,13 @@ pub table Tool | label: Str | brush: Brush? | tip: Str {
 }
 
 // Something that's to be done to the world.
-pub type Order = paint(Brush, Stroke)
+pub type Order = paint(Brush, Stroke) | rain | play_one_round | start_over(Scene)
 
 pub var tool = Tool.sun
+pub var scene = Scene.hillside
+pub var is_paused = false
+pub var is_fast = false
+pub live rounds_per_second = if @is_paused { 0.0 } else if @is_fast { 240.0 } else { 60.0 }
 
 // The place on the rock that the pointer is over.
 pub var pointer: Vec2? = none
@@ -24,6 +29,22 @@ var pen: Int? = none
 var orders: List<Order> = []
 
 pub fn choose(chosen: Tool) { @tool = chosen }
+
+pub fn start_over(chosen: Scene) {
+  (@scene, @is_paused) = (chosen, false)
+  @orders = [:start_over(chosen)]
+}
+
+pub fn toggle_pause() { @is_paused = not @is_paused }
+
+pub fn toggle_speed() { @is_fast = not @is_fast }
+
+pub fn play_one_round() {
+  @is_paused = true
+  @orders.push(:play_one_round)
+}
+
+pub fn call_for_rain() { @orders.push(:rain) }
 
 pub fn take_orders() -> List<Order> { replace(edit @orders, []) }
 

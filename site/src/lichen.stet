@@ -15,6 +15,9 @@ const full_harvest_of_minerals: F32 = 520
 // A new cell has just this much to live on, until trade reaches it.
 pub const packed_lunch = Stock { sugar: 300, minerals: 300 }
 
+// A packed lunch lasts a cell this long.
+pub const turns_on_lunch = 160
+
 const spore_chance: F32 = 0.02
 const spread_chance: F32 = 0.6
 

@@ -19,11 +19,10 @@ test "a cell harvests sugar from light and minerals from ore, and then eats some
 test "a cell dies without both goods, however much it has of one" {
   var (lichen, market) = one_sprout()
   supply = each(Supply { sunlight: 1 }, Supply { ore: 1 }, Supply {})
-  for _ in 0..150 { lichen.take_turn(edit market, 0, [], supply) }
+  for _ in 0..turns_on_lunch { lichen.take_turn(edit market, 0, [], supply) }
 
   expect lichen.is_alive(0)
-  for _ in 0..20 { lichen.take_turn(edit market, 0, [], supply) }
-
+  lichen.take_turn(edit market, 0, [], supply)
   expect not lichen.is_alive(0) and market.stocks[0] == nothing
 }
 

@@ -1,7 +1,7 @@
 // The boulder, what's painted on it, and the lichen that lives there.
 import shading { Vec2, noise, smoothstep }
 import ./lattice { CellId, Lattice, cell_count }
-import ./lichen { Lichen, Supply, rounds_per_turn }
+import ./lichen { Lichen, Supply, rounds_per_turn, turns_on_lunch }
 import ./market { Deal, Market }
 import ./stroke { Stroke }
 import ./weather { Weather, daylight }
@@ -52,6 +52,11 @@ fn Rock.give_turn(edit self, cell: CellId) {
   if rain > 0.5 { @lichen.dampen(cell) }
   supply = Supply { ..@supplies[cell], sunlight: @supplies[cell].sunlight * daylight(rain) }
   @lichen.take_turn(edit @market, cell, @lattice.ways[cell], supply)
+}
+
+// Whether a cell has no supply of its own, and has outlived its packed lunch anyway.
+pub fn Rock.lives_by_trade(self, cell: CellId) -> Bool {
+  @supplies[cell] == Supply {} and @lichen.patches[cell] is :living(age) and age > turns_on_lunch
 }
 
 pub fn Rock.start_shower(edit self) { @weather.start_shower() }

@@ -32,5 +32,7 @@ pub fn World.paint(edit self, brush: Brush, stroke: Stroke) {
   @traffic.stop_at_cracks(@rock)
 }
 
+pub fn World.start_shower(edit self) { @rock.start_shower() }
+
 // The seconds that have passed on the rock.
 pub fn World.time(self) -> F32 { F32(@rock.round) / 60 }

@@ -28,11 +28,11 @@ pub fn lip_at(wall: Stroke, at: Vec2, shot: Shot) -> Rgba {
 
 pub fn gap_at(wall: Stroke, at: Vec2, shot: Shot) -> Rgba {
   inside = depth(wall, at)
-  depths.mix(fresh_stone * 0.06, smoothstep(0.1, 0, inside)).with_alpha(shot.coverage(inside))
+  depths.mix(fresh_stone * 0.06, smoothstep(0.06, 0, inside)).with_alpha(shot.coverage(inside))
 }
 
 // How far inside the crack a place is. Noise makes it ragged, and wider in some parts.
 fn depth(wall: Stroke, at: Vec2) -> F32 {
   ragged = at + (vec2(noise(at * 2.6), noise(at * 2.6 + 9)) - 0.5) * 0.22
-  0.14 + noise(at * 0.45) * 0.2 - wall.distance_to(ragged)
+  0.17 + noise(at * 0.45) * 0.17 - wall.distance_to(ragged)
 }

@@ -1,0 +1,45 @@
+// A count of the whole rock, for the page to show.
+import ./market { Totals }
+import ./rates { band_at, band_count, level }
+import ./rock { Rock }
+
+// `cells_in_band` counts the living cells at each exchange rate. `middlemen` are those that have no
+// sun and no ore, and have lived longer than a packed lunch could last.
+pub data Census {
+  round: Size = 0,
+  swaps: Size = 0,
+  cells_in_band: List<Int> = List.filled(band_count, 0),
+  middlemen: Int = 0,
+  gathered: Totals = Totals {},
+  used: Totals = Totals {},
+  held: Totals = Totals {},
+}
+
+pub fn Census.of(rock: Rock) -> Census {
+  var census = Census {
+    round: rock.round,
+    swaps: rock.deals.size,
+    gathered: rock.market.gathered,
+    used: rock.market.used,
+    held: rock.market.held(),
+  }
+
+  for cell, stock in rock.market.stocks {
+    if not rock.lichen.is_alive(cell) { continue }
+    census.cells_in_band[band_at(level(stock))] += 1
+    if rock.lives_by_trade(cell) { census.middlemen += 1 }
+  }
+
+  census
+}
+
+pub fn Census.living(self) -> Int { @cells_in_band.sum() }
+
+// What the cells hold that gathering and using don't explain. It's proved to be nothing, and is
+// worked out anyway so that a class can check.
+pub fn Census.unexplained(self) -> Totals {
+  Totals {
+    sugar: @held.sugar - (@gathered.sugar - @used.sugar),
+    minerals: @held.minerals - (@gathered.minerals - @used.minerals),
+  }
+}

@@ -1,0 +1,43 @@
+// The title, the choice of rock, and the controls for time and weather.
+import icons { Icon }
+import ../controls
+import ../scenes { Scene }
+
+pub view TopBar() {
+  <header class="top">
+    <h1><span class="sugar">"Sugar"</span> " for " <span class="minerals">"Minerals"</span></h1>
+    <div class="buttons">
+      <select aria-label="Rock" value={controls.scene} on.change={controls.start_over(value)}>
+        for scene in Scene.all {
+          <option value={scene.name}>{scene.title}</option>
+        }
+      </select>
+      <IconButton
+        label="Start over"
+        icon={icons.rotate_ccw}
+        on.click={controls.start_over(controls.scene)}
+      />
+      <IconButton label="Make it rain" icon={icons.cloud_rain} on.click={controls.call_for_rain()}/>
+      <IconButton
+        label={if controls.is_paused { "Play" } else { "Pause" }}
+        icon={if controls.is_paused { icons.play } else { icons.pause }}
+        on.click={controls.toggle_pause()}
+      />
+      <IconButton
+        label="Play one round"
+        icon={icons.step_forward}
+        on.click={controls.play_one_round()}
+      />
+      <IconButton
+        label="Fast forward"
+        icon={icons.fast_forward}
+        aria-pressed={controls.is_fast}
+        on.click={controls.toggle_speed()}
+      />
+    </div>
+  </header>
+}
+
+view IconButton(label: Str, icon: icons.Drawing, ...button) {
+  <button class="ghost icon" aria-label={label} data-tip={label} ...><Icon name={icon}/></button>
+}
