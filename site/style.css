@@ -57,6 +57,12 @@ body { margin: 0; background: var(--ground); }
 .bands .swatch { flex: 1; border-radius: 2px; transition: height 250ms linear; }
 .scale { display: flex; justify-content: space-between; margin-top: 0.15rem; font-size: 0.75rem; }
 
+.cell p { margin-top: 0.2rem; }
+.cell .swatch { display: inline-block; width: 0.7rem; height: 0.7rem; margin-right: 0.4rem; border-radius: 50%; }
+.cell ul { margin: 0.4rem 0 0; padding: 0; list-style: none; font-variant-numeric: tabular-nums; }
+.cell li { height: 2.6rem; margin: 0; line-height: 1.3; }
+.cell small { color: var(--muted-foreground); }
+
 .notes .counts { display: flex; justify-content: space-between; margin-bottom: 0.6rem; }
 .counts div { display: flex; flex-direction: column-reverse; font-size: 0.72rem; }
 .counts dd { font-size: 1.15rem; }

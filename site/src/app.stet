@@ -5,11 +5,15 @@ import graphics
 import widgets/tooltips { Tooltips }
 import ./census { Census }
 import ./controls { Order }
+import ./lattice
+import ./panels/cell_card { CellCard }
 import ./panels/figures { Books, RateKey }
 import ./panels/toolbar { Toolbar }
 import ./panels/top_bar { TopBar }
 import ./picture/cursor { Ring }
-import ./picture/picture
+import ./picture/picture { Overlay }
+import ./portrait { Portrait }
+import ./rock { Rock }
 import ./world { World }
 
 // A hidden tab gets no frames, and a slow one mustn't fall ever further behind.
@@ -24,6 +28,7 @@ const head_start = 1100
 var screen: HTMLCanvasElement? = none
 var has_gpu: Bool? = none
 var census = Census {}
+var watched_cell: Portrait? = none
 
 // A browser may take its GPU away, as after a long sleep, and then have none for a while.
 task find_gpu {
@@ -58,12 +63,12 @@ task play {
 
     world.play(rounds.to_int_clamped(0, 100))
     if now >= next_report {
-      @census = Census.of(world.rock)
+      report_on(world.rock)
       next_report = now + report_ms
     }
 
     graphics.resize_to_display(canvas)
-    picture.draw(world, rings(), canvas)
+    picture.draw(world, overlay(), canvas)
   }
 }
 
@@ -76,9 +81,16 @@ fn carry_out(edit world: World, order: Order) {
   }
 }
 
-fn rings() -> List<Ring> {
-  (some(at), some(brush)) = (controls.pointer, controls.tool.brush) else return []
-  [Ring { at, radius: brush.reach * 0.85 }]
+fn report_on(rock: Rock) {
+  @census = Census.of(rock)
+  watched = if controls.tool == :lens { lattice.cell_at(controls.glass.at) } else { none }
+  @watched_cell = watched.map(cell => Portrait.of(rock, cell))
+}
+
+fn overlay() -> Overlay {
+  if controls.tool == :lens { return :lens(controls.glass) }
+  (some(at), some(brush)) = (controls.pointer, controls.tool.brush) else return :nothing
+  :brush(Ring { at, radius: brush.reach * 0.85 })
 }
 
 view Page() {
@@ -108,6 +120,7 @@ view Page() {
       </p>
       <p class="question">{controls.scene.question}</p>
       <RateKey census={@census}/>
+      <CellCard portrait={@watched_cell}/>
       <Books census={@census}/>
     </aside>
     <Tooltips/>

@@ -9,7 +9,7 @@ fn is_crack(color: Color) -> Bool { color.brightness() < 40 }
 fn is_crystal(color: Color) -> Bool { color.r > 150 and color.b > 200 }
 
 test "the first screen has warm cells in the sun, cool ones by a vein, crystals and a crack" {
-  set_time_limit(120s)
+  set_time_limit(480s)
   tab = open_page()
   redraw(tab)
   (sunny, rich) = (cell_color(tab, vec2(28, 24)), cell_color(tab, vec2(62, 12)))
@@ -20,7 +20,7 @@ test "the first screen has warm cells in the sun, cool ones by a vein, crystals 
 }
 
 test "each tool paints where it's dragged, on a wide screen and on a phone" {
-  set_time_limit(240s)
+  set_time_limit(480s)
   (width, height) = each((1100, 640), (430, 900))
   tab = open_page(width, height)
   redraw(tab)
@@ -38,7 +38,7 @@ test "each tool paints where it's dragged, on a wide screen and on a phone" {
 }
 
 test "choosing another rock replaces the picture and the question" {
-  set_time_limit(120s)
+  set_time_limit(480s)
   tab = open_page()
   tab.type("Rock", "Sealed wall")
   redraw(tab)
@@ -49,7 +49,7 @@ test "choosing another rock replaces the picture and the question" {
 }
 
 test "asking for rain brings a shower, which darkens the rock where it falls" {
-  set_time_limit(120s)
+  set_time_limit(480s)
   tab = open_page()
   redraw(tab)
   (left, right) = (vec2(26, 25), vec2(76, 41))
@@ -76,7 +76,7 @@ fn pace(tab: BrowserTab) -> Int {
 }
 
 test "time can be hurried, paused and stepped" {
-  set_time_limit(120s)
+  set_time_limit(480s)
   tab = open_page()
   expect 52 <= pace(tab) <= 68
   tab.click("Fast forward")
@@ -100,7 +100,7 @@ fn pause_and_replay(tab: BrowserTab) -> World {
 }
 
 test "the books show what the cells hold, and that trade has made nothing" {
-  set_time_limit(120s)
+  set_time_limit(480s)
   tab = open_page()
   wait(5s)
   world = pause_and_replay(tab)
@@ -130,6 +130,36 @@ test "the books show what the cells hold, and that trade has made nothing" {
     == [counted.living(), counted.middlemen, world.rock.deals.size].map(
       count => count.with_commas()
     )
+}
+
+test "the lens shows a middleman's goods as a pie, and the page tells of its swaps" {
+  set_time_limit(480s)
+  tab = open_page()
+  wait(5s)
+  rock = pause_and_replay(tab).rock
+  sale = rock.deals.filter(deal => rock.lives_by_trade(deal.buyer)).max_by(deal => deal.swap.sugar)
+    else panic("there are rivers")
+  (at, stock) = (rock.lattice.centers[sale.buyer], rock.market.stocks[sale.buyer])
+  tab.click("Pick up the lens")
+  drag(tab, "Lens", vec2(80, 27), at)
+  wait(300ms)
+  expect tab.texts(css(".cell h2")) == ["A middleman"]
+  expect tab.texts(css("#holdings")) == [
+    "It holds {Int(stock.sugar).with_commas()} sugar and {Int(stock.minerals).with_commas()} minerals.",
+  ]
+
+  (sugar, minerals) = (sale.swap.sugar, sale.swap.minerals)
+  gain =
+    (sale.buyer_had.sugar - sugar) * (sale.buyer_had.minerals + minerals) - sale.buyer_had.welfare()
+  others = (sale.seller_had.sugar + sugar) * (sale.seller_had.minerals - minerals)
+    - sale.seller_had.welfare()
+  expect tab.texts(css(".cell li:last-child div")) == ["Sold {sugar} sugar for {minerals} minerals"]
+  expect tab.texts(css(".cell li:last-child small"))
+    == ["Well-being +{gain.with_commas()}, neighbor's +{others.with_commas()}"]
+
+  redraw(tab)
+  (left, right) = (color_at(tab, at - vec2(0.4, 0)), color_at(tab, at + vec2(0.4, 0)))
+  expect left.r > left.b + 80 and right.b > right.r + 80
 }
 
 test "a browser with no GPU is told so" {

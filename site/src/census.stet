@@ -3,8 +3,8 @@ import ./market { Totals }
 import ./rates { band_at, band_count, level }
 import ./rock { Rock }
 
-// `cells_in_band` counts the living cells at each exchange rate. `middlemen` are those that have no
-// sun and no ore, and have lived longer than a packed lunch could last.
+// `cells_in_band` counts the living cells at each exchange rate. `middlemen` are those that live by
+// trade alone.
 pub data Census {
   round: Size = 0,
   swaps: Size = 0,

@@ -20,9 +20,9 @@ test "the census agrees with a count by hand" {
   expect census.cells_in_band[6] == even > 50
 }
 
-test "nobody lives by trade alone until a packed lunch would have run out" {
-  var rock = Scene.hillside.rock()
+test "nobody lives by trade alone while a wall keeps the two goods apart" {
+  var rock = Scene.sealed_wall.rock()
   for _ in 0..1200 { rock.play_round() }
 
-  expect Census.of(rock).middlemen == 0
+  expect Census.of(rock).living() > 1000 and Census.of(rock).middlemen == 0
 }

@@ -1,5 +1,6 @@
 // What the viewer has chosen and done. The page's loop collects it on each frame.
 import shading { Vec2, vec2 }
+import ./lens { Lens }
 import ./rock { Brush }
 import ./scenes { Scene }
 import ./stroke { Stroke }
@@ -10,12 +11,14 @@ pub table Tool | label: Str | brush: Brush? | tip: Str {
   vein         | "Vein"     | :vein         | "Drag to paint a vein, where the fungus gathers minerals."
   crack        | "Crack"    | :crack        | "Drag to crack the rock. Nothing is traded across a crack."
   eraser       | "Erase"    | :eraser       | "Drag to wipe away sunlight and veins, and to mend cracks."
+  lens         | "Lens"     | none          | "Tap or drag to look at one cell. Each pie shows a cell's sugar and minerals."
 }
 
 // Something that's to be done to the world.
 pub type Order = paint(Brush, Stroke) | rain | play_one_round | start_over(Scene)
 
 pub var tool = Tool.sun
+pub var glass = Lens { at: vec2(40, 35) }
 pub var scene = Scene.hillside
 pub var is_paused = false
 pub var is_fast = false
@@ -52,6 +55,7 @@ pub fn press(event: PointerEvent) {
   if event.button != 0 or @pen is not none { return }
   at = place_of(event)
   (@pen, @pointer) = (event.id, at)
+  if @tool == :lens { @glass.center_on(at) }
   draw(Stroke.dot(at))
 }
 
@@ -71,6 +75,7 @@ pub fn leave() {
 }
 
 fn draw(stroke: Stroke) {
+  if @tool == :lens { @glass.slide(stroke.to - stroke.from) }
   if @tool.brush is some(brush) { @orders.push(:paint(brush, stroke)) }
 }
 

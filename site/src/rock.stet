@@ -1,7 +1,7 @@
 // The boulder, what's painted on it, and the lichen that lives there.
 import shading { Vec2, noise, smoothstep }
 import ./lattice { CellId, Lattice, cell_count }
-import ./lichen { Lichen, Supply, rounds_per_turn, turns_on_lunch }
+import ./lichen { Lichen, Supply, packed_lunch, rounds_per_turn, turns_on_lunch }
 import ./market { Deal, Market }
 import ./stroke { Stroke }
 import ./weather { Weather, daylight }
@@ -54,9 +54,13 @@ fn Rock.give_turn(edit self, cell: CellId) {
   @lichen.take_turn(edit @market, cell, @lattice.ways[cell], supply)
 }
 
-// Whether a cell has no supply of its own, and has outlived its packed lunch anyway.
+// Whether a cell with no supply has done what only passing goods along can explain. It has either
+// outlived its packed lunch, or has more of both goods than that gave it.
 pub fn Rock.lives_by_trade(self, cell: CellId) -> Bool {
-  @supplies[cell] == Supply {} and @lichen.patches[cell] is :living(age) and age > turns_on_lunch
+  :living(age) = @lichen.patches[cell] else return false
+  stock = @market.stocks[cell]
+  has_thrived = stock.sugar > packed_lunch.sugar and stock.minerals > packed_lunch.minerals
+  @supplies[cell] == Supply {} and (age > turns_on_lunch or has_thrived)
 }
 
 pub fn Rock.start_shower(edit self) { @weather.start_shower() }

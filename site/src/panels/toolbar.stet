@@ -7,6 +7,7 @@ table icon(tool: Tool) -> icons.Drawing {
   :vein   => icons.gem
   :crack  => icons.zap
   :eraser => icons.eraser
+  :lens   => icons.search
 }
 
 pub view Toolbar() {

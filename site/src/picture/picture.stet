@@ -1,27 +1,24 @@
-// Draws the world, from the stone upward.
+// Makes a frame: the world, the viewer's brush or lens over it, and a glow around what's bright.
 import browser
 import gpu
 import graphics { Frame, RenderPass, Texture }
-import shading { Camera2d, Rgb, Vec2, black, direction, exp, smoothstep, tanh }
-import ../lichen { Supply }
+import shading { Camera2d, Rgb, Vec2, black, direction, smoothstep, tanh }
+import ../lattice
+import ../lens { Lens }
 import ../viewport { Viewport }
 import ../world { World }
-import ./cracks
-import ./crystals
+import ./close_up
 import ./cursor { Ring }
-import ./light { Shot, sun_haze, supply_at }
-import ./rain
-import ./rivers
-import ./stone
+import ./layers { draw_world }
+import ./light { Shot }
 
-pub fn draw(world: World, rings: [Ring], canvas: HTMLCanvasElement) {
+// What the viewer is holding over the rock.
+pub type Overlay = nothing | brush(Ring) | lens(Lens)
+
+pub fn draw(world: World, overlay: Overlay, canvas: HTMLCanvasElement) {
   var frame = Frame(canvas)
   viewport = Viewport(F32(frame.width), F32(frame.height))
-  (width, height) = (max(frame.width, frame.height), min(frame.width, frame.height))
-  scene = frame.render_to_texture(width, height, black.opaque(), (edit pass) => {
-    draw_scene(edit pass, world, rings, viewport.camera, viewport.height)
-  })
-
+  scene = render_scene(edit frame, world, overlay, viewport.camera)
   glow = frame.render_to_texture(320, 200, black.opaque(), (edit pass) => {
     pass.fill(pixel => glow_at(scene, pixel.uv, viewport.camera))
   })
@@ -32,6 +29,66 @@ pub fn draw(world: World, rings: [Ring], canvas: HTMLCanvasElement) {
     // The curve lets the brightest colors fade gently to white.
     (scene.sample(uv) + glow.sample(uv)).rgb().map(tanh)
   }))
+}
+
+// The scene always lies on its long side, and is turned for a tall canvas afterward.
+fn render_scene(edit frame: Frame, world: World, overlay: Overlay, camera: Camera2d) -> Texture {
+  (width, height) = (max(frame.width, frame.height), min(frame.width, frame.height))
+  shot = Shot {
+    time: world.time(),
+    shower: world.rock.weather.shower(),
+    pixel_size: camera.size.y / F32(height),
+  }
+
+  magnified = if overlay is :lens(glass) {
+    some(render_close_up(edit frame, world, glass, shot))
+  } else {
+    none
+  }
+
+  frame.render_to_texture(width, height, black.opaque(), (edit pass) => {
+    pass.camera = camera
+    draw_world(edit pass, world, shot)
+    if overlay is :brush(ring) { draw_ring(edit pass, ring, shot) }
+    if overlay is :lens(glass) and magnified is some(view) {
+      draw_lens(edit pass, glass, view, shot)
+    }
+  })
+}
+
+// The world is drawn again for the lens, so that it stays sharp.
+fn render_close_up(edit frame: Frame, world: World, glass: Lens, wide_shot: Shot) -> Texture {
+  side = (2 * lens.radius / wide_shot.pixel_size).to_int_clamped(1, 2048)
+  shot = Shot { ..wide_shot, pixel_size: wide_shot.pixel_size / lens.zoom }
+  frame.render_to_texture(side, side, black.opaque(), (edit pass) => {
+    pass.camera = glass.camera()
+    draw_world(edit pass, world, shot)
+    pass.draw_quads(
+      gpu.Buffer.of(close_up.pies(world.rock, glass)),
+      :premultiplied,
+      pie => pie.quad(),
+      (pixel, pie) => pie.color_at(pixel.position_2d(), shot),
+    )
+    if lattice.cell_at(glass.at) is some(cell) {
+      draw_ring(edit pass, Ring { at: lattice.center(cell), radius: 0.56 }, shot)
+    }
+  })
+}
+
+fn draw_ring(edit pass: RenderPass, ring: Ring, shot: Shot) {
+  pass.draw_quads(
+    gpu.Buffer.of([ring]),
+    :premultiplied,
+    item => item.quad(),
+    (pixel, item) => item.color_at(pixel.position_2d(), shot),
+  )
+}
+
+fn draw_lens(edit pass: RenderPass, glass: Lens, view: Texture, shot: Shot) {
+  pass.draw_quads(gpu.Buffer.of([glass]), :premultiplied, close_up.lens_quad, (pixel, item) => {
+    at = pixel.position_2d()
+    close_up.framed(item, view.sample(close_up.magnified_uv(item, at)).rgb(), at, shot)
+  })
 }
 
 const glow_samples = 32
@@ -49,100 +106,4 @@ fn glow_at(scene: Texture, uv: Vec2, camera: Camera2d) -> Rgb {
   }
 
   sum * 0.3 / glow_samples
-}
-
-fn draw_scene(
-  edit pass: RenderPass,
-  world: World,
-  rings: [Ring],
-  camera: Camera2d,
-  height_in_pixels: F32,
-) {
-  shot = Shot {
-    time: world.time(),
-    shower: world.rock.weather.shower(),
-    pixel_size: camera.size.y / height_in_pixels,
-  }
-
-  supplies = gpu.Buffer.of(world.rock.supplies)
-  pass.camera = camera
-  pass.fill(pixel => {
-    at = pixel.position_2d()
-    stone.color_at(at, supply_at(supplies, at), shot)
-  })
-
-  draw_lichen(edit pass, world, supplies, shot)
-  pass.fill_with_alpha(:add, pixel => {
-    at = pixel.position_2d()
-    sun_haze(at, supply_at(supplies, at).sunlight, shot).opaque()
-  })
-
-  draw_rivers(edit pass, world, shot)
-  draw_crystals(edit pass, world, shot)
-  draw_cracks(edit pass, world, shot)
-  if world.rock.weather.is_raining() { draw_rain(edit pass, shot) }
-  pass.draw_quads(
-    gpu.Buffer.of(rings),
-    :premultiplied,
-    ring => ring.quad(),
-    (pixel, ring) => ring.color_at(pixel.position_2d(), shot),
-  )
-}
-
-fn draw_lichen(edit pass: RenderPass, world: World, supplies: gpu.Buffer<Supply>, shot: Shot) {
-  pass.draw_quads(
-    gpu.Buffer.of(world.cushions.filter(cushion => cushion.is_visible())),
-    :premultiplied,
-    cushion => cushion.quad(),
-    (pixel, cushion) => cushion.color_at(
-      pixel.position_2d(),
-      supplies.items()[cushion.cell].sunlight,
-      shot,
-    ),
-  )
-}
-
-fn draw_rivers(edit pass: RenderPass, world: World, shot: Shot) {
-  // Keeping the brighter color hides the joints where threads overlap.
-  pass.draw_quads(
-    gpu.Buffer.of(rivers.threads(world.rock, world.traffic, world.cushions)),
-    :max,
-    thread => thread.quad(),
-    (pixel, thread) => thread.color_at(pixel.position_2d(), shot),
-  )
-  pass.draw_quads(
-    gpu.Buffer.of(rivers.sparks(world.parcels, world.traffic)),
-    :premultiplied,
-    spark => spark.quad(),
-    (pixel, spark) => spark.color_at(pixel.position_2d(), shot),
-  )
-}
-
-fn draw_crystals(edit pass: RenderPass, world: World, shot: Shot) {
-  pass.draw_quads(
-    gpu.Buffer.of(crystals.on_veins(world.rock)),
-    :premultiplied,
-    crystal => crystal.quad(),
-    (pixel, crystal) => crystal.color_at(pixel.position_2d(), shot),
-  )
-}
-
-fn draw_rain(edit pass: RenderPass, shot: Shot) {
-  pass.fill_with_alpha(:premultiplied, pixel => rain.color_at(pixel.position_2d(), shot))
-}
-
-fn draw_cracks(edit pass: RenderPass, world: World, shot: Shot) {
-  walls = gpu.Buffer.of(cracks.walls(world.rock.market))
-  pass.draw_quads(
-    walls,
-    :alpha,
-    cracks.quad,
-    (pixel, wall) => cracks.lip_at(wall, pixel.position_2d(), shot),
-  )
-  pass.draw_quads(
-    walls,
-    :alpha,
-    cracks.quad,
-    (pixel, wall) => cracks.gap_at(wall, pixel.position_2d(), shot),
-  )
 }

@@ -1,0 +1,78 @@
+// What the page says about the one cell that's under the lens.
+import ./barter { Stock, Swap }
+import ./lattice { CellId }
+import ./lichen { Supply }
+import ./market { Deal }
+import ./rock { Rock }
+
+pub table Living | title: Str          | story: Str {
+  bare           | "Bare rock"         | "Nothing lives here at the moment."
+  sunlit         | "A cell in the sun" | "Its alga makes sugar."
+  on_vein        | "A cell on a vein"  | "Its fungus gathers minerals."
+  blessed        | "A lucky cell"      | "It has both sunlight and a vein."
+  newcomer       | "A newcomer"        | "It's still living on its packed lunch."
+  middleman      | "A middleman"       | "It lives by passing goods along."
+}
+
+// A swap from the cell's side, with how much it raised each party's welfare.
+pub data Bargain { swap: Swap, gain: Int, neighbors_gain: Int }
+
+// The two bargains are the largest of the latest round in each direction.
+pub data Portrait {
+  living: Living,
+  stock: Stock,
+  bought_sugar: Bargain? = none,
+  sold_sugar: Bargain? = none,
+}
+
+pub fn Portrait.of(rock: Rock, cell: CellId) -> Portrait {
+  // A deal's buyer is the one who buys minerals, and so sells sugar.
+  sale = rock.deals.filter(deal => deal.buyer == cell).max_by(deal => deal.swap.sugar)
+  purchase = rock.deals.filter(deal => deal.seller == cell).max_by(deal => deal.swap.sugar)
+  Portrait {
+    living: living_of(rock, cell),
+    stock: rock.market.stocks[cell],
+    bought_sugar: purchase.map(deal => Bargain {
+      swap: deal.swap,
+      gain: sellers_gain(deal),
+      neighbors_gain: buyers_gain(deal),
+    }),
+    sold_sugar: sale.map(deal => Bargain {
+      swap: deal.swap,
+      gain: buyers_gain(deal),
+      neighbors_gain: sellers_gain(deal),
+    }),
+  }
+}
+
+fn buyers_gain(deal: Deal) -> Int { deal.buyer_has().welfare() - deal.buyer_had.welfare() }
+
+fn sellers_gain(deal: Deal) -> Int { deal.seller_has().welfare() - deal.seller_had.welfare() }
+
+fn living_of(rock: Rock, cell: CellId) -> Living {
+  if not rock.lichen.is_alive(cell) { return :bare }
+  Supply { sunlight, ore } = rock.supplies[cell]
+  match (sunlight > 0, ore > 0) {
+    (true, true) => :blessed
+    (true, false) => :sunlit
+    (false, true) => :on_vein
+    (false, false) => if rock.lives_by_trade(cell) { :middleman } else { :newcomer }
+  }
+}
+
+// The cell's own exchange rate, in words.
+pub fn valuation(stock: Stock) -> Text {
+  if stock.welfare() == 0 { return "It has run out, and starves unless it trades now." }
+  (sugar, minerals) = (F64(stock.sugar), F64(stock.minerals))
+  if sugar >= minerals {
+    "To it, 1 mineral is worth {(sugar / minerals).to_fixed(1)} sugar."
+  } else {
+    "To it, 1 sugar is worth {(minerals / sugar).to_fixed(1)} minerals."
+  }
+}
+
+expect valuation(Stock { sugar: 500, minerals: 200 }) == "To it, 1 mineral is worth 2.5 sugar."
+expect valuation(Stock { sugar: 10, minerals: 120 }) == "To it, 1 sugar is worth 12.0 minerals."
+
+expect valuation(Stock { sugar: 9, minerals: 0 })
+  == "It has run out, and starves unless it trades now."
