@@ -75,6 +75,7 @@ task play {
 fn carry_out(edit world: World, order: Order) {
   match order {
     :paint(brush, stroke) => world.paint(brush, stroke)
+    :add_snail(at) => world.add_snail(at)
     :rain => world.start_shower()
     :play_one_round => world.play(1)
     :start_over(scene) => world = World(scene.rock())

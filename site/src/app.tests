@@ -48,6 +48,17 @@ test "choosing another rock replaces the picture and the question" {
   expect not colors_along(tab, vec2(66.5, 9), vec2(69.5, 9)).any(is_crystal)
 }
 
+test "a snail appears where it's set down" {
+  set_time_limit(480s)
+  tab = open_page()
+  at = vec2(58, 20)
+  drag(tab, "Snail", at, at)
+  redraw(tab)
+  expect colors_along(tab, at - 1, at + 1).count(color => color.r > 140 and color.r > color.b + 30)
+    >= 3
+  expect colors_along(tab, at + vec2(4, 4), at + vec2(6, 6)).all(color => color.r < 140)
+}
+
 test "asking for rain brings a shower, which darkens the rock where it falls" {
   set_time_limit(480s)
   tab = open_page()

@@ -10,12 +10,13 @@ pub table Tool | label: Str | brush: Brush? | tip: Str {
   sun          | "Sunlight" | :sun          | "Drag to paint sunlight, where algae make sugar."
   vein         | "Vein"     | :vein         | "Drag to paint a vein, where the fungus gathers minerals."
   crack        | "Crack"    | :crack        | "Drag to crack the rock. Nothing is traded across a crack."
-  eraser       | "Erase"    | :eraser       | "Drag to wipe away sunlight and veins, and to mend cracks."
+  snail        | "Snail"    | none          | "Tap to set down a snail, which eats whatever is in its way."
+  eraser       | "Erase"    | :eraser       | "Drag to wipe away sunlight, veins and snails, and to mend cracks."
   lens         | "Lens"     | none          | "Tap or drag to look at one cell. Each pie shows a cell's sugar and minerals."
 }
 
 // Something that's to be done to the world.
-pub type Order = paint(Brush, Stroke) | rain | play_one_round | start_over(Scene)
+pub type Order = paint(Brush, Stroke) | add_snail(Vec2) | rain | play_one_round | start_over(Scene)
 
 pub var tool = Tool.sun
 pub var glass = Lens { at: vec2(40, 35) }
@@ -56,6 +57,7 @@ pub fn press(event: PointerEvent) {
   at = place_of(event)
   (@pen, @pointer) = (event.id, at)
   if @tool == :lens { @glass.center_on(at) }
+  if @tool == :snail { @orders.push(:add_snail(at)) }
   draw(Stroke.dot(at))
 }
 

@@ -1,5 +1,6 @@
 // The boulder, what's painted on it, and the lichen that lives there.
 import shading { Vec2, noise, smoothstep }
+import ./grazers { Grazers }
 import ./lattice { CellId, Lattice, cell_count }
 import ./lichen { Lichen, Supply, packed_lunch, rounds_per_turn, turns_on_lunch }
 import ./market { Deal, Market }
@@ -20,6 +21,7 @@ pub type Rock {
   pub readonly supplies: List<Supply>,
   pub readonly market: Market,
   pub readonly lichen: Lichen,
+  pub readonly grazers: Grazers = Grazers(),
   pub readonly weather: Weather = Weather {},
   pub readonly deals: List<Deal> = [],
   pub readonly round: Size = 0,
@@ -43,6 +45,7 @@ pub fn Rock.play_round(edit self) {
     if not @lattice.ways[cell].is_empty() { @give_turn(cell) }
   }
 
+  @grazers.play_round(edit @lichen, edit @market, @lattice, @round)
   @weather.play_round()
   @round += 1
 }
@@ -65,6 +68,8 @@ pub fn Rock.lives_by_trade(self, cell: CellId) -> Bool {
 
 pub fn Rock.start_shower(edit self) { @weather.start_shower() }
 
+pub fn Rock.add_snail(edit self, at: Vec2) { @grazers.add(at, @round + 2 * @grazers.snails.size) }
+
 pub fn Rock.paint(edit self, brush: Brush, stroke: Stroke) {
   match brush {
     :sun | :vein => @paint_supplies(brush, stroke)
@@ -72,6 +77,7 @@ pub fn Rock.paint(edit self, brush: Brush, stroke: Stroke) {
     :eraser => {
       @paint_supplies(brush, stroke)
       @mend(stroke)
+      @grazers.remove_near(stroke, brush.reach)
     }
   }
 }

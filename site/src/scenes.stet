@@ -38,6 +38,7 @@ fn hillside(edit rock: Rock) {
   draw(edit rock, :crack, [(46, 12), (48, 17), (46, 22), (48, 26)])
   draw(edit rock, :crack, [(66, 56), (65, 48), (67, 43), (65, 38)])
   draw(edit rock, :crack, [(-1, 33), (8, 35), (16, 36)])
+  rock.add_snail(vec2(44, 30))
 }
 
 fn shores(edit rock: Rock) {

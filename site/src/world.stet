@@ -1,4 +1,5 @@
 // The rock, and all that's kept in order to show it.
+import shading { Vec2 }
 import ./parcels { Parcels }
 import ./picture/crust { Cushion }
 import ./rock { Brush, Rock }
@@ -33,6 +34,8 @@ pub fn World.paint(edit self, brush: Brush, stroke: Stroke) {
 }
 
 pub fn World.start_shower(edit self) { @rock.start_shower() }
+
+pub fn World.add_snail(edit self, at: Vec2) { @rock.add_snail(at) }
 
 // The seconds that have passed on the rock.
 pub fn World.time(self) -> F32 { F32(@rock.round) / 60 }

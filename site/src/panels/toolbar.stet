@@ -6,6 +6,7 @@ table icon(tool: Tool) -> icons.Drawing {
   :sun    => icons.sun
   :vein   => icons.gem
   :crack  => icons.zap
+  :snail  => icons.snail
   :eraser => icons.eraser
   :lens   => icons.search
 }

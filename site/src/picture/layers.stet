@@ -8,6 +8,7 @@ import ./crystals
 import ./light { Shot, sun_haze, supply_at }
 import ./rain
 import ./rivers
+import ./snails
 import ./stone
 
 pub fn draw_world(edit pass: RenderPass, world: World, shot: Shot) {
@@ -26,6 +27,7 @@ pub fn draw_world(edit pass: RenderPass, world: World, shot: Shot) {
   draw_rivers(edit pass, world, shot)
   draw_crystals(edit pass, world, shot)
   draw_cracks(edit pass, world, shot)
+  draw_snails(edit pass, world, shot)
   if world.rock.weather.is_raining() { draw_rain(edit pass, shot) }
 }
 
@@ -64,6 +66,15 @@ fn draw_crystals(edit pass: RenderPass, world: World, shot: Shot) {
     :premultiplied,
     crystal => crystal.quad(),
     (pixel, crystal) => crystal.color_at(pixel.position_2d(), shot),
+  )
+}
+
+fn draw_snails(edit pass: RenderPass, world: World, shot: Shot) {
+  pass.draw_quads(
+    gpu.Buffer.of(world.rock.grazers.snails),
+    :premultiplied,
+    snails.quad,
+    (pixel, snail) => snails.color_at(snail, pixel.position_2d(), shot),
   )
 }
 
