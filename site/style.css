@@ -31,7 +31,7 @@ body { margin: 0; background: var(--ground); }
 .minerals { color: var(--minerals); }
 
 .rock { grid-area: rock; position: relative; }
-.rock canvas { position: absolute; inset: 0; width: 100%; height: 100%; touch-action: none; cursor: crosshair; }
+.rock canvas { position: absolute; inset: 0; width: 100%; height: 100%; touch-action: none; cursor: crosshair; outline-offset: -2px; }
 .rock .alert { position: absolute; inset: 40% 15% auto; }
 
 .toolbar { grid-area: tools; padding: 0.3rem 1rem 0.7rem; text-align: center; }
@@ -69,6 +69,12 @@ body { margin: 0; background: var(--ground); }
 .books div { position: relative; display: grid; grid-template-columns: 1.1fr 1fr 1fr; font-size: 0.8rem; }
 .books dd { text-align: right; }
 .books div:last-child { margin-top: 0.2rem; padding-top: 0.2rem; border-top: 1px dashed var(--line); }
+
+.help { width: min(40rem, 92vw); font-size: 0.92rem; }
+.help h2 { font-size: 1.5rem; font-weight: 500; outline: none; }
+.help h3 { margin: 1rem 0 0.2rem; font-weight: 500; }
+.help p { margin: 0.3rem 0; }
+.help .shortcuts { display: block; columns: 13rem; margin-top: 0.6rem; }
 
 @media (max-width: 52rem) {
   .page {

@@ -1,7 +1,11 @@
 import shading { vec2 }
 import test_tabs { BrowserTab, css, open_blank_tab, wait }
+import ./census { Census }
 import ./scenes { Scene }
-import ./page { Color, cell_color, color_at, colors_along, drag, open_page, point_at, redraw }
+import ./world { World }
+import ./page {
+  Color, canvas, cell_color, color_at, colors_along, drag, open_page, point_at, redraw,
+}
 
 with test_tabs
 
@@ -171,6 +175,30 @@ test "the lens shows a middleman's goods as a pie, and the page tells of its swa
   redraw(tab)
   (left, right) = (color_at(tab, at - vec2(0.4, 0)), color_at(tab, at + vec2(0.4, 0)))
   expect left.r > left.b + 80 and right.b > right.r + 80
+}
+
+test "a crack can be drawn with the keyboard alone" {
+  set_time_limit(480s)
+  tab = open_page()
+  tab.press("3")
+  expect tab.texts(css(".tools [aria-pressed=true]")) == ["Crack"]
+  for _ in 0..10 { tab.press_in(canvas, "right") }
+
+  for _ in 0..4 { tab.press_in(canvas, "shift+down") }
+
+  tab.press_in(canvas, "down")
+  redraw(tab)
+  expect colors_along(tab, vec2(53, 29.5), vec2(55, 29.5)).any(is_crack)
+  expect not colors_along(tab, vec2(50, 26.5), vec2(50, 28.5)).any(is_crack)
+}
+
+test "the help explains the bargain, and closes again" {
+  tab = open_blank_tab()
+  tab.visit("/")
+  tab.click("How it works")
+  expect tab.has_text(css("dialog"), "each has 50 of both and scores 2,500")
+  tab.click("Back to the rock")
+  expect tab.count(css("dialog")) == 0
 }
 
 test "a browser with no GPU is told so" {

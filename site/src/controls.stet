@@ -1,5 +1,6 @@
 // What the viewer has chosen and done. The page's loop collects it on each frame.
 import shading { Vec2, vec2 }
+import ./lattice { CellId, cell_at, extent }
 import ./lens { Lens }
 import ./rock { Brush }
 import ./scenes { Scene }
@@ -23,7 +24,9 @@ pub var glass = Lens { at: vec2(40, 35) }
 pub var scene = Scene.hillside
 pub var is_paused = false
 pub var is_fast = false
+pub var is_reading_help = false
 pub live rounds_per_second = if @is_paused { 0.0 } else if @is_fast { 240.0 } else { 60.0 }
+pub live cell_under_lens: CellId? = if @tool == :lens { cell_at(@glass.at) } else { none }
 
 // The place on the rock that the pointer is over.
 pub var pointer: Vec2? = none
@@ -50,15 +53,14 @@ pub fn play_one_round() {
 
 pub fn call_for_rain() { @orders.push(:rain) }
 
+pub fn show_help(is_shown: Bool) { @is_reading_help = is_shown }
+
 pub fn take_orders() -> List<Order> { replace(edit @orders, []) }
 
 pub fn press(event: PointerEvent) {
   if event.button != 0 or @pen is not none { return }
-  at = place_of(event)
-  (@pen, @pointer) = (event.id, at)
-  if @tool == :lens { @glass.center_on(at) }
-  if @tool == :snail { @orders.push(:add_snail(at)) }
-  draw(Stroke.dot(at))
+  @pen = event.id
+  tap(place_of(event))
 }
 
 pub fn move(event: PointerEvent) {
@@ -74,6 +76,34 @@ pub fn release(event: PointerEvent) {
 
 pub fn leave() {
   if @pen is none { @pointer = none }
+}
+
+// The arrow keys move the pointer, and draw if Shift is held. Enter taps.
+pub fn steer(event: KeyEvent, viewport: Viewport) {
+  from = if @tool == :lens { @glass.at } else { @pointer else extent / 2 }
+  if event.key == "Enter" { return tap(from) }
+  step = arrow_step(event.key) else return
+  event.prevent_default()
+  to = (from + viewport.upright(step)).max(Vec2.zero()).min(extent)
+  if event.shift or @tool == :lens { draw(Stroke { from, to }) }
+  @pointer = to
+}
+
+table arrow_step(key_name: Str) -> Vec2? {
+  "ArrowLeft"  => vec2(-1, 0)
+  "ArrowRight" => vec2(1, 0)
+  "ArrowUp"    => vec2(0, -1)
+  "ArrowDown"  => vec2(0, 1)
+  else         => none
+}
+
+fn tap(at: Vec2) {
+  @pointer = at
+  match @tool {
+    :lens => @glass.center_on(at)
+    :snail => @orders.push(:add_snail(at))
+    else => draw(Stroke.dot(at))
+  }
 }
 
 fn draw(stroke: Stroke) {

@@ -34,6 +34,7 @@ pub view TopBar() {
         aria-pressed={controls.is_fast}
         on.click={controls.toggle_speed()}
       />
+      <IconButton label="How it works" icon={icons.info} on.click={controls.show_help(true)}/>
     </div>
   </header>
 }

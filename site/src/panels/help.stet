@@ -1,0 +1,37 @@
+// The page's explanation of itself.
+import widgets/dialog { Dialog }
+import widgets/shortcuts
+import ../keys
+
+pub view Help(on.close) {
+  <Dialog class="help" aria-label="How it works" on.close={on.close()}>
+    <h2 tabindex="-1" autofocus>"How it works"</h2>
+    <p>
+      "A lichen is two living things in one. An alga makes " <b class="sugar">"sugar"</b>
+      " from sunlight, and a fungus gathers water and " <b class="minerals">"minerals"</b>
+      ". Real lichens don't haggle, but this toy imagines that they do."
+    </p>
+    <h3>"The bargain"</h3>
+    <p>
+      "A cell's well-being is its sugar times its minerals, so it values whichever it lacks. One "
+      "with 90 sugar and 10 minerals scores 900, and so does a neighbor with 10 and 90. If they "
+      "swap 40 for 40, each has 50 of both and scores 2,500. Nothing was made, and both gained."
+    </p>
+    <h3>"The rivers"</h3>
+    <p>
+      "A cell with no sun and no vein can buy sugar where it's cheap and sell it where it's dear, "
+      "and eat the difference. The richer it gets, the more it can carry, so trade gathers into "
+      "rivers. Gold sparks follow the sugar, and blue ones follow the minerals."
+    </p>
+    <h3>"The rain"</h3>
+    <p>
+      "After a shower the lichen spreads over the damp rock, and each new cell brings a packed "
+      "lunch. Every cell eats both goods, and dies when it runs out of either. So in a dry spell, "
+      "you can see who really lives by trade."
+    </p>
+    <h3>"Keys"</h3>
+    <p>"On the rock, the arrow keys move your tool. Hold Shift to draw, or press Enter to tap."</p>
+    <shortcuts.Sheet commands={keys.commands}/>
+    <footer><button class="primary" on.click={on.close()}>"Back to the rock"</button></footer>
+  </Dialog>
+}

@@ -1,0 +1,79 @@
+// The running world: it carries out the viewer's orders, keeps time, and draws each frame.
+import browser
+import graphics
+import ./census { Census }
+import ./controls { Order }
+import ./lattice { CellId }
+import ./picture/cursor { Ring }
+import ./picture/picture { Overlay }
+import ./portrait { Portrait }
+import ./world { World }
+
+// A hidden tab gets no frames, and a slow one mustn't fall ever further behind.
+const longest_frame_ms = 67.0
+
+// The figures change this often, which is slowly enough to read.
+const report_ms = 250.0
+
+// The first rock has already been growing for this many rounds, so that there's something to see.
+const head_start = 1100
+
+pub var census = Census {}
+pub var portrait: Portrait? = none
+
+// It keeps nothing on the GPU from frame to frame, so it outlasts the loss of one. Starting a
+// quarter of a round ahead stops a frame that's a hair early from playing no round at all.
+pub type Session {
+  world: World,
+  rounds_due: F64 = 0.25,
+  ms_until_report: F64 = 0.0,
+  reported_cell: CellId? = none,
+}
+
+pub fn Session.new() -> Session {
+  var world = World(controls.scene.rock())
+  world.play(head_start)
+  Session { world }
+}
+
+pub fn Session.play_frame(edit self, elapsed_ms: F64, canvas: HTMLCanvasElement) {
+  for order in controls.take_orders() { @carry_out(order) }
+
+  @rounds_due += min(elapsed_ms, longest_frame_ms) / 1000.0 * controls.rounds_per_second
+  rounds = @rounds_due.floor()
+  @rounds_due -= rounds
+  @world.play(rounds.to_int_clamped(0, 100))
+
+  @ms_until_report -= elapsed_ms
+  if @ms_until_report <= 0.0 or controls.cell_under_lens != @reported_cell {
+    (@ms_until_report, @reported_cell) = (report_ms, controls.cell_under_lens)
+    report_on(@world)
+  }
+
+  graphics.resize_to_display(canvas)
+  picture.draw(@world, overlay(), canvas)
+}
+
+fn Session.carry_out(edit self, order: Order) {
+  match order {
+    :paint(brush, stroke) => @world.paint(brush, stroke)
+    :add_snail(at) => @world.add_snail(at)
+    :rain => @world.start_shower()
+    :play_one_round => @world.play(1)
+    :start_over(scene) => @world = World(scene.rock())
+  }
+}
+
+fn report_on(world: World) {
+  @census = Census.of(world.rock)
+  @portrait = controls.cell_under_lens.map(cell => Portrait.of(world.rock, cell))
+}
+
+fn overlay() -> Overlay {
+  if controls.tool == :lens { return :lens(controls.glass) }
+  at = controls.pointer else return :nothing
+
+  // A brush's edge is faint, so its ring is a little inside its reach.
+  radius: F32 = if controls.tool.brush is some(brush) { brush.reach * 0.85 } else { 1.5 }
+  :brush(Ring { at, radius })
+}
