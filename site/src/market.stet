@@ -1,8 +1,10 @@
 // Every cell's goods, and the only ways in which they can move. Other modules can't write a
 // Market's fields, so its rules hold whatever they do.
-import ./barter { Stock, Swap, capacity, haggle, nothing, suits_both }
+import ./barter { Stock, Swap, capacity, haggle, nothing }
 import ./lattice { Border, CellId, cell_count }
-import ./promises { held_in, is_carried_out, is_fair, is_sealed, is_unharmed, stays_on_its_side }
+import ./promises {
+  could_swap, held_in, is_carried_out, is_fair, is_sealed, is_unharmed, stays_on_its_side,
+}
 
 pub data Totals { sugar: Int = 0, minerals: Int = 0 }
 
@@ -97,6 +99,12 @@ pub fn Market.trade(edit self) -> List<Deal> {
   // Every swap suits both cells, and is across a border that isn't cracked.
   claim every deal in result { is_fair(deal, @borders, @cracks) }
 
+  // Trade doesn't stall while any two neighbors would both gain from a swap of one for one.
+  claim if result.is_empty() {
+    @stocks == old @stocks
+      and every border in 0..@borders.size { not could_swap(border, @borders, @cracks, @stocks) }
+  }
+
   // No cell is harmed: it either has just what it had, or is better off.
   claim every cell: CellId { is_unharmed((old @stocks)[cell], @stocks[cell]) }
 
@@ -140,11 +148,7 @@ fn Market.trade_across(edit self, border: Size) -> Deal? {
   }
 
   // Neighbors who would both gain from a swap of one for one don't miss their chance.
-  spec first = (old @stocks)[(old @borders)[border].first]
-  spec second = (old @stocks)[(old @borders)[border].second]
-  claim if suits_both(first, second, 1, 1) or suits_both(second, first, 1, 1) {
-    (result is none) == @cracks[border]
-  }
+  claim if could_swap(border, @borders, @cracks, old @stocks) { result is not none }
 
   if @cracks[border] { return none }
   (a, b) = (@borders[border].first, @borders[border].second)

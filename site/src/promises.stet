@@ -15,6 +15,14 @@ spec fn joins(border: Border, a: CellId, b: CellId) -> Bool {
   (border.first == a and border.second == b) or (border.first == b and border.second == a)
 }
 
+// The border isn't cracked, and a swap of one for one would suit the cells on both sides.
+pub spec fn could_swap(border: Int, borders: [Border], cracks: [Bool], stocks: [Stock]) -> Bool {
+  cells = borders.get(border) else return false
+  (first, second) = (stocks.get(cells.first) else nothing, stocks.get(cells.second) else nothing)
+  cracks.get(border) == false
+    and (suits_both(first, second, 1, 1) or suits_both(second, first, 1, 1))
+}
+
 // The receipt tells the truth, and no other cell was touched.
 pub spec fn is_carried_out(deal: Deal, before: [Stock], after: [Stock]) -> Bool {
   before.size == cell_count
