@@ -1,7 +1,12 @@
-import shading { vec2 }
+import math
+import shading { Vec2, vec2 }
 import test_tabs { BrowserTab, css, open_blank_tab, wait }
 import ./census { Census }
+import ./lichen { Supply }
+import ./picture/rivers
+import ./rates
 import ./scenes { Scene }
+import ./traffic { Good }
 import ./world { World }
 import ./page {
   Color, canvas, cell_color, color_at, colors_along, drag, open_page, point_at, redraw,
@@ -145,6 +150,104 @@ test "the books show what the cells hold, and that trade has made nothing" {
     == [counted.living(), counted.middlemen, world.rock.deals.size].map(
       count => count.with_commas()
     )
+}
+
+// The hue of a color as an angle, in sixths of a turn from red.
+fn hue(color: Color) -> F64 {
+  (r, g, b) = (F64(color.r), F64(color.g), F64(color.b))
+  ((g - b) * 0.866).atan2(r - (g + b) / 2.0) * 6.0 / math.tau
+}
+
+// Cells of a band that are plain to see: settled, in the shade, and with no river or snail on them.
+fn quiet_cells(world: World, band: Int) -> List<Vec2> {
+  world.cushions.filter_map(cushion => {
+    (cell, at) = (cushion.cell, world.rock.lattice.centers[cushion.cell])
+    stock = world.rock.market.stocks[cell]
+    is_in_band = (rates.level(stock) - F32(band - 6)).abs() < 0.2 and stock.welfare() > 10_000
+    is_quiet = world.rock.lattice.ways[cell].all(way => world.traffic.flows[way.border].abs() < 4)
+    is_clear =
+      world.rock.supplies[cell] == Supply {} and (world.rock.grazers.snails[0].at - at).length() > 5
+    if is_in_band and is_quiet and is_clear { some(at) } else { none }
+  })
+}
+
+test "a cell has the color that the key gives its exchange rate" {
+  set_time_limit(480s)
+  tab = open_page()
+  world = pause_and_replay(tab)
+  redraw(tab)
+  for (band, key_color) in [
+    (3, Color { r: 0x33, g: 0x97, b: 0xdc }),
+    (6, Color { r: 0x78, g: 0xc6, b: 0x6e }),
+    (9, Color { r: 0xf4, g: 0xb0, b: 0x33 }),
+  ] {
+    places = quiet_cells(world, band)
+    expect (hue(color_at(tab, places[places.size / 2])) - hue(key_color)).abs() < 0.2
+
+    style = tab.attribute(css(".bands .swatch:nth-child({band + 1})"), "style") else ""
+    expect style.contains("rgb({key_color.r}, {key_color.g}, {key_color.b})")
+  }
+
+  counts = Census.of(world.rock).cells_in_band
+  tallest = counts.find(counts.max() else 0) else panic("the most is one of them")
+  expect (tab.attribute(css(".bands .swatch:nth-child({tallest + 1})"), "style") else "").contains(
+    "height: 100%"
+  )
+}
+
+// The heads of a good's sparks that are in midstream, at their brightest, and away from the others.
+fn lone_sparks(world: World, good: Good) -> List<Vec2> {
+  heads = rivers.sparks(world.parcels, world.traffic).map(spark => spark.trail.to)
+  var found = List<Vec2>()
+  for index, parcel in world.parcels.all {
+    is_alone = heads.count(other => (other - heads[index]).length() < 1) == 1
+    is_midstream = 36 < heads[index].x < 58
+    if parcel.good == good and parcel.brightness() == 1 and is_alone and is_midstream {
+      found.push(heads[index])
+    }
+  }
+
+  found
+}
+
+test "busy borders have bright threads, sugar has gold sparks and minerals have blue ones" {
+  set_time_limit(480s)
+  tab = open_page(1400, 800)
+  world = pause_and_replay(tab)
+  redraw(tab)
+  busiest = rivers.threads(world.rock, world.traffic, world.cushions)
+    .filter(thread => 22 < thread.path.from.y < 34 and thread.path.from.x > 66)
+    .sorted_by(thread => (thread.strength * -1000).to_int_clamped())
+  expect busiest[..8].count(
+    thread => color_at(tab, thread.path.from.mix(thread.path.to, 0.5)).brightness() > 440
+  ) >= 6
+
+  gold = lone_sparks(world, :sugar)[..4].map(at => color_at(tab, at))
+  blue = lone_sparks(world, :minerals)[..4].map(at => color_at(tab, at))
+  expect gold.all(color => color.r > 220 and color.b < 160)
+  expect blue.all(color => color.b > 220 and color.r < 160)
+}
+
+test "the world outlasts the loss of the GPU" {
+  set_time_limit(480s)
+  tab = open_page()
+  drag(tab, "Crack", vec2(33, 40), vec2(33, 50))
+  wait(50ms)
+  tab.lose_gpu()
+  wait(2500ms)
+  redraw(tab)
+  expect colors_along(tab, vec2(32, 45), vec2(34, 45)).any(is_crack)
+}
+
+test "a ring shows the brush's reach, and nothing is painted until a press" {
+  set_time_limit(480s)
+  tab = open_page()
+  point_at(tab, vec2(58, 22))
+  point_at(tab, vec2(58, 23))
+  redraw(tab)
+  expect colors_along(tab, vec2(58, 26.6), vec2(58, 27.2))
+    .any(color => color.r > 170 and color.b > 170)
+  expect cell_color(tab, vec2(58, 23)).r < 120
 }
 
 test "the lens shows a middleman's goods as a pie, and the page tells of its swaps" {

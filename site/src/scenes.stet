@@ -29,16 +29,15 @@ pub fn Scene.rock(self) -> Rock {
 }
 
 fn hillside(edit rock: Rock) {
-  draw(edit rock, :sun, [(24, 24), (28, 21), (29, 27), (25, 29)])
+  draw(edit rock, :sun, [(20, 16), (25, 18), (28, 25), (23, 22)])
   draw(edit rock, :sun, [(76, 43), (77, 40)])
-  draw(edit rock, :vein, [(62, 7), (68, 9), (74, 14)])
+  draw(edit rock, :vein, [(62, 7), (68, 9), (74, 14), (77, 9), (70, 13)])
   draw(edit rock, :vein, [(50, 47), (55, 44)])
-  draw(edit rock, :vein, [(10, 44), (14, 48)])
-  draw(edit rock, :vein, [(9, 11), (11, 8)])
+  draw(edit rock, :vein, [(11, 46), (14, 48)])
   draw(edit rock, :crack, [(46, 12), (48, 17), (46, 22), (48, 26)])
   draw(edit rock, :crack, [(66, 56), (65, 48), (67, 43), (65, 38)])
   draw(edit rock, :crack, [(-1, 33), (8, 35), (16, 36)])
-  rock.add_snail(vec2(44, 30))
+  rock.add_snail(vec2(52, 10))
 }
 
 fn shores(edit rock: Rock) {

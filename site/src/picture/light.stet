@@ -6,7 +6,7 @@ import ../lichen { Supply }
 import ../weather { Shower }
 
 const skylight = rgb(0.6, 0.66, 0.76)
-const sunshine = rgb(1.5, 1.1, 0.5)
+const sunshine = rgb(1.5, 1.15, 0.22)
 
 // The light comes from the top left.
 pub const toward_light = vec2(-0.6, -0.8)
@@ -39,5 +39,5 @@ fn along_row(supplies: gpu.Buffer<Supply>, row: F32, x: F32) -> Vec2 {
 pub fn sun_haze(at: Vec2, sunlight: F32, shot: Shot) -> Rgb {
   dapples = noise(at * 0.45 + shot.time * 0.25) * noise(at * 0.6 - shot.time * 0.2)
   halo = smoothstep(0.14, 0, (sunlight - 0.2).abs())
-  sunshine * (sunlight * (0.03 + dapples * 0.22) + halo * (0.05 + dapples * 0.2))
+  sunshine * (sunlight * (0.08 + dapples * 0.3) + halo * (0.1 + dapples * 0.3))
 }
