@@ -280,6 +280,16 @@ test "the lens shows a middleman's goods as a pie, and the page tells of its swa
   expect left.r > left.b + 80 and right.b > right.r + 80
 }
 
+test "the ground beside the boulder stays dark, even where sunlight is painted" {
+  set_time_limit(480s)
+  tab = open_page(1500, 500)
+  drag(tab, "Sunlight", vec2(3, 3), vec2(3, 3))
+  redraw(tab)
+
+  // Rows of cells wrap around, so the second place is where a ghost of the far sun would fall.
+  for at in [vec2(3, 3), vec2(-12, 42)] { expect color_at(tab, at).brightness() < 80 }
+}
+
 test "a crack can be drawn with the keyboard alone" {
   set_time_limit(480s)
   tab = open_page()

@@ -1,4 +1,6 @@
 import shading { vec2 }
+import ./barter
+import ./lattice
 import ./traffic { Good }
 
 fn upright(x: F32, top: F32, bottom: F32) -> Stroke {
@@ -45,5 +47,33 @@ test "a new crack cuts the river at once, and no parcel passes over it" {
         world.rock.lattice.ways[parcel.here].first_where(way => way.neighbor == parcel.behind)
       expect way_back is some(way) and not world.rock.market.cracks[way.border]
     }
+  }
+}
+
+// Anything that a viewer can do, at any place on the rock or off it.
+type Deed = paint(Brush, i8, i8, i8, i8) | snail(i8, i8) | rain | wait(u8)
+
+fn place(x: i8, y: i8) -> Vec2 { vec2(44 + F32(x) * 0.4, 27 + F32(y) * 0.3) }
+
+test "whatever the viewer does, only living cells on the boulder hold goods" (deeds: [Deed; 6]) {
+  set_time_limit(240s)
+  var world = World(Rock(1))
+  world.paint(:sun, upright(38, 20, 35))
+  world.paint(:vein, upright(46, 20, 35))
+  for deed in deeds {
+    match deed {
+      :paint(brush, x1, y1, x2, y2) =>
+        world.paint(brush, Stroke { from: place(x1, y1), to: place(x2, y2) })
+      :snail(x, y) => world.add_snail(place(x, y))
+      :rain => world.start_shower()
+      :wait(rounds) => world.play(rounds)
+    }
+
+    world.play(20)
+  }
+
+  for cell, stock in world.rock.market.stocks {
+    is_alive = world.rock.lichen.is_alive(cell)
+    expect (is_alive and lattice.is_on_boulder(cell)) or (not is_alive and stock == barter.nothing)
   }
 }

@@ -13,6 +13,9 @@ pub view Notes(census: Census, portrait: Portrait?) {
       ". Neighbors swap only when both gain, and nobody plans the rivers."
     </p>
     <p class="question">{controls.scene.question}</p>
+    <p class="muted">
+      "Sparks show which way the goods go. A plump cell is a rich one, and its color is its exchange rate."
+    </p>
     <RateKey census={census}/>
     <CellCard portrait={portrait}/>
     <Books census={census}/>

@@ -1,7 +1,7 @@
 // The light that everything on the rock is seen by.
 import gpu
 import shading { Rgb, Vec2, floor, fract, noise, rgb, saturate, smoothstep, vec2 }
-import ../lattice { cell_in_row, row_height }
+import ../lattice { beyond_edge, cell_in_row, row_height }
 import ../lichen { Supply }
 import ../weather { Shower }
 
@@ -39,5 +39,6 @@ fn along_row(supplies: gpu.Buffer<Supply>, row: F32, x: F32) -> Vec2 {
 pub fn sun_haze(at: Vec2, sunlight: F32, shot: Shot) -> Rgb {
   dapples = noise(at * 0.45 + shot.time * 0.25) * noise(at * 0.6 - shot.time * 0.2)
   halo = smoothstep(0.14, 0, (sunlight - 0.2).abs())
-  sunshine * (sunlight * (0.08 + dapples * 0.3) + halo * (0.1 + dapples * 0.3))
+  on_boulder = smoothstep(0, -1, beyond_edge(at))
+  sunshine * on_boulder * (sunlight * (0.08 + dapples * 0.3) + halo * (0.1 + dapples * 0.3))
 }
