@@ -82,6 +82,18 @@ test "asking for rain brings a shower, which darkens the rock where it falls" {
   expect cell_color(tab, right).r > right_before.r - 15
 }
 
+test "raindrops make pale rings under the shower, and not ahead of it" {
+  set_time_limit(480s)
+  tab = open_page()
+  tab.type("Rock", "Bare rock")
+  wait(3s)
+  redraw(tab)
+  for (x, is_raining) in [(F32(24), true), (F32(66), false)] {
+    colors = [F32(16), 22, 28, 34].flat_map(y => colors_along(tab, vec2(x - 2, y), vec2(x + 2, y)))
+    expect colors.any(color => color.b > 90 and color.b > color.r + 15) == is_raining
+  }
+}
+
 fn round_shown(tab: BrowserTab) -> Int {
   wait(300ms)
   words = tab.texts(css("#round"))[0]
@@ -278,6 +290,15 @@ test "the lens shows a middleman's goods as a pie, and the page tells of its swa
   redraw(tab)
   (left, right) = (color_at(tab, at - vec2(0.4, 0)), color_at(tab, at + vec2(0.4, 0)))
   expect left.r > left.b + 80 and right.b > right.r + 80
+
+  // Where sugar is plentiful, its slice reaches most of the way around.
+  glutted = rock.market.stocks.find_where(other => other.sugar > 7 * other.minerals > 700)
+    else panic("the sun makes a glut")
+  middle = rock.lattice.centers[glutted]
+  drag(tab, "Lens", vec2(80, 45), middle)
+  redraw(tab)
+  upper_right = color_at(tab, middle + vec2(0.2, -0.35))
+  expect upper_right.r > upper_right.b + 80
 }
 
 test "the ground beside the boulder stays dark, even where sunlight is painted" {

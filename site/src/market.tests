@@ -55,3 +55,12 @@ test "a round's receipts explain all that it changed" (left: Stock, rest: List<S
 
   expect replayed == market.stocks
 }
+
+test "every pair of neighbors has its chance in a round" {
+  var market = Market(List.filled_by(40, k => Border { first: 2 * k, second: 2 * k + 1 }))
+  for cell in 0..80 {
+    market.gather(cell, if cell % 2 == 0 { stock(90, 10) } else { stock(10, 90) })
+  }
+
+  expect market.trade().map(deal => Int(deal.border)) == List.filled_by(40, k => Int(k))
+}

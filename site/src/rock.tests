@@ -81,6 +81,23 @@ test "plain rock where the lichen has died stays bare until a shower, and is the
   expect dried.count(id => rock.lichen.is_alive(id)) > dried.size / 2
 }
 
+test "a shower's cloud cuts the harvest of sugar to less than half" {
+  var rock = Rock(1)
+  rock.paint(:sun, stroke(30, 25, 30, 30))
+  play(edit rock, 600)
+  in_sunshine = harvest_of_a_turn(edit rock)
+  rock.start_shower()
+  play(edit rock, 195)
+  expect 0 < harvest_of_a_turn(edit rock) < in_sunshine / 2
+}
+
+// Packed lunches have as much of one good as the other, so this leaves them out.
+fn harvest_of_a_turn(edit rock: Rock) -> Int {
+  before = rock.market.gathered.sugar - rock.market.gathered.minerals
+  play(edit rock, rounds_per_turn)
+  rock.market.gathered.sugar - rock.market.gathered.minerals - before
+}
+
 test "bare rock never holds any goods" {
   var rock = sun_and_vein()
   play(edit rock, 2000)
