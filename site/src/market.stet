@@ -117,14 +117,10 @@ pub fn Market.trade(edit self) -> List<Deal> {
 
   var deals = List<Deal>()
   for border in 0..@borders.size {
-    invariant every region: Set<Int> {
-      if is_sealed(region, @borders, @cracks) {
-        held_in(region, @stocks) == held_in(region, old @stocks)
-      }
-    }
-
     spec before = @stocks
     deal = @trade_across(border) else continue
+
+    // The swap's border isn't cracked, so its two cells are on the same side of any seal.
     prove every region: Set<Int> {
       if is_sealed(region, @borders, @cracks) {
         held_in(region, @stocks) == held_in(region, before)

@@ -89,6 +89,8 @@ proof fn one_cell_changes(region: Set<Int>, cell: CellId, before: [Stock], after
     k => share(region, k, before).sugar,
     k => share(region, k, after).sugar,
   )
+
+  // The same goes for minerals.
   sum_differs_at(
     cells,
     cell,
