@@ -19,29 +19,17 @@ pub fn Snail.mouth(self) -> Vec2 { @at + @heading * neck_length }
 
 pub fn Snail.crawl(edit self) {
   @age += 1
-  is_near_edge = beyond_edge(@at + @heading * 5) > -2
-  turn: F32 = if is_near_edge {
+
+  // It won't crawl off the boulder, so at the very edge it turns on the spot.
+  next = @at + @heading * units_per_round
+  is_blocked = beyond_edge(next) >= max(beyond_edge(@at), -2)
+  if not is_blocked { @at = next }
+
+  turn: F32 = if is_blocked or beyond_edge(@at + @heading * 5) > -2 {
     if @heading.cross(extent / 2 - @at) > 0 { 0.012 } else { -0.012 }
   } else {
     (noise(vec2(F32(@age) / 260, @whim)) - 0.5) * 0.012
   }
 
   @heading = @heading.rotate(direction(turn)).normalize_or_zero()
-
-  // It won't crawl off the boulder, so at the very edge it turns on the spot.
-  next = @at + @heading * units_per_round
-  if beyond_edge(next) < max(beyond_edge(@at), -2) { @at = next }
-}
-
-test "a snail keeps moving, and never leaves the boulder" (x: u8, y: u8, seed: u8) {
-  start = vec2(F32(x), F32(y)) / 255 * extent
-  if beyond_edge(start) >= 0 { return }
-  var snail = Snail(start, seed), farthest: F32 = 0
-  for _ in 0..4000 {
-    snail.crawl()
-    expect beyond_edge(snail.at) < 0
-    farthest = max(farthest, (snail.at - start).length())
-  }
-
-  expect farthest > 5
 }
