@@ -68,18 +68,23 @@ test "a snail appears where it's set down" {
   expect colors_along(tab, at + vec2(4, 4), at + vec2(6, 6)).all(color => color.r < 140)
 }
 
+// A spark or a raindrop can land on any one pixel, so this takes several.
+fn mean_red(tab: BrowserTab, at: Vec2) -> Int {
+  colors_along(tab, at - 1.5, at + 1.5).sum(color => color.r) / 16
+}
+
 test "asking for rain brings a shower, which darkens the rock where it falls" {
   set_time_limit(480s)
   tab = open_page()
   redraw(tab)
   (left, right) = (vec2(26, 25), vec2(76, 41))
-  (left_before, right_before) = (cell_color(tab, left), cell_color(tab, right))
+  (left_before, right_before) = (mean_red(tab, left), mean_red(tab, right))
   tab.set_gpu_drawing(false)
   tab.click("Make it rain")
   wait(3s)
   redraw(tab)
-  expect cell_color(tab, left).r < left_before.r - 30
-  expect cell_color(tab, right).r > right_before.r - 15
+  expect mean_red(tab, left) < left_before - 30
+  expect mean_red(tab, right) > right_before - 15
 }
 
 test "raindrops make pale rings under the shower, and not ahead of it" {
