@@ -5,6 +5,7 @@ import ./census { Census }
 import ./lichen { Supply }
 import ./picture/rivers
 import ./rates
+import ./routes
 import ./scenes { Scene }
 import ./traffic { Good }
 import ./world { World }
@@ -272,7 +273,8 @@ test "the lens shows a middleman's goods as a pie, and the page tells of its swa
   tab = open_page()
   wait(5s)
   rock = pause_and_replay(tab).rock
-  sale = rock.deals.filter(deal => rock.lives_by_trade(deal.buyer)).max_by(deal => deal.swap.sugar)
+  is_middleman = routes.middlemen(rock)
+  sale = rock.deals.filter(deal => is_middleman[deal.buyer]).max_by(deal => deal.swap.sugar)
     else panic("there are rivers")
   (at, stock) = (rock.lattice.centers[sale.buyer], rock.market.stocks[sale.buyer])
   tab.click("Pick up the lens")

@@ -2,6 +2,7 @@
 import ./market { Totals }
 import ./rates { band_at, band_count, level }
 import ./rock { Rock }
+import ./routes
 
 // `cells_in_band` counts the living cells at each exchange rate. `middlemen` are those that live by
 // trade alone.
@@ -19,6 +20,7 @@ pub fn Census.of(rock: Rock) -> Census {
   var census = Census {
     round: rock.round,
     swaps: rock.deals.size,
+    middlemen: routes.middlemen(rock).count(is_middleman => is_middleman),
     gathered: rock.market.gathered,
     used: rock.market.used,
     held: rock.market.held(),
@@ -27,7 +29,6 @@ pub fn Census.of(rock: Rock) -> Census {
   for cell, stock in rock.market.stocks {
     if not rock.lichen.is_alive(cell) { continue }
     census.cells_in_band[band_at(level(stock))] += 1
-    if rock.lives_by_trade(cell) { census.middlemen += 1 }
   }
 
   census

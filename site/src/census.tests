@@ -1,4 +1,7 @@
+import shading { vec2 }
+import ./lattice
 import ./scenes { Scene }
+import ./stroke { Stroke }
 
 test "the census agrees with a count by hand" {
   var rock = Scene.hillside.rock()
@@ -20,9 +23,48 @@ test "the census agrees with a count by hand" {
   expect census.cells_in_band[6] == even > 50
 }
 
+// Watches three showers come and go, which is long enough to outlast four packed lunches.
+fn most_middlemen(edit rock: Rock) -> Int {
+  var most = 0, has_castaways = false
+  for _ in 0..100 {
+    for _ in 0..50 { rock.play_round() }
+
+    most = max(most, Census.of(rock).middlemen)
+    for cell in 0..lattice.cell_count {
+      if rock.lives_off_neighbors(cell) { has_castaways = true }
+    }
+  }
+
+  // Otherwise there would be nobody to miscount.
+  expect has_castaways
+  most
+}
+
 test "nobody lives by trade alone while a wall keeps the two goods apart" {
+  set_time_limit(120s)
   var rock = Scene.sealed_wall.rock()
   for _ in 0..1200 { rock.play_round() }
 
   expect Census.of(rock).living() > 1000 and Census.of(rock).middlemen == 0
+  expect most_middlemen(edit rock) == 0
+}
+
+test "nobody lives by trade alone on a rock that has only one of the goods" {
+  set_time_limit(120s)
+  var rock = Rock(1)
+  rock.paint(each(:sun, :vein), Stroke { from: vec2(30, 20), to: vec2(30, 35) })
+  expect most_middlemen(edit rock) == 0
+}
+
+test "a crack across the river ends living by trade, and a gap in the crack brings it back" {
+  set_time_limit(120s)
+  var rock = Scene.far_shores.rock()
+  for _ in 0..1500 { rock.play_round() }
+
+  expect Census.of(rock).middlemen > 200
+  rock.paint(:crack, Stroke { from: vec2(44, -1), to: vec2(44, 56) })
+  expect Census.of(rock).middlemen == 0 and most_middlemen(edit rock) == 0
+
+  rock.paint(:eraser, Stroke.dot(vec2(44, 27)))
+  expect most_middlemen(edit rock) > 200
 }

@@ -4,6 +4,7 @@ import ./lattice { CellId }
 import ./lichen { Supply }
 import ./market { Deal }
 import ./rock { Rock }
+import ./routes
 
 pub table Living | title: Str          | story: Str {
   bare           | "Bare rock"         | "Nothing lives here at the moment."
@@ -12,6 +13,7 @@ pub table Living | title: Str          | story: Str {
   blessed        | "A lucky cell"      | "It has both sunlight and a vein."
   newcomer       | "A newcomer"        | "It's still living on its packed lunch."
   middleman      | "A middleman"       | "It lives by passing goods along."
+  castaway       | "A castaway"        | "It's cut off from the sun or the veins, and lives on leftovers and newcomers' lunches."
 }
 
 // A swap from the cell's side, with how much it raised each party's welfare.
@@ -56,7 +58,8 @@ fn living_of(rock: Rock, cell: CellId) -> Living {
     (true, true) => :blessed
     (true, false) => :sunlit
     (false, true) => :on_vein
-    (false, false) => if rock.lives_by_trade(cell) { :middleman } else { :newcomer }
+    (false, false) if not rock.lives_off_neighbors(cell) => :newcomer
+    (false, false) => if routes.middlemen(rock)[cell] { :middleman } else { :castaway }
   }
 }
 

@@ -57,9 +57,9 @@ fn Rock.give_turn(edit self, cell: CellId) {
   @lichen.take_turn(edit @market, cell, @lattice.ways[cell], supply)
 }
 
-// Whether a cell with no supply has done what only passing goods along can explain. It has either
+// Whether a cell with no supply has done what only its neighbors' goods can explain. It has either
 // outlived its packed lunch, or has more of both goods than that gave it.
-pub fn Rock.lives_by_trade(self, cell: CellId) -> Bool {
+pub fn Rock.lives_off_neighbors(self, cell: CellId) -> Bool {
   :living(age) = @lichen.patches[cell] else return false
   stock = @market.stocks[cell]
   has_thrived = stock.sugar > packed_lunch.sugar and stock.minerals > packed_lunch.minerals

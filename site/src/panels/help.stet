@@ -27,7 +27,8 @@ pub view Help(on.close) {
     <p>
       "After a shower the lichen spreads over the damp rock, and each new cell brings a packed "
       "lunch. Every cell eats both goods, and dies when it runs out of either. So in a dry spell, "
-      "you can see who really lives by trade."
+      "you can see who really lives by trade. A cell that's cut off from the sun or the veins may "
+      "hang on by buying newcomers' lunches, but the books don't count it as living by trade."
     </p>
     <h3>"Keys"</h3>
     <p>"On the rock, the arrow keys move your tool. Hold Shift to draw, or press Enter to tap."</p>
