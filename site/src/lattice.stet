@@ -1,6 +1,7 @@
 // Where the cells are. They lie in a slightly uneven honeycomb, about one unit apart, on a boulder.
 // Places are Vec2s in those units, with y running down.
 import shading { Vec2, noise, random, vec2 }
+import ./stroke { Stroke }
 
 // The cells are numbered like one long line of text that wraps after 88 and a half of them. That
 // shifts every other row by half a cell, and each neighbor is a fixed number of cells away.
@@ -49,6 +50,12 @@ pub fn Lattice.new() -> Lattice {
   }
 
   Lattice { centers: List.filled_by(cell_count, cell => center(cell)), borders, ways }
+}
+
+// The line between the centers of the two cells that share a border.
+pub fn Lattice.bridge(self, border: Size) -> Stroke {
+  cells = @borders[border]
+  Stroke { from: @centers[cells.first], to: @centers[cells.second] }
 }
 
 pub fn neighbor(cell: CellId, side: Side) -> CellId {

@@ -1,5 +1,6 @@
 // The boulder, what's painted on it, and the lichen that lives there.
 import shading { Vec2, noise, smoothstep }
+import ./fracture
 import ./grazers { Grazers }
 import ./lattice { CellId, Lattice, cell_count }
 import ./lichen { Lichen, Supply, packed_lunch, rounds_per_turn, turns_on_lunch }
@@ -11,7 +12,7 @@ import ./weather { Weather, daylight }
 pub table Brush | reach: F32 {
   sun           | 4.6
   vein          | 1.9
-  crack         | 0.5
+  crack         | fracture.half_width
   eraser        | 3.2
 }
 
@@ -98,25 +99,17 @@ fn Rock.paint_supplies(edit self, brush: Brush, stroke: Stroke) {
   }
 }
 
-// Cracking every border that a line crosses leaves no way from one side of it to the other.
 fn Rock.crack(edit self, stroke: Stroke) {
-  for border in 0..@lattice.borders.size {
-    if stroke.crosses(@bridge(border)) { @market.set_crack(border, true) }
+  for border in fracture.borders_cut_by(stroke, @lattice, @market.cracks) {
+    @market.set_crack(border, true)
   }
 }
 
 fn Rock.mend(edit self, stroke: Stroke) {
   for border in 0..@lattice.borders.size {
     if not @market.cracks[border] { continue }
-    Stroke { from, to } = @bridge(border)
-    if stroke.distance_to(from.mix(to, 0.5)) < Brush.eraser.reach {
+    if stroke.distance_to(@lattice.bridge(border).middle()) < Brush.eraser.reach {
       @market.set_crack(border, false)
     }
   }
-}
-
-// The line between the centers of the two cells that share a border.
-fn Rock.bridge(self, border: Size) -> Stroke {
-  cells = @lattice.borders[border]
-  Stroke { from: @lattice.centers[cells.first], to: @lattice.centers[cells.second] }
 }

@@ -5,6 +5,8 @@ pub data Stroke { from: Vec2, to: Vec2 }
 
 pub fn Stroke.dot(at: Vec2) -> Stroke { Stroke { from: at, to: at } }
 
+pub fn Stroke.middle(self) -> Vec2 { @from.mix(@to, 0.5) }
+
 pub fn Stroke.distance_to(self, at: Vec2) -> F32 {
   span = @to - @from
   along = saturate((at - @from).dot(span) / max(span.length_squared(), 1e-9))

@@ -1,0 +1,39 @@
+// Which borders a drawn line cracks. Cracking every border that it crosses leaves no way from one
+// side of it to the other.
+import shading { Vec2 }
+import ./lattice { Lattice }
+import ./stroke { Stroke }
+
+// A crack is drawn along the walls between cells, and its dark gap is never this far from one.
+pub const half_width: F32 = 0.5
+
+// Only borders this near to the end of a line can take part in joining it to an older crack.
+const joint_radius: F32 = 3
+
+// `cracks` says which borders are cracked already. One may be listed twice.
+pub fn borders_cut_by(stroke: Stroke, honeycomb: Lattice, cracks: [Bool]) -> List<Size> {
+  var cut = joint_at(stroke.from, honeycomb, cracks) + joint_at(stroke.to, honeycomb, cracks)
+  for border in 0..honeycomb.borders.size {
+    if stroke.crosses(honeycomb.bridge(border)) { cut.push(border) }
+  }
+
+  cut
+}
+
+// A line can end on the dark of an older crack and yet stop one border short of it, which would be
+// a leak that's hard to see. So it's carried on to the middle of each cracked border that it
+// touches.
+fn joint_at(end: Vec2, honeycomb: Lattice, cracks: [Bool]) -> List<Size> {
+  var nearby = List<Size>(), ties = List<Stroke>()
+  for border, cells in honeycomb.borders {
+    first = honeycomb.centers[cells.first]
+    if max((first.x - end.x).abs(), (first.y - end.y).abs()) > joint_radius { continue }
+    nearby.push(border)
+    (from, to) = cells.corners()
+    if cracks[border] and (Stroke { from, to }).distance_to(end) < half_width {
+      ties.push(Stroke { from: end, to: honeycomb.bridge(border).middle() })
+    }
+  }
+
+  nearby.filter(border => ties.any(tie => tie.crosses(honeycomb.bridge(border))))
+}
