@@ -2,9 +2,12 @@ import math
 import shading { Vec2, vec2 }
 import test_tabs { BrowserTab, css, open_blank_tab, wait }
 import ./census { Census }
+import ./lattice { CellId }
 import ./lichen { Supply }
+import ./market { Deal }
 import ./picture/rivers
 import ./rates
+import ./rock { Rock }
 import ./routes
 import ./scenes { Scene }
 import ./traffic { Good }
@@ -306,6 +309,91 @@ test "the lens shows a middleman's goods as a pie, and the page tells of its swa
   redraw(tab)
   upper_right = color_at(tab, middle + vec2(0.2, -0.35))
   expect upper_right.r > upper_right.b + 80
+}
+
+// A lens that's far from the cell jumps right to it, where a near one would only slide.
+fn look_at(tab: BrowserTab, cell: CellId) {
+  at = lattice.center(cell)
+  drag(tab, "Lens", vec2(87, 1), vec2(87, 1))
+  drag(tab, "Lens", at, at)
+  wait(300ms)
+}
+
+// The swaps in which a cell was given sugar, with the largest first.
+fn purchases(rock: Rock, cell: CellId) -> List<Deal> {
+  rock.deals.filter(deal => deal.seller == cell).sorted_by(deal => -deal.swap.sugar)
+}
+
+// The first cell on the left of the rock, well away from where `look_at` parks the lens.
+fn find_cell(is_wanted: fn(CellId) -> Bool) -> CellId {
+  for cell in 0..lattice.cell_count {
+    if lattice.center(cell).x < 60 and is_wanted(cell) { return cell }
+  }
+
+  panic("no cell is like that")
+}
+
+test "the card tells of a cell's largest purchase of sugar, and what each side gained by it" {
+  set_time_limit(480s)
+  tab = open_page()
+  rock = pause_and_replay(tab).rock
+
+  // The largest is neither its first purchase nor its last, and the cell sold sugar too.
+  cell = find_cell(cell => {
+    [largest, second, third] = purchases(rock, cell) else return false
+    largest.swap.sugar > second.swap.sugar
+      and largest.swap.sugar > largest.swap.minerals > 1
+      and min(second.border, third.border) < largest.border < max(second.border, third.border)
+      and rock.deals.any(deal => deal.buyer == cell)
+  })
+
+  deal = purchases(rock, cell)[0]
+  (sugar, minerals) = (deal.swap.sugar, deal.swap.minerals)
+  (had, other) = (deal.seller_had, deal.buyer_had)
+  gain = (had.sugar + sugar) * (had.minerals - minerals) - had.sugar * had.minerals
+  others = (other.sugar - sugar) * (other.minerals + minerals) - other.sugar * other.minerals
+  expect gain != others
+
+  look_at(tab, cell)
+  expect tab.texts(css(".cell li:first-child div"))
+    == ["Bought {sugar} sugar for {minerals} minerals"]
+  expect tab.texts(css(".cell li:first-child small"))
+    == ["Well-being +{gain.with_commas()}, neighbor's +{others.with_commas()}"]
+
+  // A cell that only sold sugar has nothing on that line.
+  look_at(
+    tab,
+    find_cell(id => purchases(rock, id).is_empty() and rock.deals.any(sale => sale.buyer == id)),
+  )
+
+  expect tab.texts(css(".cell li:first-child")) == ["Bought no sugar this round"]
+  expect tab.texts(css(".cell li:last-child div"))[0].starts_with("Sold ")
+  expect tab.count(css(".cell li small")) == 1
+}
+
+test "a ring that's drawn around a middleman stops its swaps, and makes it a castaway" {
+  set_time_limit(480s)
+  tab = open_page()
+  rock = pause_and_replay(tab).rock
+  is_middleman = routes.middlemen(rock)
+  cell =
+    find_cell(id => is_middleman[id] and purchases(rock, id).any(deal => deal.swap.sugar > 100))
+  look_at(tab, cell)
+  expect tab.texts(css(".cell h2")) == ["A middleman"]
+
+  tab.click("Crack")
+  ring = [vec2(-1, -1), vec2(1, -1), vec2(1, 1), vec2(-1, 1)].map(
+    corner => lattice.center(cell) + corner * 0.35
+  )
+  point_at(tab, ring[3])
+  tab.pointer_down()
+  for corner in ring { point_at(tab, corner) }
+
+  tab.pointer_up()
+  tab.click("Play one round")
+  look_at(tab, cell)
+  expect tab.texts(css(".cell h2")) == ["A castaway"]
+  expect tab.texts(css(".cell li")) == ["Bought no sugar this round", "Sold no sugar this round"]
 }
 
 test "the ground beside the boulder stays dark, even where sunlight is painted" {

@@ -1,0 +1,32 @@
+import ./scenes { Scene }
+
+test "the rivers show each swap on its own border, and in the direction that each good went" {
+  var rock = Scene.hillside.rock()
+  for _ in 0..400 { rock.play_round() }
+
+  var traffic = Traffic(rock)
+  traffic.record(rock)
+  expect traffic.flows.count(flow => flow != 0) == rock.deals.size > 1000
+  for deal in rock.deals {
+    size = F32(deal.swap.sugar * deal.swap.minerals).sqrt() / 25
+    (onward, back) = (
+      Way { border: deal.border, neighbor: deal.seller },
+      Way { border: deal.border, neighbor: deal.buyer },
+    )
+
+    expect (traffic.outflow(:sugar, deal.buyer, onward) - size).abs() < 0.001
+    expect (traffic.outflow(:minerals, deal.seller, back) - size).abs() < 0.001
+  }
+}
+
+test "a river fades once its swaps stop" {
+  var rock = Scene.hillside.rock()
+  for _ in 0..400 { rock.play_round() }
+
+  var traffic = Traffic(rock)
+  traffic.record(rock)
+  before = copy traffic.flows
+  traffic.record(Rock(1))
+  expect before.any(flow => flow > 1)
+  for border, flow in traffic.flows { expect (flow - before[border] * 0.96).abs() < 0.001 }
+}
