@@ -3,7 +3,8 @@
 import ./barter { Stock, Swap, capacity, haggle, nothing }
 import ./lattice { Border, CellId, cell_count }
 import ./promises {
-  could_swap, held_in, is_carried_out, is_fair, is_sealed, is_unharmed, stays_on_its_side,
+  after_swaps, could_swap, follow_on, goods_of, had_its_chance, has_gained, held_in, is_carried_out,
+  is_fair, is_sealed, is_unharmed, stays_on_its_side,
 }
 
 pub data Totals { sugar: Int = 0, minerals: Int = 0 }
@@ -99,6 +100,20 @@ pub fn Market.trade(edit self) -> List<Deal> {
   // Every swap suits both cells, and is across a border that isn't cracked.
   claim every deal in result { is_fair(deal, @borders, @cracks) }
 
+  // The receipts account for all that the round changed, and no pair swaps twice.
+  claim every cell: CellId {
+    goods_of(@stocks[cell]) == after_swaps(cell, old @stocks, result)
+  }
+
+  claim follow_on(result, old @stocks)
+  claim every k in 1..result.size { result[k - 1].border < result[k].border }
+
+  // No pair is passed over. If both would gain from a swap of one for one, then at least one ends
+  // the round better off, though that may be by a swap with another neighbor who was asked first.
+  claim every border in 0..@borders.size {
+    had_its_chance(border, @borders, @cracks, old @stocks, @stocks)
+  }
+
   // Trade doesn't stall while any two neighbors would both gain from a swap of one for one.
   claim if result.is_empty() {
     @stocks == old @stocks
@@ -107,6 +122,9 @@ pub fn Market.trade(edit self) -> List<Deal> {
 
   // No cell is harmed: it either has just what it had, or is better off.
   claim every cell: CellId { is_unharmed((old @stocks)[cell], @stocks[cell]) }
+
+  // A cell with nothing is given nothing, so goods never land on bare rock.
+  claim every cell: CellId { (old @stocks)[cell] != nothing or @stocks[cell] == nothing }
 
   // Nothing leaks into or out of any group of cells that cracks surround.
   claim every region: Set<Int> {
@@ -117,6 +135,12 @@ pub fn Market.trade(edit self) -> List<Deal> {
 
   var deals = List<Deal>()
   for border in 0..@borders.size {
+    invariant every deal in deals { deal.border < border }
+    invariant every cell: CellId { is_unharmed((old @stocks)[cell], @stocks[cell]) }
+    invariant every asked in 0..border {
+      had_its_chance(asked, @borders, @cracks, old @stocks, @stocks)
+    }
+
     spec before = @stocks
     deal = @trade_across(border) else continue
 
@@ -141,6 +165,12 @@ fn Market.trade_across(edit self, border: Size) -> Deal? {
   claim match result {
     none => @stocks == old @stocks
     some(deal) => is_fair(deal, @borders, @cracks) and is_carried_out(deal, old @stocks, @stocks)
+  }
+
+  claim if result is some(deal) {
+    deal.border == border
+      and has_gained((old @stocks)[deal.buyer], @stocks[deal.buyer])
+      and has_gained((old @stocks)[deal.seller], @stocks[deal.seller])
   }
 
   // Neighbors who would both gain from a swap of one for one don't miss their chance.

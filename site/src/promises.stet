@@ -23,6 +23,20 @@ pub spec fn could_swap(border: Int, borders: [Border], cracks: [Bool], stocks: [
     and (suits_both(first, second, 1, 1) or suits_both(second, first, 1, 1))
 }
 
+// If the border's cells could have swapped one for one, at least one of them is now better off.
+pub spec fn had_its_chance(
+  border: Int,
+  borders: [Border],
+  cracks: [Bool],
+  before: [Stock],
+  after: [Stock],
+) -> Bool {
+  cells = borders.get(border) else return false
+  not could_swap(border, borders, cracks, before)
+    or has_gained(before.get(cells.first) else nothing, after.get(cells.first) else nothing)
+    or has_gained(before.get(cells.second) else nothing, after.get(cells.second) else nothing)
+}
+
 // The receipt tells the truth, and no other cell was touched.
 pub spec fn is_carried_out(deal: Deal, before: [Stock], after: [Stock]) -> Bool {
   before.size == cell_count
@@ -38,8 +52,61 @@ pub spec fn is_carried_out(deal: Deal, before: [Stock], after: [Stock]) -> Bool 
     }
 }
 
+// A stock that a claim has worked out, which isn't known to be in range.
+pub spec data Goods { sugar: Int, minerals: Int }
+
+pub spec fn goods_of(stock: Stock) -> Goods {
+  Goods { sugar: stock.sugar, minerals: stock.minerals }
+}
+
+// What a cell comes to hold, going only by what the receipts say that it paid and got.
+pub spec fn after_swaps(cell: CellId, before: [Stock], deals: [Deal]) -> Goods {
+  had = before.get(cell) else nothing
+  Goods {
+    sugar: had.sugar + deals.sum(deal => sugar_to(cell, deal)),
+    minerals: had.minerals + deals.sum(deal => minerals_to(cell, deal)),
+  }
+}
+
+spec fn sugar_to(cell: CellId, deal: Deal) -> Int {
+  if cell == deal.buyer {
+    -deal.swap.sugar
+  } else if cell == deal.seller {
+    deal.swap.sugar
+  } else {
+    0
+  }
+}
+
+spec fn minerals_to(cell: CellId, deal: Deal) -> Int {
+  if cell == deal.buyer {
+    deal.swap.minerals
+  } else if cell == deal.seller {
+    -deal.swap.minerals
+  } else {
+    0
+  }
+}
+
+// Each receipt says that its cells had just what the receipts before it left them.
+pub spec fn follow_on(deals: [Deal], before: [Stock]) -> Bool {
+  every k, deal in deals {
+    goods_of(deal.buyer_had) == after_swaps(deal.buyer, before, deals[..k])
+      and goods_of(deal.seller_had) == after_swaps(deal.seller, before, deals[..k])
+  }
+}
+
 pub spec fn is_unharmed(before: Stock, after: Stock) -> Bool {
-  after == before or after.sugar * after.minerals > before.sugar * before.minerals
+  after == before or has_gained(before, after)
+}
+
+pub spec fn has_gained(before: Stock, after: Stock) -> Bool {
+  well_being(after) > well_being(before)
+}
+
+spec fn well_being(stock: Stock) -> Int {
+  opaque
+  stock.sugar * stock.minerals
 }
 
 // Every border between the region and the rest of the rock is cracked.
