@@ -1,5 +1,6 @@
 // The snails, and what they do to the lichen.
 import shading { Vec2 }
+import ./fates { only_living_hold }
 import ./lattice { CellId, Lattice, beyond_edge, cell_at }
 import ./lichen { Lichen }
 import ./market { Market }
@@ -37,8 +38,27 @@ pub fn Grazers.play_round(
   honeycomb: Lattice,
   round: Size,
 ) {
-  for edit snail in @snails {
-    snail.crawl()
+  proved require only_living_hold(crust.patches, market.stocks)
+  claim only_living_hold(crust.patches, market.stocks)
+  claim market.borders == old market.borders and market.cracks == old market.cracks
+
+  // A snail gives nothing to any cell, and takes nothing from one that it leaves alive.
+  claim every cell: CellId {
+    if crust.is_alive(cell) {
+      (old crust).is_alive(cell) and market.stocks[cell] == (old market.stocks)[cell]
+    }
+  }
+
+  // It kills only what's at its mouth.
+  claim every cell: CellId {
+    if (old crust).is_alive(cell) and not crust.is_alive(cell) {
+      is_grazed(honeycomb.centers[cell], @snails)
+    }
+  }
+
+  for edit snail in @snails { snail.crawl() }
+
+  for snail in @snails {
     for cell in within_bite(snail.mouth(), honeycomb) {
       if not crust.is_alive(cell) { continue }
       crust.wither(edit market, cell)
@@ -52,7 +72,14 @@ pub fn Grazers.play_round(
   }
 }
 
+// A snail's mouth is at this place.
+pub spec fn is_grazed(at: Vec2, snails: [Snail]) -> Bool {
+  any snail in snails { (at - snail.mouth()).length() < bite_radius }
+}
+
 fn within_bite(mouth: Vec2, honeycomb: Lattice) -> List<CellId> {
+  claim every cell in result { (honeycomb.centers[cell] - mouth).length() < bite_radius }
+
   nearest = cell_at(mouth) else return []
   var cells = honeycomb.ways[nearest].map(way => way.neighbor)
   cells.push(nearest)

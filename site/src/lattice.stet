@@ -1,6 +1,7 @@
 // Where the cells are. They lie in a slightly uneven honeycomb, about one unit apart, on a boulder.
 // Places are Vec2s in those units, with y running down.
 import shading { Vec2, noise, random, vec2 }
+import ./promises { joins }
 import ./stroke { Stroke }
 
 // The cells are numbered like one long line of text that wraps after 88 and a half of them. That
@@ -29,6 +30,18 @@ pub type Lattice {
   pub readonly borders: List<Border>,
   pub readonly ways: List<List<Way>>,
 }
+  claim @centers.size == cell_count and @ways.size == cell_count
+
+  // The ways and the borders tell the same story.
+  claim every cell: CellId {
+    every way in @ways[cell] {
+      way.border < @borders.size and joins(@borders[way.border], cell, way.neighbor)
+    }
+  }
+  claim every index, border in @borders {
+    @ways[border.first].has(Way { border: index, neighbor: border.second })
+      and @ways[border.second].has(Way { border: index, neighbor: border.first })
+  }
 
 pub fn Lattice.new() -> Lattice {
   var borders = List<Border>()

@@ -1,9 +1,12 @@
 // How cells live and die. Each harvests what its patch of rock offers, eats some of both goods, and
 // dies when it runs out of either.
-import ./barter { Stock, Units, capacity }
+import ./barter { Stock, Units, capacity, nothing }
 import ./dice { Dice }
+import ./fates { fed, lunch, only_living_hold, starves }
 import ./lattice { CellId, Way, cell_count }
 import ./market { Deal, Market }
+import ./promises { goods_of }
+import ./weather { daylight }
 
 // Each cell has a turn once in this many rounds of trade.
 pub const rounds_per_turn = 8
@@ -27,8 +30,14 @@ pub type Patch = dry | damp | living(age_in_turns: Size)
 // The light and the ore that reach a cell, each from 0 to 1.
 pub data Supply { sunlight: F32 = 0, ore: F32 = 0 }
 
+// A shower's cloud dims the sun.
+pub fn Supply.under(self, rain: F32) -> Supply {
+  Supply { ..self, sunlight: @sunlight * daylight(rain) }
+}
+
 // `is_trading` says which cells have made a swap since their last turn.
 pub type Lichen { pub readonly patches: List<Patch>, is_trading: List<Bool>, dice: Dice }
+  claim @patches.size == cell_count and @is_trading.size == cell_count
 
 pub fn Lichen.new(seed: u32) -> Lichen {
   Lichen {
@@ -52,6 +61,39 @@ pub fn Lichen.notice(edit self, deals: [Deal]) {
 }
 
 pub fn Lichen.take_turn(edit self, edit market: Market, cell: CellId, ways: [Way], supply: Supply) {
+  proved require only_living_hold(@patches, market.stocks)
+  spec had = goods_of(old market.stocks[cell])
+  claim only_living_hold(@patches, market.stocks)
+  claim market.borders == old market.borders and market.cracks == old market.cracks
+
+  // A living cell harvests and eats, or else starves. A bare one may sprout.
+  claim if old @is_alive(cell) {
+    if starves(had, harvest(supply)) {
+      @patches[cell] is :dry
+    } else {
+      @is_alive(cell) and goods_of(market.stocks[cell]) == fed(had, harvest(supply))
+    }
+  } else {
+    not @is_alive(cell) or goods_of(market.stocks[cell]) == lunch()
+  }
+
+  // No other cell is touched, unless it's damp rock.
+  claim every other: CellId {
+    if other != cell and (old @patches)[other] is not :damp {
+      @patches[other] == (old @patches)[other]
+        and market.stocks[other] == (old market.stocks)[other]
+    }
+  }
+
+  // The cell may spread to a neighbor, which starts with a packed lunch, but not across a crack.
+  claim every other: CellId {
+    if other != cell and @is_alive(other) and not old @is_alive(other) {
+      old @is_alive(cell) and goods_of(market.stocks[other]) == lunch() and any way in ways {
+        way.neighbor == other and market.cracks.get(way.border) == false
+      }
+    }
+  }
+
   match @patches[cell] {
     :dry | :damp => {
       // Spores are everywhere, but they only take where there's something to harvest.
@@ -69,7 +111,10 @@ pub fn Lichen.take_turn(edit self, edit market: Market, cell: CellId, ways: [Way
   }
 }
 
-fn harvest(supply: Supply) -> Stock {
+pub fn harvest(supply: Supply) -> Stock {
+  claim if supply.sunlight == 0 { result.sugar == 0 }
+  claim if supply.ore == 0 { result.minerals == 0 }
+
   Stock {
     sugar: (supply.sunlight * full_harvest_of_sugar).to_int_clamped(0, capacity),
     minerals: (supply.ore * full_harvest_of_minerals).to_int_clamped(0, capacity),

@@ -11,7 +11,7 @@ pub spec fn is_fair(deal: Deal, borders: [Border], cracks: [Bool]) -> Bool {
     and suits_both(deal.buyer_had, deal.seller_had, deal.swap.sugar, deal.swap.minerals)
 }
 
-spec fn joins(border: Border, a: CellId, b: CellId) -> Bool {
+pub spec fn joins(border: Border, a: CellId, b: CellId) -> Bool {
   (border.first == a and border.second == b) or (border.first == b and border.second == a)
 }
 

@@ -1,12 +1,14 @@
 // The boulder, what's painted on it, and the lichen that lives there.
 import shading { Vec2, noise, smoothstep }
+import ./fates { crop_of, has_lived, has_turn, is_own_doing, only_living_hold, starves }
 import ./fracture
-import ./grazers { Grazers }
+import ./grazers { Grazers, is_grazed }
 import ./lattice { CellId, Lattice, cell_count }
 import ./lichen { Lichen, Supply, packed_lunch, rounds_per_turn, turns_on_lunch }
 import ./market { Deal, Market }
+import ./promises { after_swaps, follow_on, goods_of, is_fair }
 import ./stroke { Stroke }
-import ./weather { Weather, daylight }
+import ./weather { Weather }
 
 // `reach` is how far from the stroke a brush has any effect.
 pub table Brush | reach: F32 {
@@ -27,6 +29,13 @@ pub type Rock {
   pub readonly deals: List<Deal> = [],
   pub readonly round: Size = 0,
 }
+  claim @supplies.size == cell_count and @market.borders == @lattice.borders
+
+  // Whatever the viewer does, only living cells hold goods, and they're all on the boulder.
+  claim only_living_hold(@lichen.patches, @market.stocks)
+  claim every cell: CellId {
+    not @lichen.is_alive(cell) or not @lattice.ways[cell].is_empty()
+  }
 
 pub fn Rock.new(seed: u32) -> Rock {
   honeycomb = Lattice()
@@ -40,22 +49,90 @@ pub fn Rock.new(seed: u32) -> Rock {
 
 // Every pair of neighbors may swap, and then some of the cells have their turn to eat and grow.
 pub fn Rock.play_round(edit self) {
-  @deals = @market.trade()
-  @lichen.notice(@deals)
-  for cell in @round % rounds_per_turn..cell_count by rounds_per_turn {
-    if not @lattice.ways[cell].is_empty() { @give_turn(cell) }
+  spec before = old self
+
+  // Every swap suits both cells, and is across a border that isn't cracked.
+  claim every deal in @deals { is_fair(deal, @market.borders, @market.cracks) }
+  claim follow_on(@deals, before.market.stocks)
+
+  // Those swaps are the only way that goods pass between cells. Beyond them, what a living cell
+  // holds is down to its own packed lunch, harvest and meal.
+  claim every cell: CellId {
+    if @lichen.is_alive(cell) {
+      is_own_doing(
+        after_swaps(cell, before.market.stocks, @deals),
+        goods_of(@market.stocks[cell]),
+        before.lichen.is_alive(cell),
+        has_turn(before, cell),
+        crop_of(before, cell),
+      )
+    }
   }
 
+  // A cell dies only if it starves or a snail eats it.
+  claim every cell: CellId {
+    if before.lichen.is_alive(cell) and not @lichen.is_alive(cell) {
+      (has_turn(before, cell)
+          and starves(after_swaps(cell, before.market.stocks, @deals), crop_of(before, cell)))
+        or is_grazed(@lattice.centers[cell], @grazers.snails)
+    }
+  }
+
+  // What's painted stays as it is.
+  claim @market.cracks == before.market.cracks and identical(@supplies, before.supplies)
+  claim identical(@lattice, before.lattice) and @round == before.round + 1
+
+  @deals = @market.trade()
+  @lichen.notice(@deals)
+  @give_turns()
   @grazers.play_round(edit @lichen, edit @market, @lattice, @round)
   @weather.play_round()
   @round += 1
 }
 
+fn Rock.give_turns(edit self) {
+  claim identical(self, Rock { ..old self, lichen: @lichen, market: @market })
+  claim @market.cracks == old @market.cracks
+  claim every cell: CellId { has_lived(old self, self, cell, has_turn(old self, cell)) }
+
+  for cell in @round % rounds_per_turn..cell_count by rounds_per_turn {
+    invariant identical(self, Rock { ..old self, lichen: @lichen, market: @market })
+    invariant @market.cracks == old @market.cracks
+    invariant every other: CellId {
+      has_lived(old self, self, other, other < cell and has_turn(old self, other))
+    }
+
+    spec earlier = self
+    prove has_turn(old self, cell)
+    prove every other: CellId { crop_of(earlier, other) == crop_of(old self, other) }
+    prove every other: CellId {
+      if cell < other < cell + 8 { not has_turn(old self, other) }
+    }
+
+    if not @lattice.ways[cell].is_empty() { @give_turn(cell) }
+    prove has_lived(old self, self, cell, true)
+    prove every other: CellId {
+      if other != cell {
+        has_lived(old self, self, other, other < cell and has_turn(old self, other))
+      }
+    }
+  }
+}
+
 fn Rock.give_turn(edit self, cell: CellId) {
-  rain = if @weather.is_raining() { @weather.shower().rain_at(@lattice.centers[cell]) } else { 0 }
+  proved require not @lattice.ways[cell].is_empty()
+  claim identical(self, Rock { ..old self, lichen: @lichen, market: @market })
+  claim @market.cracks == old @market.cracks
+  claim every other: CellId { has_lived(old self, self, other, other == cell) }
+
+  // So a cell that starves can't be born again in the same round.
+  claim every other: CellId {
+    if other != cell and (old @lichen.patches)[other] is :dry { @lichen.patches[other] is :dry }
+  }
+
+  rain = @weather.rain_at(@lattice.centers[cell])
   if rain > 0.5 { @lichen.dampen(cell) }
-  supply = Supply { ..@supplies[cell], sunlight: @supplies[cell].sunlight * daylight(rain) }
-  @lichen.take_turn(edit @market, cell, @lattice.ways[cell], supply)
+  @lichen.take_turn(edit @market, cell, @lattice.ways[cell], @supplies[cell].under(rain))
 }
 
 // Whether a cell with no supply has done what only its neighbors' goods can explain. It has either

@@ -26,6 +26,10 @@ pub fn Weather.start_shower(edit self) {
   if not @is_raining() { @rounds_since_shower = 0 }
 }
 
+pub fn Weather.rain_at(self, at: Vec2) -> F32 {
+  if @is_raining() { @shower().rain_at(at) } else { 0 }
+}
+
 // Where the latest shower has got to. Shaders use this too.
 pub data Shower { x: F32 }
 
