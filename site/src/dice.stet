@@ -11,7 +11,11 @@ pub fn Dice.roll(edit self) -> F32 {
   random(@count)
 }
 
-pub fn Dice.chance(edit self, probability: F32) -> Bool { @roll() < probability }
+pub fn Dice.chance(edit self, probability: F32) -> Bool {
+  claim if result { probability > 0 }
+
+  @roll() < probability
+}
 
 pub fn Dice.pick<T: Copy>(edit self, items: [T]) -> T? {
   items.get((@roll() * F32(items.size)).to_int_clamped())

@@ -2,8 +2,8 @@
 // README.md and not from the code, which they judge. None of this ever runs.
 import ./barter { Stock, nothing }
 import ./lattice { CellId, cell_count }
-import ./lichen { Patch, harvest }
-import ./promises { Goods, goods_of }
+import ./lichen { Patch, Supply, harvest }
+import ./promises { Goods, goods_of, is_sealed }
 import ./rock { Rock }
 
 pub spec fn lunch() -> Goods { Goods { sugar: 300, minerals: 300 } }
@@ -37,6 +37,10 @@ pub spec fn has_turn(rock: Rock, cell: CellId) -> Bool { cell % 8 == rock.round 
 // What the cell's own patch of rock yields, in the weather of the moment.
 pub spec fn crop_of(rock: Rock, cell: CellId) -> Stock {
   opaque
+
+  claim rock.supplies[cell].sunlight != 0 or result.sugar == 0
+  claim rock.supplies[cell].ore != 0 or result.minerals == 0
+
   harvest(rock.supplies[cell].under(rock.weather.rain_at(rock.lattice.centers[cell])))
 }
 
@@ -64,5 +68,12 @@ pub spec fn has_lived(before: Rock, after: Rock, cell: CellId, is_turn: Bool) ->
     is_own_doing(had, has, was_alive, is_turn, crop)
   } else {
     not was_alive or (is_turn and starves(had, crop) and after.lichen.patches[cell] is :dry)
+  }
+}
+
+// Cracks surround the region, and it has no life, sun or ore.
+pub spec fn is_barren(region: Set<Int>, rock: Rock) -> Bool {
+  is_sealed(region, rock.market.borders, rock.market.cracks) and every cell: CellId {
+    not region.has(cell) or (not rock.lichen.is_alive(cell) and rock.supplies[cell] == Supply {})
   }
 }

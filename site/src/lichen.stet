@@ -74,7 +74,8 @@ pub fn Lichen.take_turn(edit self, edit market: Market, cell: CellId, ways: [Way
       @is_alive(cell) and goods_of(market.stocks[cell]) == fed(had, harvest(supply))
     }
   } else {
-    not @is_alive(cell) or goods_of(market.stocks[cell]) == lunch()
+    not @is_alive(cell)
+      or (goods_of(market.stocks[cell]) == lunch() and supply.sunlight + supply.ore > 0)
   }
 
   // No other cell is touched, unless it's damp rock.

@@ -1,6 +1,6 @@
 // The boulder, what's painted on it, and the lichen that lives there.
 import shading { Vec2, noise, smoothstep }
-import ./fates { crop_of, has_lived, has_turn, is_own_doing, only_living_hold, starves }
+import ./fates { crop_of, has_lived, has_turn, is_barren, is_own_doing, only_living_hold, starves }
 import ./fracture
 import ./grazers { Grazers, is_grazed }
 import ./lattice { CellId, Lattice, cell_count }
@@ -69,6 +69,20 @@ pub fn Rock.play_round(edit self) {
     }
   }
 
+  // So without a swap, no cell gets sugar in the shade, or minerals away from a vein.
+  claim every cell: CellId {
+    traded = after_swaps(cell, before.market.stocks, @deals)
+    if before.lichen.is_alive(cell) {
+      (@supplies[cell].sunlight != 0 or @market.stocks[cell].sugar <= traded.sugar)
+        and (@supplies[cell].ore != 0 or @market.stocks[cell].minerals <= traded.minerals)
+    }
+  }
+
+  // The lichen can't grow across a crack, so plain rock that cracks surround stays bare.
+  claim every region: Set<Int> {
+    if is_barren(region, before) { is_barren(region, self) }
+  }
+
   // A cell dies only if it starves or a snail eats it.
   claim every cell: CellId {
     if before.lichen.is_alive(cell) and not @lichen.is_alive(cell) {
@@ -94,6 +108,9 @@ fn Rock.give_turns(edit self) {
   claim identical(self, Rock { ..old self, lichen: @lichen, market: @market })
   claim @market.cracks == old @market.cracks
   claim every cell: CellId { has_lived(old self, self, cell, has_turn(old self, cell)) }
+  claim every region: Set<Int> {
+    if is_barren(region, old self) { is_barren(region, self) }
+  }
 
   for cell in @round % rounds_per_turn..cell_count by rounds_per_turn {
     invariant identical(self, Rock { ..old self, lichen: @lichen, market: @market })
@@ -124,6 +141,9 @@ fn Rock.give_turn(edit self, cell: CellId) {
   claim identical(self, Rock { ..old self, lichen: @lichen, market: @market })
   claim @market.cracks == old @market.cracks
   claim every other: CellId { has_lived(old self, self, other, other == cell) }
+  claim every region: Set<Int> {
+    if is_barren(region, old self) { is_barren(region, self) }
+  }
 
   // So a cell that starves can't be born again in the same round.
   claim every other: CellId {
