@@ -12,6 +12,15 @@ const joint_radius: F32 = 3
 
 // `cracks` says which borders are cracked already. One may be listed twice.
 pub fn borders_cut_by(stroke: Stroke, honeycomb: Lattice, cracks: [Bool]) -> List<Size> {
+  claim every border in 0..honeycomb.borders.size {
+    if stroke.crosses(honeycomb.bridge(border)) { result.has(border) }
+  }
+
+  claim every border in result {
+    border < honeycomb.borders.size
+      and (stroke.crosses(honeycomb.bridge(border)) or is_by_an_end(stroke, honeycomb, border))
+  }
+
   var cut = joint_at(stroke.from, honeycomb, cracks) + joint_at(stroke.to, honeycomb, cracks)
   for border in 0..honeycomb.borders.size {
     if stroke.crosses(honeycomb.bridge(border)) { cut.push(border) }
@@ -24,10 +33,13 @@ pub fn borders_cut_by(stroke: Stroke, honeycomb: Lattice, cracks: [Bool]) -> Lis
 // a leak that's hard to see. So it's carried on to the middle of each cracked border that it
 // touches.
 fn joint_at(end: Vec2, honeycomb: Lattice, cracks: [Bool]) -> List<Size> {
+  claim every border in result {
+    border < honeycomb.borders.size and is_near(end, honeycomb, border)
+  }
+
   var nearby = List<Size>(), ties = List<Stroke>()
   for border, cells in honeycomb.borders {
-    first = honeycomb.centers[cells.first]
-    if max((first.x - end.x).abs(), (first.y - end.y).abs()) > joint_radius { continue }
+    if not is_near(end, honeycomb, border) { continue }
     nearby.push(border)
     (from, to) = cells.corners()
     if cracks[border] and (Stroke { from, to }).distance_to(end) < half_width {
@@ -36,4 +48,26 @@ fn joint_at(end: Vec2, honeycomb: Lattice, cracks: [Bool]) -> List<Size> {
   }
 
   nearby.filter(border => ties.any(tie => tie.crosses(honeycomb.bridge(border))))
+}
+
+fn is_near(end: Vec2, honeycomb: Lattice, border: Size) -> Bool {
+  first = honeycomb.centers[honeycomb.borders[border].first]
+  (first.x - end.x).abs() <= joint_radius and (first.y - end.y).abs() <= joint_radius
+}
+
+// A line leaves older cracks be, and cracks every border that it crosses. Any other that it cracks
+// is by one of its ends.
+pub spec fn is_cracked_rightly(
+  stroke: Stroke,
+  honeycomb: Lattice,
+  border: Size,
+  was_cracked: Bool,
+  is_cracked: Bool,
+) -> Bool {
+  if was_cracked or stroke.crosses(honeycomb.bridge(border)) { return is_cracked }
+  not is_cracked or is_by_an_end(stroke, honeycomb, border)
+}
+
+spec fn is_by_an_end(stroke: Stroke, honeycomb: Lattice, border: Size) -> Bool {
+  is_near(stroke.from, honeycomb, border) or is_near(stroke.to, honeycomb, border)
 }

@@ -1,7 +1,7 @@
 // The words that the market's claims are written in, and two lemmas. None of this ever runs.
 import ./barter { Stock, nothing, suits_both }
 import ./lattice { Border, CellId, cell_count }
-import ./market { Deal }
+import ./market { Deal, Market }
 
 pub spec fn is_fair(deal: Deal, borders: [Border], cracks: [Bool]) -> Bool {
   deal.border < borders.size
@@ -94,6 +94,10 @@ pub spec fn follow_on(deals: [Deal], before: [Stock]) -> Bool {
     goods_of(deal.buyer_had) == after_swaps(deal.buyer, before, deals[..k])
       and goods_of(deal.seller_had) == after_swaps(deal.seller, before, deals[..k])
   }
+}
+
+pub spec fn has_same_goods(market: Market, other: Market) -> Bool {
+  market.stocks == other.stocks and market.gathered == other.gathered and market.used == other.used
 }
 
 pub spec fn is_unharmed(before: Stock, after: Stock) -> Bool {

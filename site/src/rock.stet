@@ -1,12 +1,12 @@
 // The boulder, what's painted on it, and the lichen that lives there.
 import shading { Vec2, noise, smoothstep }
 import ./fates { crop_of, has_lived, has_turn, is_barren, is_own_doing, only_living_hold, starves }
-import ./fracture
+import ./fracture { is_cracked_rightly }
 import ./grazers { Grazers, is_grazed }
 import ./lattice { CellId, Lattice, cell_count }
 import ./lichen { Lichen, Supply, packed_lunch, rounds_per_turn, turns_on_lunch }
 import ./market { Deal, Market }
-import ./promises { after_swaps, follow_on, goods_of, is_fair }
+import ./promises { after_swaps, follow_on, goods_of, has_same_goods, is_fair }
 import ./stroke { Stroke }
 import ./weather { Weather }
 
@@ -164,11 +164,46 @@ pub fn Rock.lives_off_neighbors(self, cell: CellId) -> Bool {
   @supplies[cell] == Supply {} and (age > turns_on_lunch or has_thrived)
 }
 
-pub fn Rock.start_shower(edit self) { @weather.start_shower() }
+pub fn Rock.start_shower(edit self) {
+  claim identical(self, Rock { ..old self, weather: @weather })
 
-pub fn Rock.add_snail(edit self, at: Vec2) { @grazers.add(at, @round + 2 * @grazers.snails.size) }
+  @weather.start_shower()
+}
+
+pub fn Rock.add_snail(edit self, at: Vec2) {
+  claim identical(self, Rock { ..old self, grazers: @grazers })
+
+  @grazers.add(at, @round + 2 * @grazers.snails.size)
+}
 
 pub fn Rock.paint(edit self, brush: Brush, stroke: Stroke) {
+  // No brush touches any goods, the books or a cell's life.
+  claim identical(self, Rock {
+    ..old self,
+    supplies: @supplies,
+    market: @market,
+    grazers: @grazers,
+  })
+
+  claim has_same_goods(@market, old @market)
+
+  // Only the crack brush makes a crack. Only the eraser mends one, and only within its reach.
+  claim every border in 0..@lattice.borders.size {
+    (was_cracked, is_cracked) = ((old @market.cracks)[border], @market.cracks[border])
+    match brush {
+      :sun | :vein => is_cracked == was_cracked
+      :crack => is_cracked_rightly(stroke, @lattice, border, was_cracked, is_cracked)
+      :eraser => is_cracked == (was_cracked and not is_erased(stroke, @lattice, border))
+    }
+  }
+
+  // Sunlight leaves veins alone, a vein leaves sunlight alone, and a crack leaves both.
+  claim every cell: CellId {
+    (had, has) = ((old @supplies)[cell], @supplies[cell])
+    (brush is :sun | :eraser or identical(has.sunlight, had.sunlight))
+      and (brush is :vein | :eraser or identical(has.ore, had.ore))
+  }
+
   match brush {
     :sun | :vein => @paint_supplies(brush, stroke)
     :crack => @crack(stroke)
@@ -197,7 +232,24 @@ fn Rock.paint_supplies(edit self, brush: Brush, stroke: Stroke) {
 }
 
 fn Rock.crack(edit self, stroke: Stroke) {
-  for border in fracture.borders_cut_by(stroke, @lattice, @market.cracks) {
+  claim identical(self, Rock { ..old self, market: @market })
+    and has_same_goods(@market, old @market)
+  claim every border in 0..@lattice.borders.size {
+    is_cracked_rightly(
+      stroke,
+      @lattice,
+      border,
+      (old @market.cracks)[border],
+      @market.cracks[border],
+    )
+  }
+
+  cut = fracture.borders_cut_by(stroke, @lattice, @market.cracks)
+  for done, border in cut {
+    invariant every other in 0..@lattice.borders.size {
+      @market.cracks[other] == ((old @market.cracks)[other] or cut[..done].has(other))
+    }
+
     @market.set_crack(border, true)
   }
 }
@@ -205,8 +257,10 @@ fn Rock.crack(edit self, stroke: Stroke) {
 fn Rock.mend(edit self, stroke: Stroke) {
   for border in 0..@lattice.borders.size {
     if not @market.cracks[border] { continue }
-    if stroke.distance_to(@lattice.bridge(border).middle()) < Brush.eraser.reach {
-      @market.set_crack(border, false)
-    }
+    if is_erased(stroke, @lattice, border) { @market.set_crack(border, false) }
   }
+}
+
+fn is_erased(stroke: Stroke, honeycomb: Lattice, border: Size) -> Bool {
+  stroke.distance_to(honeycomb.bridge(border).middle()) < Brush.eraser.reach
 }
