@@ -4,12 +4,21 @@ import gpu
 import widgets/tooltips { Tooltips }
 import ./controls
 import ./keys
+import ./market { Market }
 import ./panels/help { Help }
 import ./panels/notes { Notes }
 import ./panels/toolbar { Toolbar }
 import ./panels/top_bar { TopBar }
+import ./rock { Rock }
 import ./session { Session }
 import ./viewport { Viewport }
+
+// Whatever a control does, goods only change in a round, and a crack only comes or goes by a brush.
+// The claims of those two functions then cover the whole page.
+claim never uses Market.trade except [Rock.play_round]
+claim never uses Market.gather except [Rock.play_round]
+claim never uses Market.use_up except [Rock.play_round]
+claim never uses Market.set_crack except [Rock.paint]
 
 var screen: HTMLCanvasElement? = none
 var has_gpu: Bool? = none

@@ -12,6 +12,12 @@ pub type Good = sugar | minerals
 // the other way. `bends` has the place where a river passes through each cell.
 pub type Traffic { pub readonly flows: List<F32>, pub readonly bends: List<Vec2> }
 
+pub spec fn is_dry_at_cracks(traffic: Traffic, rock: Rock) -> Bool {
+  traffic.flows.size == rock.market.cracks.size and every border, is_cracked in rock.market.cracks {
+    not is_cracked or traffic.flows[border] == 0
+  }
+}
+
 pub fn Traffic.new(rock: Rock) -> Traffic {
   Traffic { flows: List.filled(rock.lattice.borders.size, F32(0)), bends: rock.lattice.centers }
 }

@@ -2,9 +2,10 @@
 import shading { Vec2 }
 import ./parcels { Parcels }
 import ./picture/crust { Cushion }
+import ./promises { has_same_goods }
 import ./rock { Brush, Rock }
 import ./stroke { Stroke }
-import ./traffic { Traffic }
+import ./traffic { Traffic, is_dry_at_cracks }
 
 pub type World {
   pub readonly rock: Rock,
@@ -12,11 +13,15 @@ pub type World {
   pub readonly parcels: Parcels = Parcels(),
   pub readonly cushions: List<Cushion> = crust.bare(),
 }
+  // No river runs across a crack.
+  claim is_dry_at_cracks(@traffic, @rock)
 
 pub fn World.new(take rock: Rock) -> World { World { traffic: Traffic(rock), rock } }
 
 // Plays some rounds of trade. At the usual speed there are 60 in a second.
 pub fn World.play(edit self, rounds: Size) {
+  claim @rock.round == old @rock.round + rounds and @rock.market.cracks == old @rock.market.cracks
+
   if rounds == 0 { return }
   for _ in 0..rounds {
     @rock.play_round()
@@ -29,6 +34,8 @@ pub fn World.play(edit self, rounds: Size) {
 }
 
 pub fn World.paint(edit self, brush: Brush, stroke: Stroke) {
+  claim has_same_goods(@rock.market, old @rock.market)
+
   @rock.paint(brush, stroke)
   @traffic.stop_at_cracks(@rock)
 }
