@@ -2,7 +2,7 @@
 import ./market { Totals }
 import ./rates { band_at, band_count, level }
 import ./rock { Rock }
-import ./routes
+import ./routes { is_cut_off }
 
 // `cells_in_band` counts the living cells at each exchange rate. `middlemen` are those that live by
 // trade alone.
@@ -17,6 +17,20 @@ pub data Census {
 }
 
 pub fn Census.of(rock: Rock) -> Census {
+  // Nobody lives by trade alone while cracks keep all the sun apart from all the veins. That
+  // includes a rock that has only one of the two.
+  claim every sunny_side: Set<Int> {
+    if is_cut_off(:minerals, sunny_side, true, rock)
+        and is_cut_off(:sugar, sunny_side, false, rock) {
+      result.middlemen == 0
+    }
+  }
+
+  // The books show the market's own figures, and that trade has made nothing.
+  claim result.gathered == rock.market.gathered and result.used == rock.market.used
+  claim result.held.sugar == result.gathered.sugar - result.used.sugar
+  claim result.held.minerals == result.gathered.minerals - result.used.minerals
+
   var census = Census {
     round: rock.round,
     swaps: rock.deals.size,
