@@ -28,6 +28,27 @@ pub data Portrait {
 }
 
 pub fn Portrait.of(rock: Rock, cell: CellId) -> Portrait {
+  claim result.stock == rock.market.stocks[cell]
+
+  // Each line tells of the cell's largest swap in that direction, or is blank if it made none.
+  claim match result.bought_sugar {
+    none => every deal in rock.deals { deal.seller != cell }
+    some(bargain) => (any deal in rock.deals {
+      deal.seller == cell and tells_of_purchase(bargain, deal)
+    }) and every deal in rock.deals { deal.seller != cell or deal.swap.sugar <= bargain.swap.sugar }
+  }
+
+  claim match result.sold_sugar {
+    none => every deal in rock.deals { deal.buyer != cell }
+    some(bargain) => (any deal in rock.deals {
+      deal.buyer == cell and tells_of_sale(bargain, deal)
+    }) and every deal in rock.deals { deal.buyer != cell or deal.swap.sugar <= bargain.swap.sugar }
+  }
+
+  // The card puts a plus sign before each gain.
+  claim if result.bought_sugar is some(bargain) { bargain.gain > 0 and bargain.neighbors_gain > 0 }
+  claim if result.sold_sugar is some(bargain) { bargain.gain > 0 and bargain.neighbors_gain > 0 }
+
   // A deal's buyer is the one who buys minerals, and so sells sugar.
   sale = rock.deals.filter(deal => deal.buyer == cell).max_by(deal => deal.swap.sugar)
   purchase = rock.deals.filter(deal => deal.seller == cell).max_by(deal => deal.swap.sugar)
@@ -45,6 +66,23 @@ pub fn Portrait.of(rock: Rock, cell: CellId) -> Portrait {
       neighbors_gain: sellers_gain(deal),
     }),
   }
+}
+
+spec fn tells_of_purchase(bargain: Bargain, deal: Deal) -> Bool {
+  bargain.swap == deal.swap
+    and bargain.gain == gain_by(deal.seller_had, deal.swap.sugar, -deal.swap.minerals)
+    and bargain.neighbors_gain == gain_by(deal.buyer_had, -deal.swap.sugar, deal.swap.minerals)
+}
+
+spec fn tells_of_sale(bargain: Bargain, deal: Deal) -> Bool {
+  tells_of_purchase(
+    Bargain { ..bargain, gain: bargain.neighbors_gain, neighbors_gain: bargain.gain },
+    deal,
+  )
+}
+
+spec fn gain_by(had: Stock, sugar: Int, minerals: Int) -> Int {
+  (had.sugar + sugar) * (had.minerals + minerals) - had.sugar * had.minerals
 }
 
 fn buyers_gain(deal: Deal) -> Int { deal.buyer_has().welfare() - deal.buyer_had.welfare() }

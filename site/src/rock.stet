@@ -1,5 +1,6 @@
 // The boulder, what's painted on it, and the lichen that lives there.
 import shading { Vec2, noise, smoothstep }
+import ./barter { suits_both }
 import ./fates { crop_of, has_lived, has_turn, is_barren, is_own_doing, only_living_hold, starves }
 import ./fracture { is_cracked_rightly }
 import ./grazers { Grazers, is_grazed }
@@ -35,6 +36,11 @@ pub type Rock {
   claim only_living_hold(@lichen.patches, @market.stocks)
   claim every cell: CellId {
     not @lichen.is_alive(cell) or not @lattice.ways[cell].is_empty()
+  }
+
+  // The lens reads the receipts, even after a crack has been drawn over one.
+  claim every deal in @deals {
+    suits_both(deal.buyer_had, deal.seller_had, deal.swap.sugar, deal.swap.minerals)
   }
 
 pub fn Rock.new(seed: u32) -> Rock {
