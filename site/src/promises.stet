@@ -154,6 +154,8 @@ proof fn one_cell_changes(region: Set<Int>, cell: CellId, before: [Stock], after
     == share(region, cell, after).minerals - share(region, cell, before).minerals
 
   cells = range_list(0, cell_count)
+
+  // The two sums of sugar differ only in this cell's share.
   sum_differs_at(
     cells,
     cell,

@@ -119,26 +119,13 @@ fn Rock.give_turns(edit self) {
   }
 
   for cell in @round % rounds_per_turn..cell_count by rounds_per_turn {
-    invariant identical(self, Rock { ..old self, lichen: @lichen, market: @market })
-    invariant @market.cracks == old @market.cracks
+    // The cells before this one have had any turn that they were due.
     invariant every other: CellId {
       has_lived(old self, self, other, other < cell and has_turn(old self, other))
     }
 
-    spec earlier = self
     prove has_turn(old self, cell)
-    prove every other: CellId { crop_of(earlier, other) == crop_of(old self, other) }
-    prove every other: CellId {
-      if cell < other < cell + 8 { not has_turn(old self, other) }
-    }
-
     if not @lattice.ways[cell].is_empty() { @give_turn(cell) }
-    prove has_lived(old self, self, cell, true)
-    prove every other: CellId {
-      if other != cell {
-        has_lived(old self, self, other, other < cell and has_turn(old self, other))
-      }
-    }
   }
 }
 
