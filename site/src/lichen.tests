@@ -58,3 +58,15 @@ test "the lichen doesn't return to rock where it has died, until that's damp aga
 
   expect lichen.is_alive(1) == is_damp
 }
+
+test "a swap marks both of its cells as trading, but only until their next turn" {
+  var lichen = Lichen(1), market = Market([Border { first: 0, second: 1 }])
+  for cell in 0..3 { lichen.sprout(edit market, cell) }
+
+  market.gather(0, Stock { sugar: 900, minerals: 0 })
+  lichen.notice(market.trade())
+  expect lichen.is_trading[..3] == [true, true, false]
+
+  lichen.take_turn(edit market, 0, [], Supply {})
+  expect lichen.is_trading[..3] == [false, true, false]
+}

@@ -19,3 +19,14 @@ test "asking for rain starts a shower, but doesn't restart one" {
   weather.start_shower()
   expect weather.rounds_since_shower == expected
 }
+
+test "left alone, a shower starts every 28 seconds, which is 1,680 rounds" {
+  var weather = Weather {}, starts = List<Int>()
+  for round in 1..=5100 {
+    was_raining = weather.is_raining()
+    weather.play_round()
+    if weather.is_raining() and not was_raining { starts.push(round) }
+  }
+
+  expect starts == [1680, 3360, 5040]
+}
