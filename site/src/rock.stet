@@ -7,7 +7,7 @@ import ./grazers { Grazers, is_grazed }
 import ./lattice { CellId, Lattice, cell_count }
 import ./lichen { Lichen, Supply, packed_lunch, rounds_per_turn, turns_on_lunch }
 import ./market { Deal, Market }
-import ./promises { after_swaps, follow_on, goods_of, has_same_goods, is_fair }
+import ./promises { after_swaps, could_swap, follow_on, goods_of, has_same_goods, is_fair }
 import ./stroke { Stroke }
 import ./weather { Weather }
 
@@ -60,6 +60,13 @@ pub fn Rock.play_round(edit self) {
   // Every swap suits both cells, and is across a border that isn't cracked.
   claim every deal in @deals { is_fair(deal, @market.borders, @market.cracks) }
   claim follow_on(@deals, before.market.stocks)
+
+  // The round doesn't skip its trading.
+  claim every border in 0..@market.borders.size {
+    if could_swap(border, @market.borders, @market.cracks, before.market.stocks) {
+      not @deals.is_empty()
+    }
+  }
 
   // Those swaps are the only way that goods pass between cells. Beyond them, what a living cell
   // holds is down to its own packed lunch, harvest and meal.
