@@ -17,26 +17,48 @@ The brief left these open, and this is how they were settled.
 - **Life.** Every eighth round a cell harvests, and then eats 1 unit of each good and 1 more for each 80 that it holds. If it can't, it dies, and what it held is lost.
 - **Growth.** Spores take wherever there's sun or ore, and a cell that's trading spreads to damp rock beside it, though not across a crack. A new cell brings 300 of each good, which the books count as gathered.
 - **Weather.** A shower crosses every 28 seconds. It dims the sun and dampens bare rock, as a snail's slime does too.
+- **Cracks.** A line cracks every border that it crosses. If it starts or ends within half a cell of an older crack, the two are joined.
+- **Living by trade.** The books count a cell as living by trade alone if it has no sun or ore, has outlived its packed lunch or has more of both goods than that gave it, and is joined to both sunlight and a vein by living cells with no crack between them. A crack that cuts it off ends this at once. The cell needn't die, though. It becomes a *castaway*, and may hang on for minutes by buying the lunches of newcomers. The count goes by the rock as it is now, and doesn't trace where each unit came from.
 
 ## What's proved
 
-These hold for any stocks and any cracks. The claims are in `barter.stet` and `market.stet`.
+These hold for any stocks and cracks, and whatever the viewer has done. None says that a call can't panic.
 
-- **A swap happens only when both cells gain.** Each can pay, has room, and ends up strictly better off. After a whole round, every cell either has just what it had or is better off.
+**Trade** (`barter.stet`, `market.stet`)
+
+- **A swap happens only when both cells gain.** Each can pay, has room, and ends up strictly better off. After a round's trading, every cell either has just what it had or is better off.
 - **Trading never creates or destroys a unit** of either good. What the cells hold always equals what they've gathered less what they've used, and no other module can write those figures.
-- **Nothing is traded across a crack.** No swap is across a cracked border, and a round leaves the totals of any group of cells that cracks surround just as they were.
-- **Cells don't simply refuse.** If two neighbors with no crack between them would both gain from a swap of one for one, they make some swap when they're asked, and so the round isn't empty. They can miss a bargain that only works at some other size.
+- **Nothing is traded across a crack.** No swap is across a cracked border, and trading leaves the totals of any group of cells that cracks surround just as they were. Which borders a drawn line cracks is only tested.
+- **The receipts account for all that trading changed.** Each cell ends with what it had, plus what its receipts say that it got, less what they say that it paid. Each receipt starts from what the earlier ones left, and no pair swaps twice in a round.
+- **Cells don't simply refuse.** If two neighbors with no crack between them would both gain from a swap of one for one, at least one of them is better off after that round's trading. They can miss a bargain that only works at some other size.
+
+**The round that the page plays** (`rock.stet`)
+
+- **Goods pass between cells only by those swaps.** Beyond them, a living cell's goods change only on its own turn, by its own harvest and its own meal. A new cell starts with just its packed lunch. So life, growth and snails can't hand goods from one cell to another.
+- **A harvest gives no sugar in the shade, and no minerals away from a vein.** How much it does give is only tested.
+- **A cell dies only if it starves or is at a snail's mouth,** and one that can't eat does die. Bare rock never holds any goods.
+- **The lichen doesn't grow across a crack.** Bare rock that cracks surround, with no sun or ore, stays bare. That the lichen grows at all is only tested.
+
+**The viewer** (`rock.stet`, `app.stet`)
+
+- **Painting, calling for rain and setting down a snail move no goods.** Only the crack brush makes a crack, and only the eraser mends one. Sunlight doesn't change veins, a vein doesn't change sunlight, and a crack changes neither.
+- **No control can go around these rules.** Short of starting over, goods change only in a round, and cracks only by a brush.
+
+**The figures** (`census.stet`, `routes.stet`, `portrait.stet`, `world.stet`). These proofs stop at the numbers that the page is given.
+
+- **Nobody is counted as living by trade alone on a side of a crack that has no sun or no vein,** or on a rock that lacks either. That the right cells are counted elsewhere is only tested.
+- **The card's Bought and Sold lines are the cell's largest swap each way** in the latest round, with what each side really gained. A line is blank only if there was no such swap.
+- **A cracked border has no flow** for a river to be drawn from. The size and direction of the other flows are only tested.
 
 ## What's only tested
 
-- That every pair of neighbors is asked in each round.
-- That a line which you draw cracks every border that it crosses, and leaves no gap.
-- Harvests, meals, growth, rain and snails, and that bare rock holds no goods.
-- That rivers form, that cells far from both supplies live by them, and that a crack ends this.
+- That the lattice's borders are those of a honeycomb, and that a drawn line leaves no gap. The tests draw lines from top to bottom and from side to side, closed rings, and lines that start or end on an older crack.
+- Where sunlight, veins and the eraser reach, the size of harvests, when and where the lichen spreads, rain, and the paths of snails.
+- That rivers form, that cells far from both supplies live by them, and that with a crack between the supplies nobody in the middle lasts.
 - All that the page shows. Its tests look in the picture for the bands, sunlight, crystals, cracks, threads, sparks, rain, snails and lens, and read back the books and the cell's card. They use a GPU that's drawn in software, so the frame rate on a real one hasn't been measured.
 
 ## The code
 
-It's all in `site/src`. Start with `barter.stet` and `market.stet`, which have the rules of trade. `lichen.stet` has a cell's life, and `rock.stet` puts them together with the weather and the snails. The simulation runs on the CPU, and `picture/` draws it, with no images or meshes. `session.stet` runs each frame, and `panels/` has the rest of the page.
+It's all in `site/src`. Start with `barter.stet` and `market.stet`, which have the rules of trade. `lichen.stet` has a cell's life, and `rock.stet` puts them together with the weather and the snails. `fracture.stet` turns a line into cracks, and `routes.stet` finds who lives by trade. `promises.stet` and `fates.stet` define the words that the claims use. The simulation runs on the CPU, and `picture/` draws it, with no images or meshes. `session.stet` runs each frame, and `panels/` has the rest of the page.
 
 The page uses Stet's look, icons, dialog, tooltips and shortcuts. It leaves out extra/data_table, since the books are four fixed lines with nothing to sort or select. It leaves out extra/zoomable and extra/gestures too, since a drag has to paint, and the lens does the magnifying.
