@@ -1,7 +1,9 @@
 import shading { direction, vec2 }
 import ./lattice { CellId, beyond_edge, cell_at, cell_count, center }
-import ./picture/cracks { walls }
+import ./picture/cracks { gap_at, walls }
+import ./picture/light { Shot }
 import ./rock { Rock }
+import ./weather { Shower }
 
 // A place well inside the boulder. One on a cell's very center is where a gap is likeliest.
 data Spot { x: u8, y: u8, is_on_center: Bool }
@@ -183,4 +185,35 @@ test "a line that's drawn slowly isn't thickened by joining itself" {
   draw(edit at_once, [from, to])
   draw(edit slowly, List.filled_by(steps + 1, k => from.mix(to, F32(k) / F32(steps))))
   expect slowly.market.cracks == at_once.market.cracks
+}
+
+// Whether the picture of these walls is dark all the way from one place to another.
+fn looks_cracked(cracked: [Stroke], from: Vec2, to: Vec2) -> Bool {
+  shot = Shot { time: 0, shower: Shower { x: 0 }, pixel_size: 0.001 }
+  List
+    .filled_by(41, k => from.mix(to, F32(k) / 40))
+    .all(at => cracked.any(wall => gap_at(wall, at, shot).a > 0.5))
+}
+
+test "a line that brushes the tip of an older crack doesn't look joined to it and leak" {
+  var rock = Rock(1)
+  draw(edit rock, [vec2(-1, 26), vec2(43.6, 26)])
+  draw(edit rock, [vec2(44, -1), vec2(44, 56)])
+  expect looks_cracked(walls(rock.market), vec2(43.43, 25.59), vec2(43.83, 25.54))
+    != leaks_between(vec2(18, 10), vec2(18, 45), rock)
+}
+
+test "an eraser that grazes a crack doesn't leave it looking whole and leaking" {
+  var rock = Rock(1)
+  draw(edit rock, [vec2(44, -1), vec2(44, 56)])
+  rock.paint(:eraser, Stroke.dot(vec2(41, 15)))
+  expect looks_cracked(walls(rock.market), vec2(44.03, 14.64), vec2(44, 14.89))
+    != leaks_between(vec2(18, 27), vec2(70, 27), rock)
+}
+
+test "a crack that's dark right out to the edge of the lichen doesn't leak there" {
+  var rock = Rock(1)
+  draw(edit rock, [vec2(71, -1), vec2(71.05, 50.87)])
+  expect looks_cracked(walls(rock.market), vec2(71.1, 50.95), vec2(71.15, 51.25))
+    != leaks_between(vec2(18, 27), vec2(78, 27), rock)
 }
