@@ -1,7 +1,7 @@
 // Which borders a drawn line cracks. Cracking every border that it crosses leaves no way from one
 // side of it to the other.
 import shading { Vec2 }
-import ./lattice { Lattice }
+import ./lattice { JunctionId, Lattice }
 import ./stroke { Stroke }
 
 // A crack is drawn along the walls between cells, and its dark gap is never this far from one.
@@ -70,4 +70,25 @@ pub spec fn is_cracked_rightly(
 
 spec fn is_by_an_end(stroke: Stroke, honeycomb: Lattice, border: Size) -> Bool {
   is_near(stroke.from, honeycomb, border) or is_near(stroke.to, honeycomb, border)
+}
+
+// No gap is just one border wide, since the dark of the cracks beside it could hide it.
+pub spec fn has_no_narrow_gap(honeycomb: Lattice, cracks: [Bool]) -> Bool {
+  every border in 0..honeycomb.ends.size {
+    cracks.get(border) == true or not is_hemmed_in(border, honeycomb, cracks)
+  }
+}
+
+// The border runs from a crack to another, or to the lichen's edge.
+pub spec fn is_hemmed_in(border: Int, honeycomb: Lattice, cracks: [Bool]) -> Bool {
+  ends = honeycomb.ends.get(border) else return false
+  is_blocked(ends.from, honeycomb, cracks)
+    and is_blocked(ends.to, honeycomb, cracks)
+    and not (honeycomb.is_on_rim[ends.from] and honeycomb.is_on_rim[ends.to])
+}
+
+spec fn is_blocked(junction: JunctionId, honeycomb: Lattice, cracks: [Bool]) -> Bool {
+  honeycomb.is_on_rim[junction] or any border, ends in honeycomb.ends {
+    cracks.get(border) == true and (ends.from == junction or ends.to == junction)
+  }
 }

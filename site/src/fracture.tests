@@ -217,3 +217,52 @@ test "a crack that's dark right out to the edge of the lichen doesn't leak there
   expect looks_cracked(walls(rock.market), vec2(71.1, 50.95), vec2(71.15, 51.25))
     != leaks_between(vec2(18, 27), vec2(78, 27), rock)
 }
+
+// The walls that meet a cell's own, or are its own.
+fn walls_around(cell: CellId, honeycomb: Lattice) -> Set<Int> {
+  Set.of(
+    honeycomb.ways[cell].flat_map(way => honeycomb.ways[way.neighbor].map(on => Int(on.border)))
+  )
+}
+
+// With the rock's claim that no gap is one border wide, this says that every gap can be seen.
+test "stone shows between any two cracks that are more than one border apart" {
+  set_time_limit(120s)
+  honeycomb = Lattice()
+  lines = honeycomb.borders.map(border => {
+    (from, to) = border.corners()
+    Stroke { from, to }
+  })
+
+  var is_linked = Set<(Int, Int)>(), near_misses = 0
+  for ends in honeycomb.ends {
+    is_linked.add((ends.from, ends.to))
+    is_linked.add((ends.to, ends.from))
+  }
+
+  for border, ends in honeycomb.ends {
+    for other in walls_around(honeycomb.borders[border].first, honeycomb) {
+      (wall, far) = (lines[other], honeycomb.ends[other])
+      for (junction, tip) in [(ends.from, lines[border].from), (ends.to, lines[border].to)] {
+        if wall.distance_to(tip) > 2 * half_width { continue }
+        if is_linked.has((junction, far.from)) or is_linked.has((junction, far.to)) { continue }
+
+        // Cracks that both reach the rim have no way between them, since it would lead off the
+        // lichen.
+        if honeycomb.is_on_rim[junction]
+            and [far.from, far.to].any(end => honeycomb.is_on_rim[end]) {
+          continue
+        }
+
+        near_misses += 1
+        nearest = List
+            .filled_by(21, k => wall.from.mix(wall.to, F32(k) / 20))
+            .min_by(at => ((at - tip).length() * 1e4).to_int_clamped())
+          else panic("there are some")
+        expect not looks_cracked([Stroke.dot(tip), wall], tip, nearest)
+      }
+    }
+  }
+
+  expect near_misses > 10_000
+}

@@ -24,13 +24,24 @@ pub data Border { first: CellId, second: CellId } where first < second
 // One of a cell's ways out. `border` is a position in the lattice's list.
 pub data Way { border: Size, neighbor: CellId }
 
-// Only cells that are on the boulder have borders and ways.
+// A corner where three cells meet. Each cell numbers the two at the ends of its side 1.
+pub const junction_count = 2 * cell_count
+pub type JunctionId = Int where 0 <= it < junction_count
+
+// The junctions between which a border runs.
+pub data Ends { from: JunctionId, to: JunctionId }
+
+// Only cells that are on the boulder have borders and ways. `ends` has an item for each border, and
+// `is_on_rim` says which junctions have a cell that's off the boulder.
 pub type Lattice {
   pub readonly centers: List<Vec2>,
   pub readonly borders: List<Border>,
   pub readonly ways: List<List<Way>>,
+  pub readonly ends: List<Ends>,
+  pub readonly is_on_rim: List<Bool>,
 }
   claim @centers.size == cell_count and @ways.size == cell_count
+  claim @ends.size == @borders.size and @is_on_rim.size == junction_count
 
   // The ways and the borders tell the same story.
   claim every cell: CellId {
@@ -62,7 +73,13 @@ pub fn Lattice.new() -> Lattice {
     ways[border.second].push(Way { border: index, neighbor: border.first })
   }
 
-  Lattice { centers: List.filled_by(cell_count, cell => center(cell)), borders, ways }
+  Lattice {
+    centers: List.filled_by(cell_count, cell => center(cell)),
+    ends: borders.map(border => border.ends()),
+    is_on_rim: List.filled_by(junction_count, junction => touches_rim(junction)),
+    borders,
+    ways,
+  }
 }
 
 // The line between the centers of the two cells that share a border.
@@ -112,9 +129,27 @@ pub fn cell_at(at: Vec2) -> CellId? {
   if is_on_boulder(nearest) { nearest } else { none }
 }
 
+// Which of its first cell's sides a border is.
+fn Border.side(self) -> Side {
+  steps.find_where(step => @first + step == @second) else panic("its cells are neighbors")
+}
+
+fn Border.ends(self) -> Ends {
+  match @side() {
+    0 => Ends { from: 2 * neighbor(@first, 5) + 1, to: 2 * @first }
+    1 => Ends { from: 2 * @first, to: 2 * @first + 1 }
+    else => Ends { from: 2 * @first + 1, to: 2 * neighbor(@first, 3) }
+  }
+}
+
+fn touches_rim(junction: JunctionId) -> Bool {
+  (cell, side) = (junction / 2, junction % 2)
+  not [cell, neighbor(cell, side), neighbor(cell, side + 1)].all(other => is_on_boulder(other))
+}
+
 // The two corners between which a border's cells touch.
 pub fn Border.corners(self) -> (Vec2, Vec2) {
-  side = steps.find_where(step => @first + step == @second) else panic("its cells are neighbors")
+  side = @side()
   (corner(@first, (side + 5) % 6), corner(@first, side))
 }
 

@@ -37,3 +37,20 @@ test "a border's corners are apart, and each is as near to one of its cells as t
     }
   }
 }
+
+test "borders share a junction just where they meet, and three meet at each that's not on the rim" {
+  lattice = Lattice()
+  var places = Map<Int, List<Vec2>>()
+  for index, border in lattice.borders {
+    (from, to) = border.corners()
+    places.get_or_insert(lattice.ends[index].from, []).push(from)
+    places.get_or_insert(lattice.ends[index].to, []).push(to)
+  }
+
+  for junction, found in places {
+    expect found.size == if lattice.is_on_rim[junction] { 1 } else { 3 }
+    expect found.all(at => (at - found[0]).length() < 0.001)
+  }
+
+  expect not lattice.ends.any(ends => lattice.is_on_rim[ends.from] and lattice.is_on_rim[ends.to])
+}

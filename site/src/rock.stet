@@ -2,7 +2,7 @@
 import shading { Vec2, noise, smoothstep }
 import ./barter { suits_both }
 import ./fates { crop_of, has_lived, has_turn, is_barren, is_own_doing, only_living_hold, starves }
-import ./fracture { is_cracked_rightly }
+import ./fracture { has_no_narrow_gap, is_cracked_rightly }
 import ./grazers { Grazers, is_grazed }
 import ./lattice { CellId, Lattice, cell_count }
 import ./lichen { Lichen, Supply, packed_lunch, rounds_per_turn, turns_on_lunch }
@@ -37,6 +37,9 @@ pub type Rock {
   claim every cell: CellId {
     not @lichen.is_alive(cell) or not @lattice.ways[cell].is_empty()
   }
+
+  // Cracks that look joined are joined.
+  claim has_no_narrow_gap(@lattice, @market.cracks)
 
   // The lens reads the receipts, even after a crack has been drawn over one.
   claim every deal in @deals {
