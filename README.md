@@ -17,7 +17,7 @@ The brief left these open, and this is how they were settled.
 - **Life.** Every eighth round a cell harvests, and then eats 1 unit of each good and 1 more for each 80 that it holds. If it can't, it dies, and what it held is lost.
 - **Growth.** Spores take wherever there's sun or ore, and a cell that's trading spreads to damp rock beside it, though not across a crack. A new cell brings 300 of each good, which the books count as gathered.
 - **Weather.** A shower crosses every 28 seconds. It dims the sun and dampens bare rock, as a snail's slime does too.
-- **Cracks.** A line cracks every border that it crosses. If it starts or ends within half a cell of an older crack, the two are joined.
+- **Cracks.** A line cracks every border that it crosses. If it starts or ends within half a cell of an older crack, the two are joined. No gap between two cracks, or between a crack and the lichen's edge, is just one border wide, since it could be too small to see. A line that would leave such a gap closes it, and the eraser won't open one.
 - **Living by trade.** The books count a cell as living by trade alone if it has no sun or ore, has outlived its packed lunch or has more of both goods than that gave it, and is joined to both sunlight and a vein by living cells with no crack between them. A crack that cuts it off ends this at once. The cell needn't die, though. It becomes a *castaway*, and may hang on for minutes by buying the lunches of newcomers. The count goes by the rock as it is now, and doesn't trace where each unit came from.
 
 ## What's proved
@@ -42,6 +42,7 @@ These hold for any stocks and cracks, and whatever the viewer has done. None say
 **The viewer** (`rock.stet`, `app.stet`)
 
 - **Painting, calling for rain and setting down a snail move no goods.** Only the crack brush makes a crack, and only the eraser mends one. Sunlight doesn't change veins, a vein doesn't change sunlight, and a crack changes neither.
+- **No brush leaves a gap that's one border wide.** That the picture shows every wider gap is only tested.
 - **No control can go around these rules.** Short of starting over, goods change only in a round, and cracks only by a brush.
 
 **The figures** (`census.stet`, `routes.stet`, `portrait.stet`, `world.stet`). These proofs stop at the numbers that the page is given.

@@ -1,7 +1,9 @@
 // Which borders a drawn line cracks. Cracking every border that it crosses leaves no way from one
 // side of it to the other.
 import shading { Vec2 }
-import ./lattice { JunctionId, Lattice }
+import ./lattice { JunctionId, Lattice, junction_count }
+import ./market { Market }
+import ./promises { has_same_goods }
 import ./stroke { Stroke }
 
 // A crack is drawn along the walls between cells, and its dark gap is never this far from one.
@@ -55,17 +57,59 @@ fn is_near(end: Vec2, honeycomb: Lattice, border: Size) -> Bool {
   (first.x - end.x).abs() <= joint_radius and (first.y - end.y).abs() <= joint_radius
 }
 
+// Cracks each border that's all that's left of a gap.
+pub fn close_narrow_gaps(edit market: Market, honeycomb: Lattice) {
+  proved require market.borders == honeycomb.borders
+  claim has_no_narrow_gap(honeycomb, market.cracks)
+  claim market.borders == honeycomb.borders and has_same_goods(market, old market)
+  claim every border, is_cracked in market.cracks {
+    is_cracked
+      == ((old market.cracks)[border] or is_hemmed_in(border, honeycomb, old market.cracks))
+  }
+
+  blocked = blocked_junctions(honeycomb, market.cracks)
+  for border, ends in honeycomb.ends {
+    is_isthmus = honeycomb.is_on_rim[ends.from] and honeycomb.is_on_rim[ends.to]
+    if blocked[ends.from] and blocked[ends.to] and not is_isthmus { market.set_crack(border, true) }
+  }
+}
+
+fn blocked_junctions(honeycomb: Lattice, cracks: [Bool]) -> List<Bool> {
+  proved require cracks.size == honeycomb.ends.size
+  claim result.size == junction_count
+  claim every junction: JunctionId { result[junction] == is_blocked(junction, honeycomb, cracks) }
+
+  var blocked = copy honeycomb.is_on_rim
+  for border, ends in honeycomb.ends {
+    if cracks[border] { (blocked[ends.from], blocked[ends.to]) = (true, true) }
+  }
+
+  blocked
+}
+
 // A line leaves older cracks be, and cracks every border that it crosses. Any other that it cracks
-// is by one of its ends.
+// is by one of its ends, or is all that it left of a gap.
 pub spec fn is_cracked_rightly(
   stroke: Stroke,
   honeycomb: Lattice,
-  border: Size,
-  was_cracked: Bool,
-  is_cracked: Bool,
+  before: [Bool],
+  after: [Bool],
 ) -> Bool {
-  if was_cracked or stroke.crosses(honeycomb.bridge(border)) { return is_cracked }
-  not is_cracked or is_by_an_end(stroke, honeycomb, border)
+  at_most = range_list(0, before.size).map(border => may_crack(stroke, honeycomb, before, border))
+  every border, was_cracked in before {
+    if was_cracked or stroke.crosses(honeycomb.bridge(border)) {
+      after.get(border) == true
+    } else {
+      after.get(border) == false or at_most[border] or is_hemmed_in(border, honeycomb, at_most)
+    }
+  }
+}
+
+spec fn may_crack(stroke: Stroke, honeycomb: Lattice, before: [Bool], border: Int) -> Bool {
+  index = Size.of(border) else return false
+  before.get(index) == true
+    or stroke.crosses(honeycomb.bridge(index))
+    or is_by_an_end(stroke, honeycomb, index)
 }
 
 spec fn is_by_an_end(stroke: Stroke, honeycomb: Lattice, border: Size) -> Bool {

@@ -1,5 +1,5 @@
 import shading { direction, vec2 }
-import ./lattice { CellId, beyond_edge, cell_at, cell_count, center }
+import ./lattice { Border, CellId, beyond_edge, cell_at, cell_count, center }
 import ./picture/cracks { gap_at, walls }
 import ./picture/light { Shot }
 import ./rock { Rock }
@@ -165,15 +165,26 @@ test "a line that stops clear of an older crack leaves a pass open" (y: u8) {
   expect leaks_past_branch(rock, vec2(42, 16 + F32(y) * 0.1), each(false, true))
 }
 
-test "a straight line cracks just the borders that it crosses" (a: u8, b: u8) {
+// The one or two cells that touch both of a border's.
+fn flanks(rock: Rock, border: Border) -> List<CellId> {
+  rock.lattice.ways[border.first]
+    .map(way => way.neighbor)
+    .filter(cell => rock.lattice.ways[border.second].any(way => way.neighbor == cell))
+}
+
+test "a straight line cracks just the borders that it crosses or hems in" (a: u8, b: u8) {
   var rock = Rock(1)
   (from, to) = (vec2(-1, F32(a) * 0.2), vec2(89, F32(b) * 0.2))
   draw(edit rock, [from, to])
   sides = rock.lattice.centers.map(at => (to - from).to_f64().cross((at - from).to_f64()))
   for index, border in rock.lattice.borders {
     (first, second) = (sides[border.first], sides[border.second])
-    if min(first.abs(), second.abs()) > 0.001 {
-      expect rock.market.cracks[index] == (first * second < 0.0)
+    if min(first.abs(), second.abs()) <= 0.001 { continue }
+    if first * second < 0.0 {
+      expect rock.market.cracks[index]
+    } else if flanks(rock, border).all(cell => sides[cell].abs() > 0.001) {
+      expect rock.market.cracks[index]
+        == flanks(rock, border).all(cell => sides[cell] * first < 0.0)
     }
   }
 }

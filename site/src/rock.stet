@@ -2,7 +2,7 @@
 import shading { Vec2, noise, smoothstep }
 import ./barter { suits_both }
 import ./fates { crop_of, has_lived, has_turn, is_barren, is_own_doing, only_living_hold, starves }
-import ./fracture { has_no_narrow_gap, is_cracked_rightly }
+import ./fracture { has_no_narrow_gap, is_cracked_rightly, is_hemmed_in }
 import ./grazers { Grazers, is_grazed }
 import ./lattice { CellId, Lattice, cell_count }
 import ./lichen { Lichen, Supply, packed_lunch, rounds_per_turn, turns_on_lunch }
@@ -191,13 +191,10 @@ pub fn Rock.paint(edit self, brush: Brush, stroke: Stroke) {
   claim has_same_goods(@market, old @market)
 
   // Only the crack brush makes a crack. Only the eraser mends one, and only within its reach.
-  claim every border in 0..@lattice.borders.size {
-    (was_cracked, is_cracked) = ((old @market.cracks)[border], @market.cracks[border])
-    match brush {
-      :sun | :vein => is_cracked == was_cracked
-      :crack => is_cracked_rightly(stroke, @lattice, border, was_cracked, is_cracked)
-      :eraser => is_cracked == (was_cracked and not is_erased(stroke, @lattice, border))
-    }
+  claim match brush {
+    :sun | :vein => @market.cracks == old @market.cracks
+    :crack => is_cracked_rightly(stroke, @lattice, old @market.cracks, @market.cracks)
+    :eraser => is_mended_rightly(stroke, @lattice, old @market.cracks, @market.cracks)
   }
 
   // Sunlight leaves veins alone, a vein leaves sunlight alone, and a crack leaves both.
@@ -237,15 +234,7 @@ fn Rock.paint_supplies(edit self, brush: Brush, stroke: Stroke) {
 fn Rock.crack(edit self, stroke: Stroke) {
   claim identical(self, Rock { ..old self, market: @market })
     and has_same_goods(@market, old @market)
-  claim every border in 0..@lattice.borders.size {
-    is_cracked_rightly(
-      stroke,
-      @lattice,
-      border,
-      (old @market.cracks)[border],
-      @market.cracks[border],
-    )
-  }
+  claim is_cracked_rightly(stroke, @lattice, old @market.cracks, @market.cracks)
 
   cut = fracture.borders_cut_by(stroke, @lattice, @market.cracks)
   for done, border in cut {
@@ -255,13 +244,40 @@ fn Rock.crack(edit self, stroke: Stroke) {
 
     @market.set_crack(border, true)
   }
+
+  fracture.close_narrow_gaps(edit @market, @lattice)
 }
 
 fn Rock.mend(edit self, stroke: Stroke) {
+  claim identical(self, Rock { ..old self, market: @market })
+    and has_same_goods(@market, old @market)
+  claim is_mended_rightly(stroke, @lattice, old @market.cracks, @market.cracks)
+
   for border in 0..@lattice.borders.size {
     if not @market.cracks[border] { continue }
     if is_erased(stroke, @lattice, border) { @market.set_crack(border, false) }
   }
+
+  fracture.close_narrow_gaps(edit @market, @lattice)
+}
+
+// The eraser mends just the cracks within its reach, except any that would make too narrow a gap.
+spec fn is_mended_rightly(
+  stroke: Stroke,
+  honeycomb: Lattice,
+  before: [Bool],
+  after: [Bool],
+) -> Bool {
+  spared = range_list(0, before.size).map(border => is_spared(stroke, honeycomb, before, border))
+  every border, was_cracked in before {
+    after.get(border)
+      == (was_cracked and (spared[border] or is_hemmed_in(border, honeycomb, spared)))
+  }
+}
+
+spec fn is_spared(stroke: Stroke, honeycomb: Lattice, before: [Bool], border: Int) -> Bool {
+  index = Size.of(border) else return false
+  before.get(index) == true and not is_erased(stroke, honeycomb, index)
 }
 
 fn is_erased(stroke: Stroke, honeycomb: Lattice, border: Size) -> Bool {

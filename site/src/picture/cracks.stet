@@ -1,5 +1,5 @@
 // Cracks, which run along the walls between cells.
-import shading { Quad, Rgba, Vec2, noise, rgb, smoothstep, vec2 }
+import shading { Quad, Rgba, Vec2, noise, rgb, vec2 }
 import ../market { Market }
 import ../stroke { Stroke }
 import ./light { Shot, toward_light }
@@ -27,12 +27,12 @@ pub fn lip_at(wall: Stroke, at: Vec2, shot: Shot) -> Rgba {
 }
 
 pub fn gap_at(wall: Stroke, at: Vec2, shot: Shot) -> Rgba {
-  inside = depth(wall, at)
-  depths.mix(fresh_stone * 0.06, smoothstep(0.06, 0, inside)).with_alpha(shot.coverage(inside))
+  depths.with_alpha(shot.coverage(depth(wall, at)))
 }
 
-// How far inside the crack a place is. Noise makes it ragged, and wider in some parts.
+// How far inside the crack a place is. Noise makes it ragged, and wider in some parts. Cracks that
+// aren't joined can be as little as half a cell apart, and stone has to show between them.
 fn depth(wall: Stroke, at: Vec2) -> F32 {
   ragged = at + (vec2(noise(at * 2.6), noise(at * 2.6 + 9)) - 0.5) * 0.22
-  0.17 + noise(at * 0.45) * 0.17 - wall.distance_to(ragged)
+  0.2 + noise(at * 0.45) * 0.04 - wall.distance_to(ragged)
 }
