@@ -49,6 +49,13 @@ test "nobody lives by trade alone while a wall keeps the two goods apart" {
   expect most_middlemen(edit rock) == 0
 }
 
+test "sunlight that spills over a wall, too faint to make any sugar, feeds nobody" {
+  set_time_limit(120s)
+  var rock = Scene.sealed_wall.rock()
+  rock.paint(:sun, Stroke.dot(vec2(41.1, 34)))
+  expect most_middlemen(edit rock) == 0
+}
+
 test "nobody lives by trade alone on a rock that has only one of the goods" {
   set_time_limit(120s)
   var rock = Rock(1)
