@@ -5,7 +5,7 @@ import ./fates { crop_of, has_lived, has_turn, is_barren, is_own_doing, only_liv
 import ./fracture { has_no_narrow_gap, is_cracked_rightly, is_hemmed_in }
 import ./grazers { Grazers, is_grazed }
 import ./lattice { CellId, Lattice, cell_count }
-import ./lichen { Lichen, Supply, packed_lunch, rounds_per_turn, turns_on_lunch }
+import ./lichen { Lichen, Supply, harvest, packed_lunch, rounds_per_turn, turns_on_lunch }
 import ./market { Deal, Market }
 import ./promises { after_swaps, could_swap, follow_on, goods_of, has_same_goods, is_fair }
 import ./stroke { Stroke }
@@ -36,6 +36,12 @@ pub type Rock {
   claim only_living_hold(@lichen.patches, @market.stocks)
   claim every cell: CellId {
     not @lichen.is_alive(cell) or not @lattice.ways[cell].is_empty()
+  }
+
+  // A cell has sun or ore only if that gives it something to harvest.
+  claim every supply in @supplies {
+    (supply.sunlight == 0 or harvest(supply).sugar > 0)
+      and (supply.ore == 0 or harvest(supply).minerals > 0)
   }
 
   // Cracks that look joined are joined.
