@@ -229,9 +229,12 @@ fn Rock.paint_supplies(edit self, brush: Brush, stroke: Stroke) {
     // Noise roughens the edge, so that nothing on the rock is a perfect circle.
     strength = smoothstep(1, 0.45, distance * (1 + noise(at * 0.4) * 0.3))
     edit supply = @supplies[cell]
+    painted = Supply { sunlight: max(supply.sunlight, strength), ore: max(supply.ore, strength) }
+
+    // The very edge is too faint to yield a unit, and so leaves nothing.
     match brush {
-      :sun => supply.sunlight = max(supply.sunlight, strength)
-      :vein => supply.ore = max(supply.ore, strength)
+      :sun => if harvest(painted).sugar > 0 { supply.sunlight = painted.sunlight }
+      :vein => if harvest(painted).minerals > 0 { supply.ore = painted.ore }
       else => supply = Supply {}
     }
   }
