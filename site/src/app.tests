@@ -271,6 +271,18 @@ test "a ring shows the brush's reach, and nothing is painted until a press" {
   expect cell_color(tab, vec2(58, 23)).r < 120
 }
 
+test "the eraser's ring goes around all that it would wipe away" {
+  set_time_limit(480s)
+  tab = open_page()
+  tab.type("Rock", "Bare rock")
+  tab.click("Erase")
+  point_at(tab, vec2(58, 26))
+  redraw(tab)
+
+  // It wipes away whatever is within 3.2 cells.
+  expect colors_along(tab, vec2(58, 29.05), vec2(58, 29.35)).any(color => color.brightness() > 480)
+}
+
 test "the lens shows a middleman's goods as a pie, and the page tells of its swaps" {
   set_time_limit(480s)
   tab = open_page()
