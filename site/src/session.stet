@@ -72,8 +72,6 @@ fn report_on(world: World) {
 fn overlay() -> Overlay {
   if controls.tool == :lens { return :lens(controls.glass) }
   at = controls.pointer else return :nothing
-
-  // A brush's edge is faint, so its ring is a little inside its reach.
-  radius: F32 = if controls.tool.brush is some(brush) { brush.reach * 0.85 } else { 1.5 }
+  radius: F32 = if controls.tool.brush is some(brush) { brush.ring_radius() } else { 1.5 }
   :brush(Ring { at, radius })
 }
