@@ -19,8 +19,10 @@ pub table Brush | reach: F32 {
   eraser        | 3.2
 }
 
-// A brush's edge is faint, so the ring that shows it is a little inside its reach.
-pub fn Brush.ring_radius(self) -> F32 { @reach * 0.85 }
+// Paint is faint at its edge, so its ring is a little inside its reach. The eraser's edge is hard.
+pub fn Brush.ring_radius(self) -> F32 {
+  if self == :eraser { @reach } else { @reach * 0.85 }
+}
 
 // `deals` has the receipts of the latest round.
 pub type Rock {
