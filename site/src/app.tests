@@ -50,6 +50,21 @@ test "each tool paints where it's dragged, on a wide screen and on a phone" {
   expect not colors_along(tab, vec2(47, 17), vec2(49, 17)).any(is_crack)
 }
 
+test "paint lands under the pointer on a canvas that's a hair taller than it's wide" {
+  set_time_limit(480s)
+  tab = open_page(768, 1130)
+  box = tab.bounding_box(canvas)
+  expect box.width < box.height < box.width + 0.5
+
+  tab.type("Rock", "Bare rock")
+  tab.point_at(canvas, 500.0, 300.0)
+  tab.pointer_down()
+  tab.pointer_up()
+  redraw(tab)
+  (under, mirrored) = (tab.color_at(canvas, 500.0, 300.0), tab.color_at(canvas, 300.0, 500.0))
+  expect under.r > under.b + 40 and mirrored.r < mirrored.b + 20
+}
+
 test "choosing another rock replaces the picture and the question" {
   set_time_limit(480s)
   tab = open_page()
