@@ -20,6 +20,9 @@ claim never uses Market.gather except [Rock.play_round]
 claim never uses Market.use_up except [Rock.play_round]
 claim never uses Market.set_crack except [Rock.paint]
 
+// The picture, the pointer and the keys all go by the canvas's pixels, so they agree on its turn.
+claim never uses Viewport.new except [Viewport.of]
+
 var screen: HTMLCanvasElement? = none
 var has_gpu: Bool? = none
 
@@ -50,7 +53,7 @@ task play {
 
 fn steer(event: KeyEvent) {
   canvas = @screen else return
-  controls.steer(event, Viewport(F32(canvas.width), F32(canvas.height)))
+  controls.steer(event, Viewport.of(canvas))
 }
 
 view Page() {

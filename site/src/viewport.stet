@@ -1,10 +1,15 @@
 // How the rock fits on the canvas.
+import browser
 import shading { Camera2d, Vec2, vec2 }
 import ./lattice { extent }
 
 // On a canvas that's taller than it's wide, x and y change places, so the rock still fills it.
 // `width` and `height` are in pixels, along the rock's own axes.
 pub data Viewport { camera: Camera2d, is_turned: Bool, width: F32, height: F32 }
+
+pub fn Viewport.of(canvas: HTMLCanvasElement) -> Viewport {
+  Viewport(F32(canvas.width), F32(canvas.height))
+}
 
 pub fn Viewport.new(canvas_width: F32, canvas_height: F32) -> Viewport {
   width = max(max(canvas_width, canvas_height), 1)

@@ -17,7 +17,7 @@ pub type Overlay = nothing | brush(Ring) | lens(Lens)
 
 pub fn draw(world: World, overlay: Overlay, canvas: HTMLCanvasElement) {
   var frame = Frame(canvas)
-  viewport = Viewport(F32(frame.width), F32(frame.height))
+  viewport = Viewport.of(canvas)
   scene = render_scene(edit frame, world, overlay, viewport.camera)
   glow = frame.render_to_texture(320, 200, black.opaque(), (edit pass) => {
     pass.fill(pixel => glow_at(scene, pixel.uv, viewport.camera))
