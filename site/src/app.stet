@@ -51,9 +51,8 @@ task play {
   }
 }
 
-fn steer(event: KeyEvent) {
-  canvas = @screen else return
-  controls.steer(event, Viewport.of(canvas))
+fn screen_viewport() -> Viewport {
+  Viewport.of(@screen else panic("the canvas hears no event until it's mounted"))
 }
 
 view Page() {
@@ -65,9 +64,9 @@ view Page() {
         aria-label="A lichen on a boulder, with rivers of trade between sunny places and mineral veins"
         tabindex="0"
         on.mount={@screen = element}
-        on.keydown={steer(event)}
-        on.pointerdown={controls.press(event)}
-        on.pointermove={controls.move(event)}
+        on.keydown={controls.steer(event, screen_viewport())}
+        on.pointerdown={controls.press(event, screen_viewport())}
+        on.pointermove={controls.move(event, screen_viewport())}
         on.pointerup={controls.release(event)}
         on.pointercancel={controls.release(event)}
         on.pointerleave={controls.leave()}

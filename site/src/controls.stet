@@ -57,15 +57,15 @@ pub fn show_help(is_shown: Bool) { @is_reading_help = is_shown }
 
 pub fn take_orders() -> List<Order> { replace(edit @orders, []) }
 
-pub fn press(event: PointerEvent) {
+pub fn press(event: PointerEvent, viewport: Viewport) {
   if event.button != 0 or @pen is not none { return }
   @pen = event.id
-  tap(place_of(event))
+  tap(place_of(event, viewport))
 }
 
-pub fn move(event: PointerEvent) {
+pub fn move(event: PointerEvent, viewport: Viewport) {
   if @pen is some(id) and id != event.id { return }
-  at = place_of(event)
+  at = place_of(event, viewport)
   if @pen is not none { draw(Stroke { from: @pointer else at, to: at }) }
   @pointer = at
 }
@@ -111,7 +111,7 @@ fn draw(stroke: Stroke) {
   if @tool.brush is some(brush) { @orders.push(:paint(brush, stroke)) }
 }
 
-fn place_of(event: PointerEvent) -> Vec2 {
+fn place_of(event: PointerEvent, viewport: Viewport) -> Vec2 {
   size = vec2(F32(max(event.width, 1)), F32(max(event.height, 1)))
-  Viewport(size.x, size.y).place_at(vec2(F32(event.x), F32(event.y)) / size)
+  viewport.place_at(vec2(F32(event.x), F32(event.y)) / size)
 }
