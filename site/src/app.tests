@@ -448,6 +448,35 @@ test "a crack can be drawn with the keyboard alone" {
   expect not colors_along(tab, vec2(50, 26.5), vec2(50, 28.5)).any(is_crack)
 }
 
+test "the arrow keys can put the lens on a cell that lies between two whole steps" {
+  set_time_limit(480s)
+  tab = open_page()
+  rock = pause_and_replay(tab).rock
+  start = vec2(40, 35)
+  on_steps = List.filled_by(49, k => lattice.cell_at(start + vec2(F32(k % 7), F32(k / 7)) - 3))
+  cell = find_cell(id => (lattice.center(id) - start).length() < 2 and not on_steps.has(id))
+  stock = rock.market.stocks[cell]
+  wanted = "It holds {Int(stock.sugar).with_commas()} sugar and {Int(stock.minerals).with_commas()} minerals."
+
+  tab.press("6")
+  for _ in 0..4 {
+    for key in ["left", "up"] { tab.press_in(canvas, key) }
+  }
+
+  var seen = List<Text>()
+  for row in 0..9 {
+    for _ in 0..8 {
+      tab.press(if row % 2 == 0 { "right" } else { "left" })
+      wait(20ms)
+      seen.append(tab.texts(css("#holdings")))
+    }
+
+    tab.press("down")
+  }
+
+  expect seen.has(wanted)
+}
+
 test "the help explains the bargain, and closes again" {
   tab = open_blank_tab()
   tab.visit("/")
