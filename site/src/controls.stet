@@ -82,11 +82,16 @@ pub fn leave() {
 pub fn steer(event: KeyEvent, viewport: Viewport) {
   from = if @tool == :lens { @glass.at } else { @pointer else extent / 2 }
   if event.key == "Enter" { return tap(from) }
-  step = arrow_step(event.key) else return
+  step = viewport.upright(arrow_step(event.key) else return)
   event.prevent_default()
-  to = (from + viewport.upright(step)).max(Vec2.zero()).min(extent)
-  if event.shift or @tool == :lens { draw(Stroke { from, to }) }
-  @pointer = to
+  if @tool == :lens {
+    @glass.step(step)
+    @pointer = @glass.at
+  } else {
+    to = (from + step).max(Vec2.zero()).min(extent)
+    if event.shift { draw(Stroke { from, to }) }
+    @pointer = to
+  }
 }
 
 table arrow_step(key_name: Str) -> Vec2? {

@@ -20,3 +20,6 @@ pub fn Lens.center_on(edit self, place: Vec2) {
 }
 
 pub fn Lens.slide(edit self, offset: Vec2) { @at = (@at + offset).max(Vec2.zero()).min(extent) }
+
+// Moves the lens as one press of an arrow key does.
+pub fn Lens.step(edit self, direction: Vec2) { @slide(direction) }
