@@ -21,5 +21,5 @@ pub fn Lens.center_on(edit self, place: Vec2) {
 
 pub fn Lens.slide(edit self, offset: Vec2) { @at = (@at + offset).max(Vec2.zero()).min(extent) }
 
-// Moves the lens as one press of an arrow key does.
-pub fn Lens.step(edit self, direction: Vec2) { @slide(direction) }
+// Moves the lens as one press of an arrow key does. A whole step would pass over some cells.
+pub fn Lens.step(edit self, direction: Vec2) { @slide(direction / 2) }
