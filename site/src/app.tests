@@ -477,6 +477,19 @@ test "the arrow keys can put the lens on a cell that lies between two whole step
   expect seen.has(wanted)
 }
 
+test "F hurries time after a rock has been chosen, and doesn't wipe what a finger has painted" {
+  set_time_limit(480s)
+  tab = open_page()
+  tab.focus("Rock")
+  tab.type("Rock", "Bare rock")
+  tab.finger_down(canvas, 200.0, 200.0)
+  tab.finger_move(canvas, 200.0, 400.0)
+  tab.finger_up()
+  tab.press("f")
+  expect tab.value("Rock") == "bare_rock"
+  expect tab.attribute("Fast forward", "aria-pressed") == "true"
+}
+
 test "the help explains the bargain, and closes again" {
   tab = open_blank_tab()
   tab.visit("/")
