@@ -2,6 +2,7 @@ import math
 import shading { Vec2, vec2 }
 import test_tabs { BrowserTab, css, open_blank_tab, wait }
 import ./census { Census }
+import ./keys
 import ./lattice { CellId }
 import ./lichen { Supply }
 import ./market { Deal }
@@ -488,6 +489,35 @@ test "F hurries time after a rock has been chosen, and doesn't wipe what a finge
   tab.press("f")
   expect tab.value("Rock") == "bare_rock"
   expect tab.attribute("Fast forward", "aria-pressed") == "true"
+}
+
+// What the controls show after each shortcut in turn, starting with the focus in one of them.
+fn effects_of_shortcuts(focused: Str) -> List<Text> {
+  tab = open_blank_tab()
+  tab.visit("/")
+  tab.press("5")
+  tab.focus(focused)
+  var shown = List<Text>()
+  for command in keys.commands {
+    tab.press(command.keys)
+    tool = tab.texts(css(".tools [aria-pressed=true]")).join("")
+    counts = ["[aria-label=Pause]", ".buttons [aria-pressed=true]", "dialog"].map(
+      selector => tab.count(css(selector))
+    )
+    shown.push("{tab.value("Rock")} {tool} {counts.map(count => "{count}").join(" ")}")
+  }
+
+  tab.close()
+  shown
+}
+
+test "each shortcut does the same whichever control has the focus" {
+  set_time_limit(480s)
+  expected = effects_of_shortcuts(canvas)
+  expect expected.last() == "hillside Lens 0 1 1"
+  for control in ["Rock", "Start over", "Crack", "Pick up the lens"] {
+    expect effects_of_shortcuts(control) == expected
+  }
 }
 
 test "the help explains the bargain, and closes again" {
