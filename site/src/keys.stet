@@ -21,7 +21,8 @@ pub const commands: List<Command<Action>> = [
 var listener = Listener()
 
 pub fn press(event: KeyEvent) {
-  action = @listener.press(event, commands) else return
+  // The list of rocks counts as a text field, where F would pick Far shores. Nothing here is typed.
+  action = @listener.press(KeyEvent { ..event, in_text_field: false }, commands) else return
   match action {
     :choose(tool) => controls.choose(tool)
     :pause => controls.toggle_pause()
