@@ -520,6 +520,13 @@ test "each shortcut does the same whichever control has the focus" {
   }
 }
 
+test "the page fits a window that's 320 pixels wide" {
+  tab = open_blank_tab()
+  tab.resize(320, 640)
+  tab.visit("/")
+  expect not tab.overflows_horizontally(css("html"))
+}
+
 test "the help explains the bargain, and closes again" {
   tab = open_blank_tab()
   tab.visit("/")
