@@ -527,6 +527,20 @@ test "the page fits a window that's 320 pixels wide" {
   expect not tab.overflows_horizontally(css("html"))
 }
 
+test "every control is within the window's width, from a small phone's to a laptop's" {
+  set_time_limit(480s)
+  tab = open_blank_tab()
+  tab.visit("/")
+
+  // The notes move beside the rock at 833.
+  for width in 320..1400 by 27 {
+    tab.resize(width, 640)
+    for box in tab.bounding_boxes(css("button, select")) {
+      expect 0.0 <= box.x and box.x + box.width <= F64(width)
+    }
+  }
+}
+
 test "the help explains the bargain, and closes again" {
   tab = open_blank_tab()
   tab.visit("/")
