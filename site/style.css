@@ -25,7 +25,7 @@ body { margin: 0; background: var(--ground); }
 
 .top { grid-area: top; display: flex; flex-wrap: wrap; align-items: center; gap: 0.5rem 1rem; padding: 0.9rem 1.5rem 0.3rem; }
 .top h1 { margin: 0 auto 0 0; font-size: 1.7rem; font-weight: 500; }
-.buttons { display: flex; align-items: center; gap: 0.15rem; }
+.buttons { display: flex; flex-wrap: wrap; align-items: center; gap: 0.15rem; }
 .buttons select { width: auto; margin-right: 0.35rem; }
 .sugar { color: var(--sugar); }
 .minerals { color: var(--minerals); }
