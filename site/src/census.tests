@@ -12,6 +12,7 @@ test "the census agrees with a count by hand" {
   expect census.living() == rock.lichen.patches.count(patch => patch is :living(_))
   expect census.unexplained() == Totals {}
   expect 200 < census.middlemen < census.living()
+  expect census.middlemen == routes.middlemen(rock).filter(is_middleman => is_middleman).size
 
   // In the middle band, neither good is more than the cube root of 2 times the other.
   var even = 0

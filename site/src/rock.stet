@@ -215,6 +215,17 @@ pub fn Rock.paint(edit self, brush: Brush, stroke: Stroke) {
       and (brush is :vein | :eraser or identical(has.ore, had.ore))
   }
 
+  // Only the eraser takes away sun, ore or a snail, and it adds no sun or ore.
+  claim brush == :eraser or identical(@grazers, old @grazers)
+  claim every cell: CellId {
+    (had, has) = ((old @supplies)[cell], @supplies[cell])
+    if brush == :eraser {
+      identical(has, had) or has == Supply {}
+    } else {
+      not (has.sunlight < had.sunlight or has.ore < had.ore)
+    }
+  }
+
   match brush {
     :sun | :vein => @paint_supplies(brush, stroke)
     :crack => @crack(stroke)

@@ -7,6 +7,7 @@ import ./lattice { CellId }
 import ./picture/cursor { Ring }
 import ./picture/picture { Overlay }
 import ./portrait { Portrait }
+import ./promises { has_same_goods }
 import ./world { World }
 
 // A hidden tab gets no frames, and a slow one mustn't fall ever further behind.
@@ -55,6 +56,12 @@ pub fn Session.play_frame(edit self, elapsed_ms: F64, canvas: HTMLCanvasElement)
 }
 
 fn Session.carry_out(edit self, order: Order) {
+  // This holds for any order that's added later, however it might reach the market.
+  claim order is :play_one_round | :start_over(_)
+    or has_same_goods(@world.rock.market, old @world.rock.market)
+  claim order is :paint(_, _) | :start_over(_)
+    or @world.rock.market.cracks == old @world.rock.market.cracks
+
   match order {
     :paint(brush, stroke) => @world.paint(brush, stroke)
     :add_snail(at) => @world.add_snail(at)
