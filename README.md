@@ -8,6 +8,14 @@ You can paint sunlight, veins and cracks, erase them, set down snails, and call 
     stet prove    # proves the claims
     stet test     # runs the tests, of which those that open the page take a few minutes
 
+## Open questions
+
+The brief doesn't settle these, and the owner may want to.
+
+1. **Should "live by trade alone" be stricter?** It goes by routes, and not by where a cell's food came from. So a faint spill of sunlight over the Sealed wall gets over 150 cells counted, erasing part of the sun on Far shores adds about 100 at once, and about a quarter of those counted on Hillside or Far shores die within the next 28 seconds. The alternative is to keep track of where each cell's goods came from.
+2. **Should a new cell bring a lunch from nowhere?** That lets cells with no route to one of the goods live for four minutes or more, by buying newcomers' lunches. The alternative is for its parent to pay, which would change how every rock grows.
+3. **Should starting over ask first?** Start over, choosing another rock (even by an arrow key in the list) and reloading all wipe the viewer's painting, with no undo. The alternative is to ask, or to keep each rock.
+
 ## The rules
 
 The brief left these open, and this is how they were settled.
@@ -17,6 +25,7 @@ The brief left these open, and this is how they were settled.
 - **Life.** Every eighth round a cell harvests, and then eats 1 unit of each good and 1 more for each 80 that it holds. If it can't, it dies, and what it held is lost.
 - **Growth.** Spores take wherever there's sun or ore, and a cell that's trading spreads to damp rock beside it, though not across a crack. A new cell brings 300 of each good, which the books count as gathered.
 - **Weather.** A shower crosses every 28 seconds. It dims the sun and dampens bare rock, as a snail's slime does too.
+- **Snails.** The rock has room for eight. Setting down another removes the oldest.
 - **Cracks.** A line cracks every border that it crosses. If it starts or ends within half a cell of an older crack, the two are joined. No gap between two cracks, or between a crack and the lichen's edge, is just one border wide, since it could be too small to see. A line that would leave such a gap closes it, and the eraser won't open one.
 - **Living by trade.** The books count a cell as living by trade alone if it has no sun or ore, has outlived its packed lunch or has more of both goods than that gave it, and is joined to both sunlight and a vein by living cells with no crack between them. A crack that cuts it off ends this at once. The cell needn't die, though. It becomes a *castaway*, and may hang on for minutes by buying the lunches of newcomers. The count goes by the rock as it is now, and doesn't trace where each unit came from.
 
@@ -30,7 +39,7 @@ These hold for any stocks and cracks, and whatever the viewer has done. None say
 - **Trading never creates or destroys a unit** of either good. What the cells hold always equals what they've gathered less what they've used, and no other module can write those figures.
 - **Nothing is traded across a crack.** No swap is across a cracked border, and trading leaves the totals of any group of cells that cracks surround just as they were. Which borders a drawn line cracks is only tested.
 - **The receipts account for all that trading changed.** Each cell ends with what it had, plus what its receipts say that it got, less what they say that it paid. Each receipt starts from what the earlier ones left, and no pair swaps twice in a round.
-- **Cells don't simply refuse.** If two neighbors with no crack between them would both gain from a swap of one for one, at least one of them is better off after that round's trading. They can miss a bargain that only works at some other size.
+- **Cells don't simply refuse.** If two neighbors with no crack between them would both gain from a swap of one for one, at least one of them is better off after that round's trading. They can miss a bargain that only works at some other size, as about one pair in eight does on Hillside.
 
 **The round that the page plays** (`rock.stet`)
 
@@ -49,19 +58,20 @@ These hold for any stocks and cracks, and whatever the viewer has done. None say
 
 **The figures** (`census.stet`, `routes.stet`, `portrait.stet`, `world.stet`). These proofs stop at the numbers that the page is given.
 
-- **Nobody is counted as living by trade alone on a side of a crack that has no sun or no vein,** or on a rock that lacks either. That the right cells are counted elsewhere is only tested.
+- **Nobody is counted as living by trade alone on a side of a crack that has no sun or no vein,** or on a rock that lacks either. That the right cells are counted elsewhere, the books' total on a rock that has some, and the card's title for a cell are only tested.
 - **The card's Bought and Sold lines are the cell's largest swap each way** in the latest round, with what each side really gained. A line is blank only if there was no such swap.
 - **A cracked border has no flow** for a river to be drawn from. The size and direction of the other flows are only tested.
 
 ## What's only tested
 
 - That the lattice's borders are those of a honeycomb, and that a drawn line leaves no gap. The tests draw lines from top to bottom and from side to side, closed rings, and lines that start or end on an older crack.
+- That paint lands under the pointer, that the eraser takes nothing from outside its ring, that the arrow keys can put the lens on every cell, and that the shortcuts work whichever control has the focus.
 - Where sunlight, veins and the eraser reach, the size of harvests, when and where the lichen spreads, rain, and the paths of snails.
 - That rivers form, that cells far from both supplies live by them, and that with a crack between the supplies nobody in the middle lasts.
 - All that the page shows. Its tests look in the picture for the bands, sunlight, crystals, cracks, threads, sparks, rain, snails and lens, and read back the books and the cell's card. They use a GPU that's drawn in software, so the frame rate on a real one hasn't been measured.
 
 ## The code
 
-It's all in `site/src`. Start with `barter.stet` and `market.stet`, which have the rules of trade. `lichen.stet` has a cell's life, and `rock.stet` puts them together with the weather and the snails. `fracture.stet` turns a line into cracks, and `routes.stet` finds who lives by trade. `promises.stet` and `fates.stet` define the words that the claims use. The simulation runs on the CPU, and `picture/` draws it, with no images or meshes. `session.stet` runs each frame, and `panels/` has the rest of the page.
+It's all in `site/src`. Start with `barter.stet` and `market.stet`, which have the rules of trade. `lichen.stet` has a cell's life, and `rock.stet` puts them together with the weather and the snails. `fracture.stet` turns a line into cracks and closes narrow gaps, and `routes.stet` finds who lives by trade. `promises.stet` and `fates.stet` define the words that the claims use. The simulation runs on the CPU, and `picture/` draws it, with no images or meshes. `session.stet` runs each frame, and `panels/` has the rest of the page.
 
 The page uses Stet's look, icons, dialog, tooltips and shortcuts. It leaves out extra/data_table, since the books are four fixed lines with nothing to sort or select. It leaves out extra/zoomable and extra/gestures too, since a drag has to paint, and the lens does the magnifying.

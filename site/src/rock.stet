@@ -169,8 +169,9 @@ fn Rock.give_turn(edit self, cell: CellId) {
   @lichen.take_turn(edit @market, cell, @lattice.ways[cell], @supplies[cell].under(rain))
 }
 
-// Whether a cell with no supply has done what only its neighbors' goods can explain. It has either
-// outlived its packed lunch, or has more of both goods than that gave it.
+// Whether a cell with no supply has done what its packed lunch can't explain: it has outlived that,
+// or has more of both goods. It may owe that to its neighbors, or to a supply that was since
+// erased.
 pub fn Rock.lives_off_neighbors(self, cell: CellId) -> Bool {
   :living(age) = @lichen.patches[cell] else return false
   stock = @market.stocks[cell]
