@@ -53,7 +53,7 @@ These hold for any stocks and cracks, and whatever the viewer has done. None say
 - **Painting, calling for rain and setting down a snail move no goods.** Only the crack brush makes a crack, and only the eraser mends one. Sunlight doesn't change veins, a vein doesn't change sunlight, and a crack changes neither.
 - **Only the eraser takes away sun, ore or a snail,** and it adds no sun or ore.
 - **A cell has sun or ore only if that yields at least a unit** in clear weather, even at a brush's faint edge.
-- **No brush leaves a gap that's one border wide.** That the picture shows every wider gap is only tested.
+- **No brush leaves a gap that's one border wide.** Which borders meet at each corner, and that the picture shows every wider gap, are only tested.
 - **No control can go around these rules.** Short of starting over, goods change only in a round, and cracks only by a brush.
 
 **The figures** (`census.stet`, `routes.stet`, `portrait.stet`, `world.stet`). These proofs stop at the numbers that the page is given.
