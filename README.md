@@ -2,19 +2,11 @@
 
 A lichen grows on a boulder, and its cells barter. Sunny cells make sugar, cells on a vein gather minerals, and every cell needs both. Neighbors swap whole units, exchange rates show as bands of color, and rivers of trade appear that nobody planned. After each shower the lichen spreads over the rock. In the dry spell that follows, it dies back toward the cells that live by passing goods along.
 
-You can paint sunlight, veins and cracks, erase them, set down snails, and call for rain. A hand lens shows what one cell holds, and what it and its neighbor gained by its latest swaps. Time can be paused, stepped a round at a time or hurried. Each of seven rocks comes with a question for a class, and `?` explains the rest.
+You can paint sunlight, veins and cracks, erase them, set down snails, and call for rain. A hand lens shows what one cell holds, and what it and its neighbor gained by its latest swaps. Study plots keep accounts for parts of the rock, and chart them over time. Time can be paused, stepped a round at a time or hurried. Each of seven rocks comes with a question for a class, and `?` explains the rest.
 
     stet run      # serves it at http://127.0.0.1:8080, for a browser that has WebGPU
     stet prove    # proves the claims
     stet test     # runs the tests, of which those that open the page take a few minutes
-
-## Open questions
-
-The brief doesn't settle these, and the owner may want to.
-
-1. **Should "live by trade alone" be stricter?** It goes by routes, and not by where a cell's food came from. So a faint spill of sunlight over the Sealed wall gets over 150 cells counted, erasing part of the sun on Far shores adds about 100 at once, and about a quarter of those counted on Hillside or Far shores die within the next 28 seconds. The alternative is to keep track of where each cell's goods came from.
-2. **Should a new cell bring a lunch from nowhere?** That lets cells with no route to one of the goods live for four minutes or more, by buying newcomers' lunches. The alternative is for its parent to pay, which would change how every rock grows.
-3. **Should starting over ask first?** Start over, choosing another rock (even by an arrow key in the list) and reloading all wipe the viewer's painting, with no undo. The alternative is to ask, or to keep each rock.
 
 ## The rules
 
@@ -23,11 +15,31 @@ The brief left these open, and this is how they were settled.
 - **Needs.** A cell's well-being is its sugar times its minerals, so it values whichever it lacks. It has room for 50,000 of each.
 - **Swaps.** In each round, each pair of neighbors may swap once. They pick a lot of the scarcer good, and split the difference between the least that one would take and the most that the other would pay.
 - **Life.** Every eighth round a cell harvests, and then eats 1 unit of each good and 1 more for each 80 that it holds. If it can't, it dies, and what it held is lost.
-- **Growth.** Spores take wherever there's sun or ore, and a cell that's trading spreads to damp rock beside it, though not across a crack. A new cell brings 300 of each good, which the books count as gathered.
+- **Growth.** Spores take wherever there's sun or ore, and a cell that's trading spreads to damp rock beside it, though not across a crack. A new cell brings 300 of each good, which the books count as gathered. Its parent pays nothing.
 - **Weather.** A shower crosses every 28 seconds. It dims the sun and dampens bare rock, as a snail's slime does too.
 - **Snails.** The rock has room for eight. Setting down another removes the oldest.
 - **Cracks.** A line cracks every border that it crosses. If it starts or ends within half a cell of an older crack, the two are joined. No gap between two cracks, or between a crack and the lichen's edge, is just one border wide, since it could be too small to see. A line that would leave such a gap closes it, and the eraser won't open one.
 - **Living by trade.** The books count a cell as living by trade alone if it has no sun or ore, has outlived its packed lunch or has more of both goods than that gave it, and is joined to both sunlight and a vein by living cells with no crack between them. A crack that cuts it off ends this at once. The cell needn't die, though. It becomes a *castaway*, and may hang on for minutes by buying the lunches of newcomers. The count goes by the rock as it is now, and doesn't trace where each unit came from.
+- **Starting over** doesn't ask first. Start over, choosing another rock (even by an arrow key in the list) and reloading all wipe the viewer's painting, with no undo.
+
+Two of those rules have limits that a class may notice.
+
+- **"Live by trade alone" counts by routes.** So a faint spill of sunlight over the Sealed wall gets over 150 cells counted, erasing part of the sun on Far shores adds about 100 at once, and about a quarter of those counted on Hillside or Far shores die within the next 28 seconds.
+- **A packed lunch comes from nowhere.** So cells with no route to one of the goods can live for four minutes or more, by buying newcomers' lunches.
+
+## Study plots
+
+A plot measures one part of the rock over time. Plots only watch, so the rock plays out the same with or without them.
+
+- **Laying one.** With the Plot tool (key 7), drag from corner to corner. On the keyboard, press Enter at one corner, move with the arrow keys, and press Enter at the other. Shift with an arrow starts one too, and Escape gives it up. A plot's cells are those on the boulder whose centers are in the rectangle or on its edge, living or bare. A rectangle with no cells lays nothing. Nor does a tap, which is any press that ends within half a cell of where it began.
+- **Room for three.** They're A, B and C, and a fourth is refused with a message. A new plot takes the first free letter. Plots may overlap and span cracks. The eraser leaves them alone, and each has a Remove button.
+- **Accounts.** For each good, Held at start + Gathered + Came in − Went out − Eaten or lost is exactly Held now. Gathered and Eaten or lost mean what they do in the books. Came in and Went out count only swaps between a cell inside and a cell outside, and aren't netted. Every round counts, and no line is worked out from the others.
+- **Well-being** is the average of sugar times minerals over all of a plot's cells, with bare ones as 0, rounded down.
+- **Count from now** restarts every plot's accounts at the same round, and leaves the chart alone.
+- **The chart** shows well-being, cells alive or trade, on a scale from zero. Trade is the units of both goods that came in during the 60 rounds before a point. A plot gets a point at each multiple of 60, once it has been there for 60 rounds. A point or a mark leaves the chart when it's 10,800 rounds old.
+- **Marks** show each round at which the viewer used Sunlight, Vein, Crack or Erase, even if that changed nothing or came before any plot. Rain and snails aren't marked.
+- **Start over** keeps the plots where they are, with fresh accounts and an empty chart. Choosing another rock removes them.
+- **The Plots tab** has the chart and the accounts, and the Notes tab has the books and the lens's card. Picking up the Plot tool or laying a plot turns to the first, and picking up the lens turns to the second.
 
 ## What's proved
 
