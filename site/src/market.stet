@@ -9,6 +9,11 @@ import ./promises {
 
 pub data Totals { sugar: Int = 0, minerals: Int = 0 }
 
+pub fn Totals.add(edit self, sugar: Int, minerals: Int) {
+  @sugar += sugar
+  @minerals += minerals
+}
+
 // A receipt for one swap, with what the two cells had just before it.
 pub data Deal {
   border: Size,
@@ -19,17 +24,28 @@ pub data Deal {
   seller_had: Stock,
 }
 
-// `cracks` says which of the borders are cracked.
+// `cracks` says which of the borders are cracked. `gathered_by` and `used_by` have each cell's part
+// of the books, counting every cell that has ever lived on its patch of rock.
 pub type Market {
   pub readonly stocks: List<Stock>,
   pub readonly borders: List<Border>,
   pub readonly cracks: List<Bool>,
   pub readonly gathered: Totals = Totals {},
   pub readonly used: Totals = Totals {},
+  pub readonly gathered_by: List<Totals> = List.filled(cell_count, Totals {}),
+  pub readonly used_by: List<Totals> = List.filled(cell_count, Totals {}),
 } where stocks.size == cell_count and cracks.size == borders.size
+  claim @gathered_by.size == cell_count and @used_by.size == cell_count
+
   // The books always balance: the cells hold just what they've gathered and haven't used.
   claim @stocks.sum(stock => stock.sugar) == @gathered.sugar - @used.sugar
   claim @stocks.sum(stock => stock.minerals) == @gathered.minerals - @used.minerals
+
+  // The cells' parts add up to the books.
+  claim @gathered_by.sum(part => part.sugar) == @gathered.sugar
+  claim @gathered_by.sum(part => part.minerals) == @gathered.minerals
+  claim @used_by.sum(part => part.sugar) == @used.sugar
+  claim @used_by.sum(part => part.minerals) == @used.minerals
 
 pub fn Market.new(borders: [Border]) -> Market {
   Market {
@@ -52,7 +68,13 @@ pub fn Market.gather(edit self, cell: CellId, goods: Stock) {
   claim @stocks[cell].sugar == min(old @stocks[cell].sugar + goods.sugar, capacity)
   claim @stocks[cell].minerals == min(old @stocks[cell].minerals + goods.minerals, capacity)
   claim @stocks == (old @stocks).with_item_at(cell, @stocks[cell])
-  claim identical(self, Market { ..old self, stocks: @stocks, gathered: @gathered })
+  claim @gathered_by == (old @gathered_by).with_item_at(cell, @gathered_by[cell])
+  claim identical(self, Market {
+    ..old self,
+    stocks: @stocks,
+    gathered: @gathered,
+    gathered_by: @gathered_by,
+  })
 
   had = @stocks[cell]
   has = Stock {
@@ -60,8 +82,8 @@ pub fn Market.gather(edit self, cell: CellId, goods: Stock) {
     minerals: min(had.minerals + goods.minerals, capacity),
   }
 
-  @gathered.sugar += has.sugar - had.sugar
-  @gathered.minerals += has.minerals - had.minerals
+  @gathered.add(has.sugar - had.sugar, has.minerals - had.minerals)
+  @gathered_by[cell].add(has.sugar - had.sugar, has.minerals - had.minerals)
   @stocks[cell] = has
 }
 
@@ -72,12 +94,13 @@ pub fn Market.use_up(edit self, cell: CellId, goods: Stock) -> ignorable Bool {
   claim @stocks[cell].sugar == before.sugar - (if result { goods.sugar } else { 0 })
   claim @stocks[cell].minerals == before.minerals - (if result { goods.minerals } else { 0 })
   claim @stocks == (old @stocks).with_item_at(cell, @stocks[cell])
-  claim identical(self, Market { ..old self, stocks: @stocks, used: @used })
+  claim @used_by == (old @used_by).with_item_at(cell, @used_by[cell])
+  claim identical(self, Market { ..old self, stocks: @stocks, used: @used, used_by: @used_by })
 
   had = @stocks[cell]
   if had.sugar < goods.sugar or had.minerals < goods.minerals { return false }
-  @used.sugar += goods.sugar
-  @used.minerals += goods.minerals
+  @used.add(goods.sugar, goods.minerals)
+  @used_by[cell].add(goods.sugar, goods.minerals)
   @stocks[cell] = Stock { sugar: had.sugar - goods.sugar, minerals: had.minerals - goods.minerals }
   true
 }

@@ -44,6 +44,17 @@ test "the books count only what fitted, and only meals that were eaten" {
   expect market.stocks[0] == stock(capacity - 7, 18)
 }
 
+test "each cell has its own part of the books, which trade doesn't touch" {
+  var market = row_of([stock(capacity - 5, 20), stock(10, 90)])
+  market.gather(0, stock(100, 1))
+  expect market.use_up(1, stock(7, 3))
+  expect not market.use_up(1, stock(4, 1))
+  expect market.trade().size == 1
+  expect market.gathered_by[..3]
+    == [Totals { sugar: capacity, minerals: 21 }, Totals { sugar: 10, minerals: 90 }, Totals {}]
+  expect market.used_by[..3] == [Totals {}, Totals { sugar: 7, minerals: 3 }, Totals {}]
+}
+
 test "a round's receipts explain all that it changed" (left: Stock, rest: List<Stock>) {
   var market = row_of([left] + rest[..min(rest.size, 30)])
   var replayed = copy market.stocks
