@@ -2,9 +2,11 @@
 import shading { Vec2 }
 import ./parcels { Parcels }
 import ./picture/crust { Cushion }
+import ./plot { Letter }
 import ./promises { has_same_goods }
 import ./rock { Brush, Rock }
 import ./stroke { Stroke }
+import ./study { Outcome, Study }
 import ./traffic { Traffic, is_dry_at_cracks }
 
 pub type World {
@@ -12,6 +14,7 @@ pub type World {
   pub readonly traffic: Traffic,
   pub readonly parcels: Parcels = Parcels(),
   pub readonly cushions: List<Cushion> = crust.bare(),
+  pub readonly study: Study = Study(),
 }
   // No river runs across a crack.
   claim is_dry_at_cracks(@traffic, @rock)
@@ -25,6 +28,7 @@ pub fn World.play(edit self, rounds: Size) {
   if rounds == 0 { return }
   for _ in 0..rounds {
     @rock.play_round()
+    @study.record(@rock)
     @traffic.record(@rock)
     @parcels.play_round(@rock, @traffic)
   }
@@ -43,6 +47,12 @@ pub fn World.paint(edit self, brush: Brush, stroke: Stroke) {
 pub fn World.start_shower(edit self) { @rock.start_shower() }
 
 pub fn World.add_snail(edit self, at: Vec2) { @rock.add_snail(at) }
+
+pub fn World.lay_plot(edit self, drag: Stroke) -> Outcome { @study.lay(drag, @rock) }
+
+pub fn World.remove_plot(edit self, letter: Letter) { @study.remove(letter) }
+
+pub fn World.count_from_now(edit self) { @study.count_from_now(@rock) }
 
 // The seconds that have passed on the rock.
 pub fn World.time(self) -> F32 { F32(@rock.round) / 60 }

@@ -1,0 +1,33 @@
+// Helpers for tests of plots.
+import shading { vec2 }
+import ./accounts { Accounts }
+import ./market { Totals }
+import ./scenes { Scene }
+import ./stroke { Stroke }
+import ./world { World }
+
+pub fn line(x1: F32, y1: F32, x2: F32, y2: F32) -> Stroke {
+  Stroke { from: vec2(x1, y1), to: vec2(x2, y2) }
+}
+
+pub fn play_until(edit world: World, round: Size) { world.play(round - world.rock.round) }
+
+// Plays a rock from its first round, and then lays some plots on it.
+pub fn laid_on(scene: Scene, round: Size, drags: [Stroke]) -> World {
+  var world = World(scene.rock())
+  world.play(round)
+  for drag in drags { expect world.lay_plot(drag) == :laid }
+
+  world
+}
+
+pub fn accounts_of(world: World) -> List<Accounts> {
+  world.study.plots.map(watched => Accounts.of(watched, world.rock))
+}
+
+pub fn pair(sugar: Int, minerals: Int) -> Totals { Totals { sugar, minerals } }
+
+// The six lines, from Held at start to Held now.
+pub fn lines_of(shown: Accounts) -> List<Totals> {
+  [shown.held_at_start, shown.gathered, shown.came_in, shown.went_out, shown.used, shown.held_now]
+}

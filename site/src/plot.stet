@@ -1,0 +1,87 @@
+// One study plot, which watches some of the rock's cells and keeps their accounts.
+import ./area { Area }
+import ./lattice { cell_count, is_on_boulder }
+import ./market { Totals }
+import ./rock { Rock }
+
+pub table Letter | label: Str | color: u32 {
+  a              | "A"        | 0xf582d8
+  b              | "B"        | 0xf0ede4
+  c              | "C"        | 0x6ef0b4
+}
+
+// What a plot's cells hold, and all that they've gathered and used since the rock's first round.
+pub data Tally { held: Totals, gathered: Totals, used: Totals }
+
+// `opening` is the tally at the round that the accounts count from.
+pub type Plot {
+  pub readonly letter: Letter,
+  pub readonly area: Area,
+  pub readonly is_inside: List<Bool>,
+  pub readonly counts_from: Size,
+  pub readonly opening: Tally,
+  pub readonly came_in: Totals = Totals {},
+  pub readonly went_out: Totals = Totals {},
+}
+  claim @is_inside.size == cell_count and @is_inside.has(true)
+
+// There's no plot if the area has no cells.
+pub fn Plot.lay(letter: Letter, area: Area, rock: Rock) -> Plot? {
+  is_inside = List.filled_by(cell_count, cell => is_on_boulder(cell) and area.has(rock.lattice.centers[cell]))
+  if not is_inside.has(true) { return none }
+  Plot { letter, area, counts_from: rock.round, opening: tally(is_inside, rock), is_inside }
+}
+
+pub fn Plot.count_from_now(edit self, rock: Rock) {
+  (@counts_from, @opening) = (rock.round, tally(@is_inside, rock))
+  (@came_in, @went_out) = (Totals {}, Totals {})
+}
+
+// Adds the swaps of the rock's latest round that crossed the plot's edge.
+pub fn Plot.record(edit self, rock: Rock) {
+  for deal in rock.deals {
+    if @is_inside[deal.buyer] == @is_inside[deal.seller] { continue }
+    if @is_inside[deal.buyer] {
+      @went_out.sugar += deal.swap.sugar
+      @came_in.minerals += deal.swap.minerals
+    } else {
+      @came_in.sugar += deal.swap.sugar
+      @went_out.minerals += deal.swap.minerals
+    }
+  }
+}
+
+pub fn Plot.size(self) -> Int { @is_inside.count(is_inside => is_inside) }
+
+pub fn Plot.living(self, rock: Rock) -> Int {
+  var living = 0
+  for cell in 0..cell_count {
+    if @is_inside[cell] and rock.lichen.is_alive(cell) { living += 1 }
+  }
+
+  living
+}
+
+// The average over all of the plot's cells, rounded down. Bare ones hold nothing, and so score 0.
+pub fn Plot.well_being(self, rock: Rock) -> Int {
+  var total = 0
+  for cell in 0..cell_count {
+    if @is_inside[cell] { total += rock.market.stocks[cell].welfare() }
+  }
+
+  total / @size()
+}
+
+pub fn tally(is_inside: [Bool], rock: Rock) -> Tally {
+  proved require is_inside.size == cell_count
+
+  var held = Totals {}, gathered = Totals {}, used = Totals {}
+  for cell in 0..cell_count {
+    if not is_inside[cell] { continue }
+    held.add(rock.market.stocks[cell].sugar, rock.market.stocks[cell].minerals)
+    gathered.add(rock.market.gathered_by[cell].sugar, rock.market.gathered_by[cell].minerals)
+    used.add(rock.market.used_by[cell].sugar, rock.market.used_by[cell].minerals)
+  }
+
+  Tally { held, gathered, used }
+}

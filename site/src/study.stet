@@ -1,0 +1,36 @@
+// All the plots on a rock. It's only ever given the rock to read.
+import ./area { Area }
+import ./plot { Letter, Plot }
+import ./rock { Rock }
+import ./stroke { Stroke }
+
+// A finger never holds quite still, so a drag that's shorter than this is a tap.
+const shortest_drag: F32 = 0.5
+
+// What came of a drag with the Plot tool.
+pub type Outcome = laid | nothing_to_lay | no_room
+
+// The plots are in the order of their letters.
+pub type Study { pub readonly plots: List<Plot> = [] }
+
+pub fn Study.new() -> Study { Study {} }
+
+pub fn Study.lay(edit self, drag: Stroke, rock: Rock) -> Outcome {
+  if (drag.to - drag.from).length() < shortest_drag { return :nothing_to_lay }
+  letter = Letter.all.first_where(free => not @plots.any(other => other.letter == free))
+    else return :no_room
+  laid = Plot.lay(letter, Area.between(drag.from, drag.to), rock) else return :nothing_to_lay
+  @plots.insert(@plots.count(other => Int(other.letter) < Int(letter)), laid)
+  :laid
+}
+
+pub fn Study.remove(edit self, letter: Letter) { @plots.retain(other => other.letter != letter) }
+
+pub fn Study.count_from_now(edit self, rock: Rock) {
+  for edit watched in @plots { watched.count_from_now(rock) }
+}
+
+// Adds the rock's latest round.
+pub fn Study.record(edit self, rock: Rock) {
+  for edit watched in @plots { watched.record(rock) }
+}
