@@ -71,6 +71,7 @@ test "both sides of the Sealed wall gain when it's opened" {
   world.paint(:eraser, line(45, 28, 45, 28))
   play_until(edit world, 8040)
   expect accounts_of(world).map(shown => shown.well_being) == [7_796_871, 11_578_082]
+  expect world.study.marks == [6360]
 }
 
 fn meddle(edit world: World) {

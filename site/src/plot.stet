@@ -1,7 +1,8 @@
 // One study plot, which watches some of the rock's cells and keeps their accounts.
 import ./area { Area }
+import ./history { History, rounds_per_point }
 import ./lattice { cell_count, is_on_boulder }
-import ./market { Totals }
+import ./market { Deal, Totals }
 import ./rock { Rock }
 
 pub table Letter | label: Str | color: u32 {
@@ -22,6 +23,7 @@ pub type Plot {
   pub readonly opening: Tally,
   pub readonly came_in: Totals = Totals {},
   pub readonly went_out: Totals = Totals {},
+  pub readonly history: History,
 }
   claim @is_inside.size == cell_count and @is_inside.has(true)
 
@@ -29,7 +31,16 @@ pub type Plot {
 pub fn Plot.lay(letter: Letter, area: Area, rock: Rock) -> Plot? {
   is_inside = List.filled_by(cell_count, cell => is_on_boulder(cell) and area.has(rock.lattice.centers[cell]))
   if not is_inside.has(true) { return none }
-  Plot { letter, area, counts_from: rock.round, opening: tally(is_inside, rock), is_inside }
+  fresh(letter, area, is_inside, rock)
+}
+
+// The same cells of a new rock, with nothing counted yet.
+pub fn Plot.moved_to(self, rock: Rock) -> Plot { fresh(@letter, @area, @is_inside, rock) }
+
+fn fresh(letter: Letter, area: Area, is_inside: [Bool], rock: Rock) -> Plot {
+  proved require is_inside.size == cell_count and is_inside.has(true)
+
+  Plot { letter, area, is_inside, counts_from: rock.round, opening: tally(is_inside, rock), history: History(rock.round) }
 }
 
 pub fn Plot.count_from_now(edit self, rock: Rock) {
@@ -37,16 +48,25 @@ pub fn Plot.count_from_now(edit self, rock: Rock) {
   (@came_in, @went_out) = (Totals {}, Totals {})
 }
 
-// Adds the swaps of the rock's latest round that crossed the plot's edge.
+// Adds the rock's latest round.
 pub fn Plot.record(edit self, rock: Rock) {
-  for deal in rock.deals {
+  @count_crossings(rock.deals)
+  if rock.round % rounds_per_point == 0 {
+    @history.end_stretch(rock.round, @well_being(rock), @living(rock))
+  }
+}
+
+fn Plot.count_crossings(edit self, deals: [Deal]) {
+  for deal in deals {
     if @is_inside[deal.buyer] == @is_inside[deal.seller] { continue }
     if @is_inside[deal.buyer] {
       @went_out.sugar += deal.swap.sugar
       @came_in.minerals += deal.swap.minerals
+      @history.add_trade(deal.swap.minerals)
     } else {
       @came_in.sugar += deal.swap.sugar
       @went_out.minerals += deal.swap.minerals
+      @history.add_trade(deal.swap.sugar)
     }
   }
 }

@@ -1,5 +1,6 @@
 // All the plots on a rock. It's only ever given the rock to read.
 import ./area { Area }
+import ./history { is_on_chart }
 import ./plot { Letter, Plot }
 import ./rock { Rock }
 import ./stroke { Stroke }
@@ -10,10 +11,16 @@ const shortest_drag: F32 = 0.5
 // What came of a drag with the Plot tool.
 pub type Outcome = laid | nothing_to_lay | no_room
 
-// The plots are in the order of their letters.
-pub type Study { pub readonly plots: List<Plot> = [] }
+// The plots are in the order of their letters. `marks` has the rounds at which the viewer used a
+// brush, with the oldest first.
+pub type Study { pub readonly plots: List<Plot> = [], pub readonly marks: List<Size> = [] }
 
 pub fn Study.new() -> Study { Study {} }
+
+// The same plots on a new rock, with fresh accounts and an empty chart.
+pub fn Study.moved_to(self, rock: Rock) -> Study {
+  Study { plots: @plots.map(watched => watched.moved_to(rock)) }
+}
 
 pub fn Study.lay(edit self, drag: Stroke, rock: Rock) -> Outcome {
   if (drag.to - drag.from).length() < shortest_drag { return :nothing_to_lay }
@@ -33,4 +40,10 @@ pub fn Study.count_from_now(edit self, rock: Rock) {
 // Adds the rock's latest round.
 pub fn Study.record(edit self, rock: Rock) {
   for edit watched in @plots { watched.record(rock) }
+
+  @marks.retain(round => is_on_chart(round, rock.round))
+}
+
+pub fn Study.mark(edit self, round: Size) {
+  if @marks.last() != round { @marks.push(round) }
 }

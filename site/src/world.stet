@@ -21,6 +21,11 @@ pub type World {
 
 pub fn World.new(take rock: Rock) -> World { World { traffic: Traffic(rock), rock } }
 
+// Only the places of the plots carry over to the new rock.
+pub fn World.start_over(edit self, take rock: Rock) {
+  self = World { traffic: Traffic(rock), study: @study.moved_to(rock), rock }
+}
+
 // Plays some rounds of trade. At the usual speed there are 60 in a second.
 pub fn World.play(edit self, rounds: Size) {
   claim @rock.round == old @rock.round + rounds and @rock.market.cracks == old @rock.market.cracks
@@ -42,6 +47,7 @@ pub fn World.paint(edit self, brush: Brush, stroke: Stroke) {
 
   @rock.paint(brush, stroke)
   @traffic.stop_at_cracks(@rock)
+  @study.mark(@rock.round)
 }
 
 pub fn World.start_shower(edit self) { @rock.start_shower() }
