@@ -76,6 +76,12 @@ body { margin: 0; background: var(--ground); }
 .help p { margin: 0.3rem 0; }
 .help .shortcuts { display: block; columns: 13rem; margin-top: 0.6rem; }
 
+/* Seven tools only fit in a narrow row with their labels under their icons. */
+@media (max-width: 60rem) {
+  .tools { gap: 0.25rem; }
+  .tools button { flex: 1; flex-direction: column; gap: 0.1rem; max-width: 6rem; height: auto; padding: 0.35rem 0; font-size: 0.72rem; }
+}
+
 @media (max-width: 52rem) {
   .page {
     grid-template: "top" auto "rock" min(68dvh, 140vw) "tools" auto "side" auto / minmax(0, 1fr);
@@ -84,7 +90,5 @@ body { margin: 0; background: var(--ground); }
 
   .top { padding: 0.6rem 0.9rem 0.2rem; }
   .top h1 { font-size: 1.35rem; }
-  .tools { gap: 0.25rem; }
-  .tools button { flex: 1; flex-direction: column; gap: 0.1rem; max-width: 6rem; height: auto; padding: 0.35rem 0; font-size: 0.72rem; }
   .notes { border-top: 1px solid var(--line); border-left: none; }
 }

@@ -1,6 +1,5 @@
 import shading { vec2 }
 import ./fieldwork { accounts_of, laid_on, line, lines_of, pair, play_until }
-import ./scenes { Scene }
 import ./world { World }
 
 test "a strip across Far shores has the same accounts, whichever corner it's dragged from" {

@@ -1,6 +1,7 @@
 // The page: it finds a GPU, runs the world on each frame, and lays out the panels around it.
 import browser
 import gpu
+import widgets/toasts { ToastList }
 import widgets/tooltips { Tooltips }
 import ./controls
 import ./keys
@@ -67,8 +68,8 @@ view Page() {
         on.keydown={controls.steer(event, screen_viewport())}
         on.pointerdown={controls.press(event, screen_viewport())}
         on.pointermove={controls.move(event, screen_viewport())}
-        on.pointerup={controls.release(event)}
-        on.pointercancel={controls.release(event)}
+        on.pointerup={controls.release(event, screen_viewport())}
+        on.pointercancel={controls.cancel(event)}
         on.pointerleave={controls.leave()}
       ></canvas>
       if @has_gpu == false {
@@ -78,6 +79,7 @@ view Page() {
     <Toolbar/>
     <Notes census={session.census} portrait={session.portrait}/>
     if controls.is_reading_help { <Help on.close={controls.show_help(false)}/> }
+    <ToastList/>
     <Tooltips/>
   </main>
 }

@@ -514,7 +514,7 @@ fn effects_of_shortcuts(focused: Str) -> List<Text> {
 test "each shortcut does the same whichever control has the focus" {
   set_time_limit(480s)
   expected = effects_of_shortcuts(canvas)
-  expect expected.last() == "hillside Lens 0 1 1"
+  expect expected.last() == "hillside Plot 0 1 1"
   for control in ["Rock", "Start over", "Crack", "Pick up the lens"] {
     expect effects_of_shortcuts(control) == expected
   }

@@ -16,3 +16,7 @@ pub fn Area.between(corner: Vec2, opposite: Vec2) -> Area {
 pub fn Area.has(self, at: Vec2) -> Bool {
   @top_left.x <= at.x <= @bottom_right.x and @top_left.y <= at.y <= @bottom_right.y
 }
+
+pub fn Area.middle(self) -> Vec2 { @top_left.mix(@bottom_right, 0.5) }
+
+pub fn Area.size(self) -> Vec2 { @bottom_right - @top_left }

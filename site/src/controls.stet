@@ -2,6 +2,7 @@
 import shading { Vec2, vec2 }
 import ./lattice { CellId, cell_at, extent }
 import ./lens { Lens }
+import ./plot { Letter }
 import ./rock { Brush }
 import ./scenes { Scene }
 import ./stroke { Stroke }
@@ -14,10 +15,18 @@ pub table Tool | label: Str | brush: Brush? | tip: Str {
   snail        | "Snail"    | none          | "Tap to set down a snail, which eats whatever is in its way."
   eraser       | "Erase"    | :eraser       | "Drag to wipe away sunlight, veins and snails, and to mend cracks."
   lens         | "Lens"     | none          | "Tap or drag to look at one cell. Each pie shows a cell's sugar and minerals."
+  plot         | "Plot"     | none          | "Drag from corner to corner to lay a plot, or press Enter at each corner."
 }
 
 // Something that's to be done to the world.
-pub type Order = paint(Brush, Stroke) | add_snail(Vec2) | rain | play_one_round | start_over(Scene)
+pub type Order =
+  | paint(Brush, Stroke)
+  | add_snail(Vec2)
+  | rain
+  | play_one_round
+  | start_over(Scene)
+  | lay_plot(Stroke)
+  | remove_plot(Letter)
 
 pub var tool = Tool.sun
 pub var glass = Lens { at: vec2(40, 35) }
@@ -31,15 +40,25 @@ pub live cell_under_lens: CellId? = if @tool == :lens { cell_at(@glass.at) } els
 // The place on the rock that the pointer is over.
 pub var pointer: Vec2? = none
 
+// Where the plot that's being laid was begun.
+pub var first_corner: Vec2? = none
+
 // The id of the pointer that's drawing. A second finger is ignored.
 var pen: Int? = none
 var orders: List<Order> = []
 
-pub fn choose(chosen: Tool) { @tool = chosen }
+pub fn choose(chosen: Tool) {
+  if chosen != @tool { @first_corner = none }
+  @tool = chosen
+}
 
 pub fn start_over(chosen: Scene) {
-  (@scene, @is_paused) = (chosen, false)
-  @orders = [:start_over(chosen)]
+  if chosen != @scene {
+    @orders = Letter.all.map(letter => Order.remove_plot(letter))
+  }
+
+  (@scene, @is_paused, @first_corner) = (chosen, false, none)
+  @orders.push(:start_over(chosen))
 }
 
 pub fn toggle_pause() { @is_paused = not @is_paused }
@@ -70,18 +89,29 @@ pub fn move(event: PointerEvent, viewport: Viewport) {
   @pointer = at
 }
 
-pub fn release(event: PointerEvent) {
-  if @pen == event.id { @pen = none }
+pub fn release(event: PointerEvent, viewport: Viewport) {
+  if @pen != event.id { return }
+  @pen = none
+  finish_plot(place_of(event, viewport))
+}
+
+// The browser has taken the pointer away, so the viewer never chose a second corner.
+pub fn cancel(event: PointerEvent) {
+  if @pen == event.id { (@pen, @first_corner) = (none, none) }
 }
 
 pub fn leave() {
   if @pen is none { @pointer = none }
 }
 
-// The arrow keys move the pointer, and draw if Shift is held. Enter taps.
+// The arrow keys move the pointer, and draw if Shift is held. Enter taps, or else finishes a plot.
 pub fn steer(event: KeyEvent, viewport: Viewport) {
   from = if @tool == :lens { @glass.at } else { @pointer else extent / 2 }
-  if event.key == "Enter" { return tap(from) }
+  if event.key == "Escape" { @first_corner = none }
+  if event.key == "Enter" {
+    return if @first_corner is none { tap(from) } else { finish_plot(from) }
+  }
+
   step = viewport.upright(arrow_step(event.key) else return)
   event.prevent_default()
   if @tool == :lens {
@@ -90,6 +120,7 @@ pub fn steer(event: KeyEvent, viewport: Viewport) {
   } else {
     to = (from + step).max(Vec2.zero()).min(extent)
     if event.shift { draw(Stroke { from, to }) }
+    if event.shift and @tool == :plot and @first_corner is none { @first_corner = from }
     @pointer = to
   }
 }
@@ -107,8 +138,13 @@ fn tap(at: Vec2) {
   match @tool {
     :lens => @glass.center_on(at)
     :snail => @orders.push(:add_snail(at))
+    :plot => @first_corner = at
     else => draw(Stroke.dot(at))
   }
+}
+
+fn finish_plot(to: Vec2) {
+  if @first_corner.take() is some(from) { @orders.push(:lay_plot(Stroke { from, to })) }
 }
 
 fn draw(stroke: Stroke) {

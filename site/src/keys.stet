@@ -11,6 +11,7 @@ pub const commands: List<Command<Action>> = [
   Command { id: :choose(:snail), label: "Snail", keys: "4" },
   Command { id: :choose(:eraser), label: "Erase", keys: "5" },
   Command { id: :choose(:lens), label: "Lens", keys: "6" },
+  Command { id: :choose(:plot), label: "Plot", keys: "7" },
   Command { id: :pause, label: "Pause or play", keys: "p" },
   Command { id: :step, label: "Play one round", keys: "." },
   Command { id: :hurry, label: "Fast forward", keys: "f" },

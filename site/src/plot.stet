@@ -29,7 +29,8 @@ pub type Plot {
 
 // There's no plot if the area has no cells.
 pub fn Plot.lay(letter: Letter, area: Area, rock: Rock) -> Plot? {
-  is_inside = List.filled_by(cell_count, cell => is_on_boulder(cell) and area.has(rock.lattice.centers[cell]))
+  is_inside =
+    List.filled_by(cell_count, cell => is_on_boulder(cell) and area.has(rock.lattice.centers[cell]))
   if not is_inside.has(true) { return none }
   fresh(letter, area, is_inside, rock)
 }
@@ -40,7 +41,14 @@ pub fn Plot.moved_to(self, rock: Rock) -> Plot { fresh(@letter, @area, @is_insid
 fn fresh(letter: Letter, area: Area, is_inside: [Bool], rock: Rock) -> Plot {
   proved require is_inside.size == cell_count and is_inside.has(true)
 
-  Plot { letter, area, is_inside, counts_from: rock.round, opening: tally(is_inside, rock), history: History(rock.round) }
+  Plot {
+    letter,
+    area,
+    is_inside,
+    counts_from: rock.round,
+    opening: tally(is_inside, rock),
+    history: History(rock.round),
+  }
 }
 
 pub fn Plot.count_from_now(edit self, rock: Rock) {

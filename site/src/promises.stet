@@ -97,8 +97,11 @@ pub spec fn follow_on(deals: [Deal], before: [Stock]) -> Bool {
 }
 
 pub spec fn has_same_goods(market: Market, other: Market) -> Bool {
-  market.stocks == other.stocks and market.gathered == other.gathered and market.used == other.used
-    and market.gathered_by == other.gathered_by and market.used_by == other.used_by
+  market.stocks == other.stocks
+    and market.gathered == other.gathered
+    and market.used == other.used
+    and market.gathered_by == other.gathered_by
+    and market.used_by == other.used_by
 }
 
 pub spec fn is_unharmed(before: Stock, after: Stock) -> Bool {

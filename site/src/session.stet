@@ -1,6 +1,8 @@
 // The running world: it carries out the viewer's orders, keeps time, and draws each frame.
 import browser
 import graphics
+import widgets/toasts
+import ./area { Area }
 import ./census { Census }
 import ./controls { Order }
 import ./lattice { CellId }
@@ -67,7 +69,11 @@ fn Session.carry_out(edit self, order: Order) {
     :add_snail(at) => @world.add_snail(at)
     :rain => @world.start_shower()
     :play_one_round => @world.play(1)
-    :start_over(scene) => @world = World(scene.rock())
+    :start_over(scene) => @world.start_over(scene.rock())
+    :lay_plot(drag) => if @world.lay_plot(drag) == :no_room {
+      toasts.show("There's room for three plots. Remove one to lay another.", kind: :warning)
+    }
+    :remove_plot(letter) => @world.remove_plot(letter)
   }
 }
 
@@ -79,6 +85,12 @@ fn report_on(world: World) {
 fn overlay() -> Overlay {
   if controls.tool == :lens { return :lens(controls.glass) }
   at = controls.pointer else return :nothing
+  if controls.tool == :plot {
+    ring = Ring { at, radius: 0.5 }
+    corner = controls.first_corner else return :brush(ring)
+    return :corner(ring, Area.between(corner, at))
+  }
+
   radius: F32 = if controls.tool.brush is some(brush) { brush.ring_radius() } else { 1.5 }
   :brush(Ring { at, radius })
 }

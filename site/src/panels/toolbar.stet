@@ -9,6 +9,7 @@ table icon(tool: Tool) -> icons.Drawing {
   :snail  => icons.snail
   :eraser => icons.eraser
   :lens   => icons.search
+  :plot   => icons.square_dashed
 }
 
 pub view Toolbar() {

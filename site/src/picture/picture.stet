@@ -3,6 +3,7 @@ import browser
 import gpu
 import graphics { Frame, RenderPass, Texture }
 import shading { Camera2d, Rgb, Vec2, black, direction, smoothstep, tanh }
+import ../area { Area }
 import ../lattice
 import ../lens { Lens }
 import ../viewport { Viewport }
@@ -11,9 +12,10 @@ import ./close_up
 import ./cursor { Ring }
 import ./layers { draw_world }
 import ./light { Shot }
+import ./outlines { Outline }
 
-// What the viewer is holding over the rock.
-pub type Overlay = nothing | brush(Ring) | lens(Lens)
+// What the viewer is holding over the rock. `corner` is that of a plot that's being laid.
+pub type Overlay = nothing | brush(Ring) | lens(Lens) | corner(Ring, Area)
 
 pub fn draw(world: World, overlay: Overlay, canvas: HTMLCanvasElement) {
   var frame = Frame(canvas)
@@ -49,7 +51,9 @@ fn render_scene(edit frame: Frame, world: World, overlay: Overlay, camera: Camer
   frame.render_to_texture(width, height, black.opaque(), (edit pass) => {
     pass.camera = camera
     draw_world(edit pass, world, shot)
-    if overlay is :brush(ring) { draw_ring(edit pass, ring, shot) }
+    draw_outlines(edit pass, outlines.around(world.study.plots), shot)
+    if overlay is :corner(_, area) { draw_outlines(edit pass, [outlines.draft(area)], shot) }
+    if overlay is :brush(ring) | :corner(ring, _) { draw_ring(edit pass, ring, shot) }
     if overlay is :lens(glass) and magnified is some(view) {
       draw_lens(edit pass, glass, view, shot)
     }
@@ -63,6 +67,7 @@ fn render_close_up(edit frame: Frame, world: World, glass: Lens, wide_shot: Shot
   frame.render_to_texture(side, side, black.opaque(), (edit pass) => {
     pass.camera = glass.camera()
     draw_world(edit pass, world, shot)
+    draw_outlines(edit pass, outlines.around(world.study.plots), shot)
     pass.draw_quads(
       gpu.Buffer.of(close_up.pies(world.rock, glass)),
       :premultiplied,
@@ -73,6 +78,23 @@ fn render_close_up(edit frame: Frame, world: World, glass: Lens, wide_shot: Shot
       draw_ring(edit pass, Ring { at: lattice.center(cell), radius: 0.56 }, shot)
     }
   })
+}
+
+fn draw_outlines(edit pass: RenderPass, lines: [Outline], shot: Shot) {
+  if lines.is_empty() { return }
+  items = gpu.Buffer.of(lines)
+  pass.draw_quads(
+    items,
+    :alpha,
+    line => line.quad(),
+    (pixel, line) => line.shadow_at(pixel.position_2d()),
+  )
+  pass.draw_quads(
+    items,
+    :alpha,
+    line => line.quad(),
+    (pixel, line) => line.line_at(pixel.position_2d(), shot),
+  )
 }
 
 fn draw_ring(edit pass: RenderPass, ring: Ring, shot: Shot) {
