@@ -1,6 +1,6 @@
 // The Plot tool, as the picture shows it.
 import test_tabs { BrowserTab, css, wait }
-import ./page { Color, canvas, colors_along, drag, open_page, point_at, redraw }
+import ./page { Color, canvas, color_at, colors_along, drag, open_page, point_at, redraw }
 
 with test_tabs
 
@@ -35,6 +35,20 @@ test "plots are outlined where they're dragged, in their own colors, whichever t
 
   // Neither hides the other where they share an edge.
   expect inks_along(tab, vec2(60.13, 36), vec2(60.13, 42)) == "BC"
+
+  // A tag is above its plot's corner, and upright on a phone too. The probes are at the back of
+  // the C, the waist of the B, and the top of all three.
+  viewport = Viewport(F32(width), F32(height))
+  probes = [vec2(-0.8, 0), vec2(0, -0.05), vec2(0, -0.77)].map(probe => viewport.upright(probe))
+  for (letter, corner, inked) in [
+    ("A", vec2(10, 10), [false, false, true]),
+    ("B", vec2(60, 10), [false, true, true]),
+    ("C", vec2(60, 30), [true, false, true]),
+  ] {
+    middle = corner + viewport.upright(vec2(1.6, -1.6))
+    expect inks_along(tab, middle + vec2(1.2, -0.2), middle + vec2(1.2, 0.2)) == letter
+    expect probes.map(probe => color_at(tab, middle + probe).brightness() < 330) == inked
+  }
 }
 
 test "a plot shows as dashes while it's dragged, and the lens magnifies its outline" {

@@ -1,6 +1,7 @@
 // How the rock fits on the canvas.
 import browser
 import shading { Camera2d, Vec2, vec2 }
+import ./area { Area }
 import ./lattice { extent }
 
 // On a canvas that's taller than it's wide, x and y change places, so the rock still fills it.
@@ -22,6 +23,10 @@ pub fn Viewport.new(canvas_width: F32, canvas_height: F32) -> Viewport {
 // Takes a point from (0, 0) to (1, 1) across the canvas to the same range across the camera.
 pub fn Viewport.upright(self, uv: Vec2) -> Vec2 {
   if @is_turned { vec2(uv.y, uv.x) } else { uv }
+}
+
+pub fn Viewport.upright_area(self, area: Area) -> Area {
+  Area { top_left: @upright(area.top_left), bottom_right: @upright(area.bottom_right) }
 }
 
 // The place on the rock that's shown at a point from (0, 0) to (1, 1) across the canvas.

@@ -22,10 +22,9 @@ pub fn around(plots: [Plot]) -> List<Outline> {
 }
 
 // The dashed line around a plot that's still being laid.
-pub fn draft(area: Area) -> Outline { Outline { area, color: gray(1.2), stripes: 0b011 } }
+pub fn draft(area: Area) -> Outline { Outline { area, color: gray(0.8), stripes: 0b011 } }
 
-// This undoes the curve that the whole picture goes through, so it matches the color on the page.
-pub fn ink(letter: Letter) -> Rgb { srgb(letter.color).map(light => light.atanh()) }
+fn ink(letter: Letter) -> Rgb { srgb(letter.color) }
 
 pub fn Outline.quad(self) -> Quad {
   Quad.rectangle(@area.middle(), @area.size() + 2 * shadow_width, 0)

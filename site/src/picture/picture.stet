@@ -2,7 +2,7 @@
 import browser
 import gpu
 import graphics { Frame, RenderPass, Texture }
-import shading { Camera2d, Rgb, Vec2, black, direction, smoothstep, tanh }
+import shading { Camera2d, Rgb, Vec2, black, direction, smoothstep, tanh, transparent }
 import ../area { Area }
 import ../lattice
 import ../lens { Lens }
@@ -13,6 +13,7 @@ import ./cursor { Ring }
 import ./layers { draw_world }
 import ./light { Shot }
 import ./outlines { Outline }
+import ./tags
 
 // What the viewer is holding over the rock. `corner` is that of a plot that's being laid.
 pub type Overlay = nothing | brush(Ring) | lens(Lens) | corner(Ring, Area)
@@ -20,28 +21,38 @@ pub type Overlay = nothing | brush(Ring) | lens(Lens) | corner(Ring, Area)
 pub fn draw(world: World, overlay: Overlay, canvas: HTMLCanvasElement) {
   var frame = Frame(canvas)
   viewport = Viewport.of(canvas)
-  scene = render_scene(edit frame, world, overlay, viewport.camera)
+  shot = Shot {
+    time: world.time(),
+    shower: world.rock.weather.shower(),
+    pixel_size: viewport.camera.size.y / viewport.height,
+  }
+
+  scene = render_scene(edit frame, world, overlay, viewport.camera, shot)
   glow = frame.render_to_texture(320, 200, black.opaque(), (edit pass) => {
     pass.fill(pixel => glow_at(scene, pixel.uv, viewport.camera))
   })
 
-  frame.render_to_screen(black, (edit pass) => pass.fill(pixel => {
-    uv = viewport.upright(pixel.uv)
+  frame.render_to_screen(black, (edit pass) => {
+    pass.fill(pixel => {
+      uv = viewport.upright(pixel.uv)
 
-    // The curve lets the brightest colors fade gently to white.
-    (scene.sample(uv) + glow.sample(uv)).rgb().map(tanh)
-  }))
+      // The curve lets the brightest colors fade gently to white.
+      (scene.sample(uv) + glow.sample(uv)).rgb().map(tanh)
+    })
+
+    draw_plots(edit pass, world, overlay, viewport, shot)
+  })
 }
 
 // The scene always lies on its long side, and is turned for a tall canvas afterward.
-fn render_scene(edit frame: Frame, world: World, overlay: Overlay, camera: Camera2d) -> Texture {
+fn render_scene(
+  edit frame: Frame,
+  world: World,
+  overlay: Overlay,
+  camera: Camera2d,
+  shot: Shot,
+) -> Texture {
   (width, height) = (max(frame.width, frame.height), min(frame.width, frame.height))
-  shot = Shot {
-    time: world.time(),
-    shower: world.rock.weather.shower(),
-    pixel_size: camera.size.y / F32(height),
-  }
-
   magnified = if overlay is :lens(glass) {
     some(render_close_up(edit frame, world, glass, shot))
   } else {
@@ -51,8 +62,6 @@ fn render_scene(edit frame: Frame, world: World, overlay: Overlay, camera: Camer
   frame.render_to_texture(width, height, black.opaque(), (edit pass) => {
     pass.camera = camera
     draw_world(edit pass, world, shot)
-    draw_outlines(edit pass, outlines.around(world.study.plots), shot)
-    if overlay is :corner(_, area) { draw_outlines(edit pass, [outlines.draft(area)], shot) }
     if overlay is :brush(ring) | :corner(ring, _) { draw_ring(edit pass, ring, shot) }
     if overlay is :lens(glass) and magnified is some(view) {
       draw_lens(edit pass, glass, view, shot)
@@ -67,7 +76,7 @@ fn render_close_up(edit frame: Frame, world: World, glass: Lens, wide_shot: Shot
   frame.render_to_texture(side, side, black.opaque(), (edit pass) => {
     pass.camera = glass.camera()
     draw_world(edit pass, world, shot)
-    draw_outlines(edit pass, outlines.around(world.study.plots), shot)
+    draw_outlines(edit pass, outlines.around(world.study.plots), no_hole, shot)
     pass.draw_quads(
       gpu.Buffer.of(close_up.pies(world.rock, glass)),
       :premultiplied,
@@ -80,21 +89,59 @@ fn render_close_up(edit frame: Frame, world: World, glass: Lens, wide_shot: Shot
   })
 }
 
-fn draw_outlines(edit pass: RenderPass, lines: [Outline], shot: Shot) {
+const no_hole = Ring { at: Vec2.zero(), radius: 0 }
+
+// Plots are drawn straight onto the screen, so that they don't glow and their letters are upright.
+fn draw_plots(
+  edit pass: RenderPass,
+  world: World,
+  overlay: Overlay,
+  viewport: Viewport,
+  shot: Shot,
+) {
+  pass.camera = Camera2d {
+    top_left: viewport.upright(viewport.camera.top_left),
+    size: viewport.upright(viewport.camera.size),
+  }
+
+  var lines = outlines.around(world.study.plots)
+  if overlay is :corner(_, area) { lines.push(outlines.draft(area)) }
+  for edit line in lines { line.area = viewport.upright_area(line.area) }
+
+  // The lens has its own, magnified lines. A tag shows on top of it, except at its very middle.
+  var hole = no_hole
+  var letters = tags.on(world.study.plots, viewport)
+  if overlay is :lens(glass) {
+    hole = Ring { at: viewport.upright(glass.at), radius: lens.radius }
+    letters.retain(tag => (tag.at - hole.at).length() > lens.zoom)
+  }
+
+  draw_outlines(edit pass, lines, hole, shot)
+  if letters.is_empty() { return }
+  pass.draw_quads(
+    gpu.Buffer.of(letters),
+    :alpha,
+    tag => tag.quad(),
+    (pixel, tag) => tag.color_at(pixel.position_2d(), shot),
+  )
+}
+
+// Nothing is drawn inside the hole.
+fn draw_outlines(edit pass: RenderPass, lines: [Outline], hole: Ring, shot: Shot) {
   if lines.is_empty() { return }
   items = gpu.Buffer.of(lines)
-  pass.draw_quads(
-    items,
-    :alpha,
-    line => line.quad(),
-    (pixel, line) => line.shadow_at(pixel.position_2d()),
-  )
-  pass.draw_quads(
-    items,
-    :alpha,
-    line => line.quad(),
-    (pixel, line) => line.line_at(pixel.position_2d(), shot),
-  )
+  for is_shadow in [true, false] {
+    pass.draw_quads(
+      items,
+      :alpha,
+      line => line.quad(),
+      (pixel, line) => {
+        at = pixel.position_2d()
+        if (at - hole.at).length() < hole.radius { return transparent }
+        if is_shadow { line.shadow_at(at) } else { line.line_at(at, shot) }
+      },
+    )
+  }
 }
 
 fn draw_ring(edit pass: RenderPass, ring: Ring, shot: Shot) {
