@@ -43,13 +43,15 @@ body { margin: 0; background: var(--ground); }
 .tools svg { color: var(--tint); }
 .tools [aria-pressed="true"] { border-color: var(--tint); background: color-mix(in srgb, var(--tint) 18%, transparent); }
 
-.notes { grid-area: side; overflow-y: auto; padding: 1.1rem 1.25rem; border-left: 1px solid var(--line); font-size: 0.875rem; }
+.notes { grid-area: side; overflow-y: auto; padding: 0 1.25rem 0.6rem; border-left: 1px solid var(--line); font-size: 0.875rem; }
+.notes [role="tablist"] { position: sticky; top: 0; z-index: 1; background: var(--ground); }
+.notes [role="tabpanel"] { margin: 0; padding: 0; }
 .notes p { margin: 0.5rem 0 0; }
 .notes .question { padding-left: 0.7rem; border-left: 2px solid var(--primary); color: var(--primary-text); }
 
-.notes section { margin-top: 1rem; padding-top: 0.8rem; border-top: 1px solid var(--line); }
+.notes section { margin-top: 0.6rem; padding-top: 0.5rem; border-top: 1px solid var(--line); }
 .notes h2 { display: flex; align-items: baseline; justify-content: space-between; margin: 0 0 0.5rem; font-size: 1.1rem; font-weight: 500; }
-.notes h2 small { font: 0.75rem var(--font-sans); color: var(--muted-foreground); }
+.notes h2 small, .now small { font: 0.75rem var(--font-sans); color: var(--muted-foreground); }
 .notes dl, .notes dd { display: block; margin: 0; font-variant-numeric: tabular-nums; }
 .notes dt { color: var(--muted-foreground); font-size: inherit; font-weight: normal; }
 
@@ -69,6 +71,21 @@ body { margin: 0; background: var(--ground); }
 .books div { position: relative; display: grid; grid-template-columns: 1.1fr 1fr 1fr; font-size: 0.8rem; }
 .books dd { text-align: right; }
 .books div:last-child { margin-top: 0.2rem; padding-top: 0.2rem; border-top: 1px dashed var(--line); }
+
+.plot-a { --ink: #f582d8; }
+.plot-b { --ink: #f0ede4; }
+.plot-c { --ink: #6ef0b4; }
+.plots { outline: none; }
+.now { display: flex; align-items: center; justify-content: space-between; margin-top: 0.5rem; }
+.notes .plot { margin-top: 0.4rem; padding-top: 0.2rem; }
+.plot header { display: flex; align-items: center; gap: 0.5rem; font-size: 0.8rem; }
+.plot h2 { margin: 0; }
+.plot .since { margin-right: auto; }
+.tag { width: 1.3rem; border-radius: 50%; background: var(--ink); color: var(--ground); font: 700 0.8rem/1.3rem var(--font-sans); text-align: center; }
+.plot .health { display: flex; flex-wrap: wrap; justify-content: space-between; gap: 0 0.5rem; margin: 0 0 0.2rem; color: var(--muted-foreground); font-size: 0.75rem; font-variant-numeric: tabular-nums; }
+.health b { color: var(--ink); font-weight: 500; }
+.goods { display: grid; grid-template-columns: 2.1fr 1fr; font-size: 0.7rem; line-height: 1.2; text-align: right; }
+.plot .books { line-height: 1.3; }
 
 .help { width: min(40rem, 92vw); font-size: 0.92rem; }
 .help h2 { font-size: 1.5rem; font-weight: 500; outline: none; }

@@ -14,7 +14,7 @@ import ./scenes { Scene }
 import ./traffic { Good }
 import ./world { World }
 import ./page {
-  Color, canvas, cell_color, color_at, colors_along, drag, open_page, point_at, redraw,
+  Color, canvas, cell_color, color_at, colors_along, drag, open_page, point_at, redraw, round_shown,
 }
 
 with test_tabs
@@ -117,12 +117,6 @@ test "raindrops make pale rings under the shower, and not ahead of it" {
     colors = [F32(16), 22, 28, 34].flat_map(y => colors_along(tab, vec2(x - 2, y), vec2(x + 2, y)))
     expect colors.any(color => color.b > 90 and color.b > color.r + 15) == is_raining
   }
-}
-
-fn round_shown(tab: BrowserTab) -> Int {
-  wait(300ms)
-  words = tab.texts(css("#round"))[0]
-  words.replace("round ", "").replace(",", "").to_int() else panic("it's a number")
 }
 
 // The rounds that are played in a second.

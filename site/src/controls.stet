@@ -18,6 +18,12 @@ pub table Tool | label: Str | brush: Brush? | tip: Str {
   plot         | "Plot"     | none          | "Drag from corner to corner to lay a plot, or press Enter at each corner."
 }
 
+// What the column beside the rock can show.
+pub table Panel | label: Str {
+  notes         | "Notes and books"
+  plots         | "Plots"
+}
+
 // Something that's to be done to the world.
 pub type Order =
   | paint(Brush, Stroke)
@@ -27,10 +33,12 @@ pub type Order =
   | start_over(Scene)
   | lay_plot(Stroke)
   | remove_plot(Letter)
+  | count_from_now
 
 pub var tool = Tool.sun
 pub var glass = Lens { at: vec2(40, 35) }
 pub var scene = Scene.hillside
+pub var panel = Panel.notes
 pub var is_paused = false
 pub var is_fast = false
 pub var is_reading_help = false
@@ -50,7 +58,11 @@ var orders: List<Order> = []
 pub fn choose(chosen: Tool) {
   if chosen != @tool { @first_corner = none }
   @tool = chosen
+  if chosen == :lens { @panel = :notes }
+  if chosen == :plot { @panel = :plots }
 }
+
+pub fn turn_to(chosen: Panel) { @panel = chosen }
 
 pub fn start_over(chosen: Scene) {
   if chosen != @scene {
@@ -71,6 +83,10 @@ pub fn play_one_round() {
 }
 
 pub fn call_for_rain() { @orders.push(:rain) }
+
+pub fn remove_plot(letter: Letter) { @orders.push(:remove_plot(letter)) }
+
+pub fn count_from_now() { @orders.push(:count_from_now) }
 
 pub fn show_help(is_shown: Bool) { @is_reading_help = is_shown }
 

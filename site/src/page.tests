@@ -64,3 +64,34 @@ pub fn drag(tab: BrowserTab, tool: Str, from: Vec2, to: Vec2) {
   tab.pointer_up()
   tab.hover(css("h1"))
 }
+
+pub fn round_shown(tab: BrowserTab) -> Int {
+  wait(300ms)
+  words = tab.texts(css("#round"))[0]
+  words.replace("round ", "").replace(",", "").to_int() else panic("it's a number")
+}
+
+// Chooses a rock, and pauses it at round 0. Frames are slow from here on, which saves time.
+pub fn open_rock(title: Str, width: Int = 1280, height: Int = 760) -> BrowserTab {
+  tab = open_page(width, height)
+  tab.set_frame_rate(15)
+  tab.type("Rock", title)
+  tab.click("Pause")
+  tab
+}
+
+// Takes a paused page to a later round: first in a hurry, then at the usual speed, and then by steps.
+pub fn run_until(tab: BrowserTab, round: Int) {
+  for rounds_per_second in [240, 60] {
+    tab.press("f")
+    to_play = round - round_shown(tab) - rounds_per_second / 10
+    if to_play <= 0 { continue }
+    tab.press("p")
+    wait(1s * to_play / rounds_per_second)
+    tab.press("p")
+  }
+
+  for _ in round_shown(tab)..round { tab.press(".") }
+
+  expect round_shown(tab) == round
+}

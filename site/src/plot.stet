@@ -5,6 +5,7 @@ import ./lattice { cell_count, is_on_boulder }
 import ./market { Deal, Totals }
 import ./rock { Rock }
 
+// style.css gives each plot the same color.
 pub table Letter | label: Str | color: u32 {
   a              | "A"        | 0xf582d8
   b              | "B"        | 0xf0ede4

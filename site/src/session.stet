@@ -2,6 +2,7 @@
 import browser
 import graphics
 import widgets/toasts
+import ./accounts { Accounts }
 import ./area { Area }
 import ./census { Census }
 import ./controls { Order }
@@ -10,6 +11,7 @@ import ./picture/cursor { Ring }
 import ./picture/picture { Overlay }
 import ./portrait { Portrait }
 import ./promises { has_same_goods }
+import ./study { Outcome }
 import ./world { World }
 
 // A hidden tab gets no frames, and a slow one mustn't fall ever further behind.
@@ -23,6 +25,7 @@ const head_start = 1100
 
 pub var census = Census {}
 pub var portrait: Portrait? = none
+pub var plots: List<Accounts> = []
 
 // It keeps nothing on the GPU from frame to frame, so it outlasts the loss of one. Starting a
 // quarter of a round ahead stops a frame that's a hair early from playing no round at all.
@@ -70,16 +73,30 @@ fn Session.carry_out(edit self, order: Order) {
     :rain => @world.start_shower()
     :play_one_round => @world.play(1)
     :start_over(scene) => @world.start_over(scene.rock())
-    :lay_plot(drag) => if @world.lay_plot(drag) == :no_room {
-      toasts.show("There's room for three plots. Remove one to lay another.", kind: :warning)
-    }
+    :lay_plot(drag) => announce(@world.lay_plot(drag))
     :remove_plot(letter) => @world.remove_plot(letter)
+    :count_from_now => @world.count_from_now()
+  }
+
+  // The plots' figures don't wait, so a button never acts on a plot that's no longer there.
+  if order is :lay_plot(_) | :remove_plot(_) | :count_from_now | :start_over(_) {
+    @ms_until_report = 0.0
+  }
+}
+
+fn announce(outcome: Outcome) {
+  match outcome {
+    :laid => controls.turn_to(:plots)
+    :nothing_to_lay => {}
+    :no_room =>
+      toasts.show("There's room for three plots. Remove one to lay another.", kind: :warning)
   }
 }
 
 fn report_on(world: World) {
   @census = Census.of(world.rock)
   @portrait = controls.cell_under_lens.map(cell => Portrait.of(world.rock, cell))
+  @plots = world.study.plots.map(watched => Accounts.of(watched, world.rock))
 }
 
 fn overlay() -> Overlay {

@@ -51,7 +51,7 @@ pub view Books(census: Census) {
   </section>
 }
 
-view Entry(label: Str, totals: Totals) {
+pub view Entry(label: Str, totals: Totals) {
   <div>
     <dt>{label}</dt>
     <dd class="sugar">{totals.sugar.with_commas()} <span class="sr-only">" sugar"</span></dd>
