@@ -5,6 +5,7 @@ import widgets/toasts
 import ./accounts { Accounts }
 import ./area { Area }
 import ./census { Census }
+import ./chart { Chart }
 import ./controls { Order }
 import ./lattice { CellId }
 import ./picture/cursor { Ring }
@@ -26,6 +27,7 @@ const head_start = 1100
 pub var census = Census {}
 pub var portrait: Portrait? = none
 pub var plots: List<Accounts> = []
+pub var history = Chart {}
 
 // It keeps nothing on the GPU from frame to frame, so it outlasts the loss of one. Starting a
 // quarter of a round ahead stops a frame that's a hair early from playing no round at all.
@@ -97,6 +99,7 @@ fn report_on(world: World) {
   @census = Census.of(world.rock)
   @portrait = controls.cell_under_lens.map(cell => Portrait.of(world.rock, cell))
   @plots = world.study.plots.map(watched => Accounts.of(watched, world.rock))
+  @history = Chart.of(world.study, world.rock.round)
 }
 
 fn overlay() -> Overlay {

@@ -2,13 +2,14 @@
 import widgets/tabs
 import ../accounts { Accounts }
 import ../census { Census }
+import ../chart { Chart }
 import ../controls { Panel }
 import ../portrait { Portrait }
 import ./cell_card { CellCard }
 import ./figures { Books, RateKey }
 import ./plots { Plots }
 
-pub view Notes(census: Census, portrait: Portrait?, plots: [Accounts]) {
+pub view Notes(census: Census, portrait: Portrait?, plots: [Accounts], history: Chart) {
   <aside class="notes">
     <tabs.Tabs
       id="side"
@@ -24,7 +25,7 @@ pub view Notes(census: Census, portrait: Portrait?, plots: [Accounts]) {
         :notes => <WholeRock census={census} portrait={portrait}/>
         :plots => {
           <p class="question">{controls.scene.question}</p>
-          <Plots plots={plots} round={census.round}/>
+          <Plots plots={plots} history={history}/>
         }
       }
     </tabs.Panel>

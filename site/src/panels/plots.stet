@@ -1,9 +1,11 @@
-// The plots' accounts.
+// The plots' chart and accounts.
 import ../accounts { Accounts }
+import ../chart { Chart }
 import ../controls
 import ./figures { Entry }
+import ./plot_chart { PlotChart }
 
-pub view Plots(plots: [Accounts], round: Size) {
+pub view Plots(plots: [Accounts], history: Chart) {
   <div class="plots" tabindex="-1">
     if plots.is_empty() {
       <p class="muted">
@@ -17,8 +19,9 @@ pub view Plots(plots: [Accounts], round: Size) {
         ", to measure that part of it over time."
       </p>
     } else {
+      <PlotChart shown={history}/>
       <div class="now">
-        <small id="round">"round {round.with_commas()}"</small>
+        <small id="round">"round {history.round.with_commas()}"</small>
         <button class="small" on.click={controls.count_from_now()}>"Count from now"</button>
       </div>
       for shown in plots { <PlotCard shown={shown}/> }
