@@ -30,8 +30,25 @@ pub view Help(on.close) {
       "you can see who really lives by trade. A cell that's cut off from the sun or the veins may "
       "hang on by buying newcomers' lunches, but the books don't count it as living by trade."
     </p>
+    <h3>"Study plots"</h3>
+    <p>
+      "With the Plot tool, drag from corner to corner to mark out part of the rock. There's room for "
+      "three plots, and they only watch. For each good, what a plot held at the start, plus what it "
+      "gathered and what came in, less what went out and what was eaten or lost, is what it holds "
+      "now. Only swaps across its edge count as coming in or going out. Its well-being is the "
+      "average for its cells, with bare ones as 0."
+    </p>
+    <p>
+      "The chart gets a point every 60 rounds, and covers the latest 10,800. Trade is all that came "
+      "in during those 60 rounds, and a dashed line marks where you painted, cracked or erased. "
+      "Count from now restarts all the accounts together, for a fair comparison. Start over keeps "
+      "the plots, so that you can repeat an experiment, and choosing another rock removes them."
+    </p>
     <h3>"Keys"</h3>
-    <p>"On the rock, the arrow keys move your tool. Hold Shift to draw, or press Enter to tap."</p>
+    <p>
+      "On the rock, the arrow keys move your tool. Hold Shift to draw, or press Enter to tap. To lay "
+      "a plot, press Enter at one corner and again at the opposite one, or Escape to give it up."
+    </p>
     <shortcuts.Sheet commands={keys.commands}/>
     <footer><button class="primary" on.click={on.close()}>"Back to the rock"</button></footer>
   </Dialog>
