@@ -77,7 +77,12 @@ view Page() {
       }
     </div>
     <Toolbar/>
-    <Notes census={session.census} portrait={session.portrait} plots={session.plots} history={session.history}/>
+    <Notes
+      census={session.census}
+      portrait={session.portrait}
+      plots={session.plots}
+      history={session.history}
+    />
     if controls.is_reading_help { <Help on.close={controls.show_help(false)}/> }
     <ToastList/>
     <Tooltips/>

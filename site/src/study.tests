@@ -1,5 +1,8 @@
+import shading { Vec2, vec2 }
 import ./fieldwork { accounts_of, laid_on, line, lines_of, pair }
 import ./lattice
+import ./market { Totals }
+import ./rock { Brush }
 import ./world { World }
 
 fn letters(world: World) -> Text {
@@ -41,4 +44,105 @@ test "a fourth plot is refused, and a new one takes the first free letter" {
   world.remove_plot(:c)
   world.remove_plot(:a)
   expect world.lay_plot(line(10, 10, 30, 30)) == :laid and letters(world) == "AB"
+}
+
+// Anything that a viewer can do, at any place on the rock or off it.
+type Deed =
+  | lay(i8, i8, i8, i8)
+  | remove(Letter)
+  | count_from_now
+  | paint(Brush, i8, i8, i8, i8)
+  | snail(i8, i8)
+  | rain
+  | start_over
+
+fn place(x: i8, y: i8) -> Vec2 { vec2(44 + F32(x) * 0.4, 27 + F32(y) * 0.3) }
+
+fn busy_rock() -> Rock {
+  var rock = Rock(1)
+  rock.paint(:sun, line(38, 20, 38, 35))
+  rock.paint(:vein, line(46, 20, 46, 35))
+  rock
+}
+
+// A slow model of Came in and Went out, which follows each good from its giver to its taker.
+data Notebook { drag: Stroke, came_in: Totals = Totals {}, went_out: Totals = Totals {} }
+
+fn Notebook.has(self, cell: lattice.CellId) -> Bool {
+  (at, a, b) = (lattice.center(cell), @drag.from, @drag.to)
+  (a.x <= at.x <= b.x or b.x <= at.x <= a.x) and (a.y <= at.y <= b.y or b.y <= at.y <= a.y)
+}
+
+fn Notebook.note(edit self, rock: Rock) {
+  for deal in rock.deals {
+    for (giver, taker, sugar, minerals) in [
+      (deal.buyer, deal.seller, Int(deal.swap.sugar), 0),
+      (deal.seller, deal.buyer, 0, Int(deal.swap.minerals)),
+    ] {
+      if @has(taker) and not @has(giver) { @came_in.add(sugar, minerals) }
+      if @has(giver) and not @has(taker) { @went_out.add(sugar, minerals) }
+    }
+  }
+}
+
+test "whatever the viewer does, the accounts balance and the rock plays as it would alone" (
+  deeds: [Deed; 6],
+) {
+  set_time_limit(240s)
+  var world = World(busy_rock()), alone = busy_rock(), notebooks = Map<Letter, Notebook>()
+  first: List<Deed> = [:lay(-60, -20, -5, 20)]
+  for deed in first + deeds[..] {
+    match deed {
+      :lay(x1, y1, x2, y2) => {
+        drag = Stroke { from: place(x1, y1), to: place(x2, y2) }
+        free = Letter.all.first_where(letter => not notebooks.has(letter))
+        if world.lay_plot(drag) == :laid {
+          notebooks[free else panic("there was no room")] = Notebook { drag }
+        }
+      }
+      :remove(letter) => {
+        world.remove_plot(letter)
+        _ = notebooks.swap_remove(letter)
+      }
+      :count_from_now => world.count_from_now()
+      :paint(brush, x1, y1, x2, y2) => {
+        world.paint(brush, Stroke { from: place(x1, y1), to: place(x2, y2) })
+        alone.paint(brush, Stroke { from: place(x1, y1), to: place(x2, y2) })
+      }
+      :snail(x, y) => {
+        world.add_snail(place(x, y))
+        alone.add_snail(place(x, y))
+      }
+      :rain => {
+        world.start_shower()
+        alone.start_shower()
+      }
+      :start_over => {
+        world.start_over(busy_rock())
+        alone = busy_rock()
+      }
+    }
+
+    if deed is :count_from_now | :start_over {
+      for _, edit notebook in notebooks { notebook = Notebook { drag: notebook.drag } }
+    }
+
+    world.play(50)
+    for _ in 0..50 {
+      alone.play_round()
+      for _, edit notebook in notebooks { notebook.note(alone) }
+    }
+
+    expect world.rock.market.stocks == alone.market.stocks
+    expect world.rock.lichen.patches == alone.lichen.patches
+    expect world.study.plots.size == notebooks.size
+    for shown in accounts_of(world) {
+      notebook = notebooks.get(shown.letter) else panic("it was never laid")
+      expect (shown.came_in, shown.went_out) == (notebook.came_in, notebook.went_out)
+      for units in [lines_of(shown).map(it => it.sugar), lines_of(shown).map(it => it.minerals)] {
+        expect units.all(count => count >= 0)
+        expect units[0] + units[1] + units[2] - units[3] - units[4] == units[5]
+      }
+    }
+  }
 }
