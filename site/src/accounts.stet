@@ -1,7 +1,10 @@
 // A plot's figures, for the page to show.
+import ./balance { amount, held_by, if_inside, is_balanced, part_of }
+import ./lattice { cell_count }
 import ./market { Totals }
 import ./plot { Letter, Plot, tally }
 import ./rock { Rock }
+import ./traffic { Good }
 
 pub data Accounts {
   key letter: Letter,
@@ -18,6 +21,29 @@ pub data Accounts {
 }
 
 pub fn Accounts.of(watched: Plot, rock: Rock) -> Accounts {
+  proved require is_balanced(watched, rock.market)
+  claim every good: Good {
+    amount(result.held_at_start, good)
+        + amount(result.gathered, good)
+        + amount(result.came_in, good)
+        - amount(result.went_out, good)
+        - amount(result.used, good)
+      == amount(result.held_now, good)
+  }
+
+  // No line is made to fit the others.
+  claim result.held_at_start == watched.opening.held
+  claim result.came_in == watched.came_in and result.went_out == watched.went_out
+  claim every good: Good {
+    (cells, is_inside, market) = (range_list(0, cell_count), watched.is_inside, rock.market)
+    amount(result.held_now, good)
+        == cells.sum(cell => if_inside(is_inside, cell, held_by(cell, market, good)))
+      and amount(watched.opening.gathered, good) + amount(result.gathered, good)
+        == cells.sum(cell => if_inside(is_inside, cell, part_of(cell, market.gathered_by, good)))
+      and amount(watched.opening.used, good) + amount(result.used, good)
+        == cells.sum(cell => if_inside(is_inside, cell, part_of(cell, market.used_by, good)))
+  }
+
   (opening, now) = (watched.opening, tally(watched.is_inside, rock))
   Accounts {
     letter: watched.letter,

@@ -1,5 +1,6 @@
 // The snails, and what they do to the lichen.
 import shading { Vec2 }
+import ./balance { is_booked }
 import ./fates { only_living_hold }
 import ./lattice { CellId, Lattice, beyond_edge, cell_at }
 import ./lichen { Lichen }
@@ -41,6 +42,7 @@ pub fn Grazers.play_round(
   proved require only_living_hold(crust.patches, market.stocks)
   claim only_living_hold(crust.patches, market.stocks)
   claim market.borders == old market.borders and market.cracks == old market.cracks
+  claim is_booked(old market, market)
 
   // A snail gives nothing to any cell, and takes nothing from one that it leaves alive.
   claim every cell: CellId {

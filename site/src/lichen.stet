@@ -1,5 +1,6 @@
 // How cells live and die. Each harvests what its patch of rock offers, eats some of both goods, and
 // dies when it runs out of either.
+import ./balance { is_booked }
 import ./barter { Stock, Units, capacity, nothing }
 import ./dice { Dice }
 import ./fates { fed, lunch, only_living_hold, starves }
@@ -65,6 +66,7 @@ pub fn Lichen.take_turn(edit self, edit market: Market, cell: CellId, ways: [Way
   spec had = goods_of(old market.stocks[cell])
   claim only_living_hold(@patches, market.stocks)
   claim market.borders == old market.borders and market.cracks == old market.cracks
+  claim is_booked(old market, market)
 
   // A living cell harvests and eats, or else starves. A bare one may sprout.
   claim if old @is_alive(cell) {

@@ -1,5 +1,6 @@
 // Every cell's goods, and the only ways in which they can move. Other modules can't write a
 // Market's fields, so its rules hold whatever they do.
+import ./balance { is_booked }
 import ./barter { Stock, Swap, capacity, haggle, nothing }
 import ./lattice { Border, CellId, cell_count }
 import ./promises {
@@ -68,6 +69,7 @@ pub fn Market.gather(edit self, cell: CellId, goods: Stock) {
   claim @stocks[cell].sugar == min(old @stocks[cell].sugar + goods.sugar, capacity)
   claim @stocks[cell].minerals == min(old @stocks[cell].minerals + goods.minerals, capacity)
   claim @stocks == (old @stocks).with_item_at(cell, @stocks[cell])
+  claim is_booked(old self, self)
   claim @gathered_by == (old @gathered_by).with_item_at(cell, @gathered_by[cell])
   claim identical(self, Market {
     ..old self,
@@ -94,6 +96,7 @@ pub fn Market.use_up(edit self, cell: CellId, goods: Stock) -> ignorable Bool {
   claim @stocks[cell].sugar == before.sugar - (if result { goods.sugar } else { 0 })
   claim @stocks[cell].minerals == before.minerals - (if result { goods.minerals } else { 0 })
   claim @stocks == (old @stocks).with_item_at(cell, @stocks[cell])
+  claim is_booked(old self, self)
   claim @used_by == (old @used_by).with_item_at(cell, @used_by[cell])
   claim identical(self, Market { ..old self, stocks: @stocks, used: @used, used_by: @used_by })
 

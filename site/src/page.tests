@@ -80,7 +80,8 @@ pub fn open_rock(title: Str, width: Int = 1280, height: Int = 760) -> BrowserTab
   tab
 }
 
-// Takes a paused page to a later round: first in a hurry, then at the usual speed, and then by steps.
+// Takes a paused page to a later round: first in a hurry, then at the usual speed, and then by
+// steps.
 pub fn run_until(tab: BrowserTab, round: Int) {
   for rounds_per_second in [240, 60] {
     tab.press("f")

@@ -1,9 +1,13 @@
 // One study plot, which watches some of the rock's cells and keeps their accounts.
 import ./area { Area }
+import ./balance {
+  amount, has_counted, held_by, if_inside, is_balanced, part_of, surplus_in, surplus_of,
+}
 import ./history { History, rounds_per_point }
 import ./lattice { cell_count, is_on_boulder }
 import ./market { Deal, Totals }
 import ./rock { Rock }
+import ./traffic { Good }
 
 // style.css gives each plot the same color.
 pub table Letter | label: Str | color: u32 {
@@ -30,6 +34,8 @@ pub type Plot {
 
 // There's no plot if the area has no cells.
 pub fn Plot.lay(letter: Letter, area: Area, rock: Rock) -> Plot? {
+  claim if result is some(laid) { laid.letter == letter and is_balanced(laid, rock.market) }
+
   is_inside =
     List.filled_by(cell_count, cell => is_on_boulder(cell) and area.has(rock.lattice.centers[cell]))
   if not is_inside.has(true) { return none }
@@ -37,7 +43,12 @@ pub fn Plot.lay(letter: Letter, area: Area, rock: Rock) -> Plot? {
 }
 
 // The same cells of a new rock, with nothing counted yet.
-pub fn Plot.moved_to(self, rock: Rock) -> Plot { fresh(@letter, @area, @is_inside, rock) }
+pub fn Plot.moved_to(self, rock: Rock) -> Plot {
+  claim result.letter == @letter and result.is_inside == @is_inside
+  claim is_balanced(result, rock.market)
+
+  fresh(@letter, @area, @is_inside, rock)
+}
 
 fn fresh(letter: Letter, area: Area, is_inside: [Bool], rock: Rock) -> Plot {
   proved require is_inside.size == cell_count and is_inside.has(true)
@@ -53,12 +64,29 @@ fn fresh(letter: Letter, area: Area, is_inside: [Bool], rock: Rock) -> Plot {
 }
 
 pub fn Plot.count_from_now(edit self, rock: Rock) {
+  claim @counts_from == rock.round and is_balanced(self, rock.market)
+  claim identical(self, Plot {
+    ..old self,
+    counts_from: rock.round,
+    opening: @opening,
+    came_in: Totals {},
+    went_out: Totals {},
+  })
+
   (@counts_from, @opening) = (rock.round, tally(@is_inside, rock))
   (@came_in, @went_out) = (Totals {}, Totals {})
 }
 
 // Adds the rock's latest round.
 pub fn Plot.record(edit self, rock: Rock) {
+  claim has_counted(rock.deals, old self, self)
+
+  // Neither line is ever netted against the other.
+  claim every good: Good {
+    amount(@came_in, good) >= amount(old @came_in, good)
+      and amount(@went_out, good) >= amount(old @went_out, good)
+  }
+
   @count_crossings(rock.deals)
   if rock.round % rounds_per_point == 0 {
     @history.end_stretch(rock.round, @well_being(rock), @living(rock))
@@ -66,6 +94,8 @@ pub fn Plot.record(edit self, rock: Rock) {
 }
 
 fn Plot.count_crossings(edit self, deals: [Deal]) {
+  claim has_counted(deals, old self, self)
+
   for deal in deals {
     if @is_inside[deal.buyer] == @is_inside[deal.seller] { continue }
     if @is_inside[deal.buyer] {
@@ -103,6 +133,20 @@ pub fn Plot.well_being(self, rock: Rock) -> Int {
 
 pub fn tally(is_inside: [Bool], rock: Rock) -> Tally {
   proved require is_inside.size == cell_count
+  spec cells = range_list(0, cell_count)
+  claim every good: Good {
+    amount(result.held, good)
+        == cells.sum(cell => if_inside(is_inside, cell, held_by(cell, rock.market, good)))
+      and amount(result.gathered, good) == cells.sum(
+        cell => if_inside(is_inside, cell, part_of(cell, rock.market.gathered_by, good))
+      )
+      and amount(result.used, good)
+        == cells.sum(cell => if_inside(is_inside, cell, part_of(cell, rock.market.used_by, good)))
+  }
+
+  claim every good: Good {
+    surplus_of(result, good) == surplus_in(is_inside, rock.market, good)
+  }
 
   var held = Totals {}, gathered = Totals {}, used = Totals {}
   for cell in 0..cell_count {

@@ -1,5 +1,6 @@
 // The boulder, what's painted on it, and the lichen that lives there.
 import shading { Vec2, noise, smoothstep }
+import ./balance { is_booked, is_booked_but_for }
 import ./barter { suits_both }
 import ./fates { crop_of, has_lived, has_turn, is_barren, is_own_doing, only_living_hold, starves }
 import ./fracture { has_no_narrow_gap, is_cracked_rightly, is_hemmed_in }
@@ -96,6 +97,9 @@ pub fn Rock.play_round(edit self) {
     }
   }
 
+  // Whatever else a cell gains or loses, living or not, is in its own part of the books.
+  claim is_booked_but_for(@deals, before.market, @market)
+
   // So without a swap, no cell gets sugar in the shade, or minerals away from a vein.
   claim every cell: CellId {
     traded = after_swaps(cell, before.market.stocks, @deals)
@@ -133,7 +137,7 @@ pub fn Rock.play_round(edit self) {
 
 fn Rock.give_turns(edit self) {
   claim identical(self, Rock { ..old self, lichen: @lichen, market: @market })
-  claim @market.cracks == old @market.cracks
+  claim @market.cracks == old @market.cracks and is_booked(old @market, @market)
   claim every cell: CellId { has_lived(old self, self, cell, has_turn(old self, cell)) }
   claim every region: Set<Int> {
     if is_barren(region, old self) { is_barren(region, self) }
@@ -153,7 +157,7 @@ fn Rock.give_turns(edit self) {
 fn Rock.give_turn(edit self, cell: CellId) {
   proved require not @lattice.ways[cell].is_empty()
   claim identical(self, Rock { ..old self, lichen: @lichen, market: @market })
-  claim @market.cracks == old @market.cracks
+  claim @market.cracks == old @market.cracks and is_booked(old @market, @market)
   claim every other: CellId { has_lived(old self, self, other, other == cell) }
   claim every region: Set<Int> {
     if is_barren(region, old self) { is_barren(region, self) }

@@ -69,6 +69,11 @@ fn Session.carry_out(edit self, order: Order) {
   claim order is :paint(_, _) | :start_over(_)
     or @world.rock.market.cracks == old @world.rock.market.cracks
 
+  // Plots only watch.
+  claim if order is :lay_plot(_) | :remove_plot(_) | :count_from_now {
+    identical(@world.rock, old @world.rock)
+  }
+
   match order {
     :paint(brush, stroke) => @world.paint(brush, stroke)
     :add_snail(at) => @world.add_snail(at)

@@ -1,5 +1,6 @@
 // All the plots on a rock. It's only ever given the rock to read.
 import ./area { Area }
+import ./balance { has_counted }
 import ./history { is_on_chart }
 import ./plot { Letter, Plot }
 import ./rock { Rock }
@@ -14,6 +15,7 @@ pub type Outcome = laid | nothing_to_lay | no_room
 // The plots are in the order of their letters. `marks` has the rounds at which the viewer used a
 // brush, with the oldest first.
 pub type Study { pub readonly plots: List<Plot> = [], pub readonly marks: List<Size> = [] }
+  claim every k in 1..@plots.size { Int(@plots[k - 1].letter) < Int(@plots[k].letter) }
 
 pub fn Study.new() -> Study { Study {} }
 
@@ -23,6 +25,12 @@ pub fn Study.moved_to(self, rock: Rock) -> Study {
 }
 
 pub fn Study.lay(edit self, drag: Stroke, rock: Rock) -> Outcome {
+  // A drag never disturbs the plots that are already there.
+  claim result == :laid or identical(self, old self)
+  claim every other in old @plots {
+    any kept in @plots { identical(kept, other) }
+  }
+
   if (drag.to - drag.from).length() < shortest_drag { return :nothing_to_lay }
   letter = Letter.all.first_where(free => not @plots.any(other => other.letter == free))
     else return :no_room
@@ -39,6 +47,9 @@ pub fn Study.count_from_now(edit self, rock: Rock) {
 
 // Adds the rock's latest round.
 pub fn Study.record(edit self, rock: Rock) {
+  claim @plots.size == old @plots.size
+  claim every k, watched in @plots { has_counted(rock.deals, (old @plots)[k], watched) }
+
   for edit watched in @plots { watched.record(rock) }
 
   @marks.retain(round => is_on_chart(round, rock.round))

@@ -1,5 +1,6 @@
 // The rock, and all that's kept in order to show it.
 import shading { Vec2 }
+import ./balance { is_balanced, stays_balanced }
 import ./parcels { Parcels }
 import ./picture/crust { Cushion }
 import ./plot { Letter }
@@ -19,10 +20,15 @@ pub type World {
   // No river runs across a crack.
   claim is_dry_at_cracks(@traffic, @rock)
 
+  // Whatever the viewer does, every plot's accounts balance.
+  claim every watched in @study.plots { is_balanced(watched, @rock.market) }
+
 pub fn World.new(take rock: Rock) -> World { World { traffic: Traffic(rock), rock } }
 
 // Only the places of the plots carry over to the new rock.
 pub fn World.start_over(edit self, take rock: Rock) {
+  claim identical(@rock, old rock)
+
   self = World { traffic: Traffic(rock), study: @study.moved_to(rock), rock }
 }
 
@@ -30,10 +36,21 @@ pub fn World.start_over(edit self, take rock: Rock) {
 pub fn World.play(edit self, rounds: Size) {
   claim @rock.round == old @rock.round + rounds and @rock.market.cracks == old @rock.market.cracks
 
+  // Plots only watch: the rock ends up just as it would by itself.
+  claim identical(@rock, played_alone(old @rock, rounds))
+
   if rounds == 0 { return }
-  for _ in 0..rounds {
+  for done in 0..rounds {
+    invariant identical(@rock, played_alone(old @rock, done))
+
+    spec before = @rock.market
+    spec plots_before = @study.plots
     @rock.play_round()
     @study.record(@rock)
+    prove every k, watched in @study.plots { is_balanced(watched, @rock.market) } by {
+      stays_balanced(@rock.deals, before, @rock.market, plots_before[k], watched)
+    }
+
     @traffic.record(@rock)
     @parcels.play_round(@rock, @traffic)
   }
@@ -42,8 +59,18 @@ pub fn World.play(edit self, rounds: Size) {
   crust.follow(edit @cushions, @rock, 1 - (F32(rounds) * -0.1).exp())
 }
 
+spec fn played_alone(start: Rock, rounds: Int) -> Rock {
+  if rounds <= 0 { start } else { after_round(played_alone(start, rounds - 1)) }
+}
+
+fn after_round(take alone: Rock) -> Rock {
+  alone.play_round()
+  alone
+}
+
 pub fn World.paint(edit self, brush: Brush, stroke: Stroke) {
   claim has_same_goods(@rock.market, old @rock.market)
+  claim identical(@study.plots, old @study.plots)
 
   @rock.paint(brush, stroke)
   @traffic.stop_at_cracks(@rock)
