@@ -123,6 +123,7 @@ pub proof fn stays_balanced(deals: [Deal], before: Market, after: Market, was: P
   require is_balanced(was, before) and every deal in deals { deal.buyer != deal.seller }
   claim is_balanced(now, after)
 
+  // The same argument holds for each good.
   surplus_follows_swaps(deals, before, after, was.is_inside, :sugar)
   surplus_follows_swaps(deals, before, after, was.is_inside, :minerals)
 }
