@@ -87,21 +87,22 @@ body { margin: 0; background: var(--ground); }
 .goods { display: grid; grid-template-columns: 2.1fr 1fr; font-size: 0.7rem; line-height: 1.2; text-align: right; }
 .plot .books { line-height: 1.3; }
 
-.chart { margin: 0.6rem 0 0; }
+.chart { --mark: #84994c; margin: 0.6rem 0 0; }
 .chart .segmented { display: flex; }
 .chart button { flex: 1; }
 .chart svg { display: block; width: 100%; margin-top: 0.2rem; overflow: visible; }
 .chart text { fill: var(--muted-foreground); font-size: 10px; text-anchor: middle; dominant-baseline: central; }
 .y-axis text:not(.title) { text-anchor: end; }
 .chart line { stroke: #3a4246; }
-.chart .mark { stroke: var(--primary); stroke-dasharray: 3 2; }
+.chart .mark { stroke: var(--mark); stroke-dasharray: 3 2; }
 .chart polyline { fill: none; stroke: var(--ink); stroke-width: 1.5; stroke-linejoin: round; }
 .chart circle, .chart .letter { fill: var(--ink); }
 .chart .letter { font-size: 11px; font-weight: 700; text-anchor: start; }
 .chart figcaption p { margin: 0; color: var(--muted-foreground); font-size: 0.72rem; line-height: 1.4; }
-.latest { display: flex; flex-wrap: wrap; gap: 0 0.5rem; font-variant-numeric: tabular-nums; }
+.key, .latest { display: flex; flex-wrap: wrap; gap: 0 0.5rem; font-variant-numeric: tabular-nums; }
 .latest b { color: var(--ink); font-weight: 500; }
-.mark-key::before { content: ""; margin-right: 0.4rem; border-left: 1px dashed var(--primary); }
+.mark-key { margin-left: auto; }
+.mark-key::before { content: ""; margin-right: 0.4rem; border-left: 1px dashed var(--mark); }
 
 .help { width: min(40rem, 92vw); font-size: 0.92rem; }
 .help h2 { font-size: 1.5rem; font-weight: 500; outline: none; }

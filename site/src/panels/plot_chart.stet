@@ -32,19 +32,20 @@ pub view PlotChart(shown: Chart) {
       }
     </svg>
     <figcaption>
-      <p class="latest">
+      <p class="key">
         if shown.lines.first() is some(first) {
-          <span>"At {first.latest.round.with_commas()}:"</span>
-          for line in shown.lines {
-            <b class="plot-{line.letter.name}">
-              "{line.letter.label} {@measure.of(line.latest).with_commas()}"
-            </b>
-          }
-        } else {
-          "A plot gets a point every 60 rounds."
+          <span class="when">"At round {first.latest.round.with_commas()}:"</span>
+        }
+        <span class="mark-key">"Painted, cracked or erased"</span>
+      </p>
+      <p class="latest">
+        if shown.lines.is_empty() { "A plot gets a point every 60 rounds." }
+        for line in shown.lines {
+          <b class="plot-{line.letter.name}">
+            "{line.letter.label} {@measure.of(line.latest).with_commas()}"
+          </b>
         }
       </p>
-      <p class="mark-key">"Painted, cracked or erased"</p>
     </figcaption>
   </figure>
 }

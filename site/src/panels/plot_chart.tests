@@ -53,7 +53,7 @@ test "the chart has each plot's line by each measure, and marks the viewer's str
   run_until(tab, 59)
   expect tab.count(css("polyline, .mark")) == 0
   run_until(tab, 60)
-  expect tab.texts(css(".latest span")) == ["At 60:"] and tab.count(css("polyline")) == 2
+  expect tab.texts(css(".when")) == ["At round 60:"] and tab.count(css("polyline")) == 2
 }
 
 test "two plots and the chart fit beside the rock at 1280 by 760, and within a small phone's width" {
