@@ -32,14 +32,14 @@ Two of those rules have limits that a class may notice.
 A plot measures one part of the rock over time. Plots only watch, so the rock plays out the same with or without them.
 
 - **Laying one.** With the Plot tool (key 7), drag from corner to corner. On the keyboard, press Enter at one corner, move with the arrow keys, and press Enter at the other. Shift with an arrow starts one too, and Escape gives it up. A plot's cells are those on the boulder whose centers are in the rectangle or on its edge, living or bare. A rectangle with no cells lays nothing. Nor does a tap, which is any press that ends within half a cell of where it began.
-- **Room for three.** They're A, B and C, and a fourth is refused with a message. A new plot takes the first free letter. Plots may overlap and span cracks. The eraser leaves them alone, and each has a Remove button.
+- **Room for three.** They're A, B and C, and a fourth is refused with a message. A new plot takes the first free letter. Plots may overlap and span cracks. Each is outlined and lettered in its own color, and the lens magnifies the outline. The eraser leaves them alone, and each has a Remove button.
 - **Accounts.** For each good, Held at start + Gathered + Came in − Went out − Eaten or lost is exactly Held now. Gathered and Eaten or lost mean what they do in the books. Came in and Went out count only swaps between a cell inside and a cell outside, and aren't netted. Every round counts, and no line is worked out from the others.
 - **Well-being** is the average of sugar times minerals over all of a plot's cells, with bare ones as 0, rounded down.
 - **Count from now** restarts every plot's accounts at the same round, and leaves the chart alone.
 - **The chart** shows well-being, cells alive or trade, on a scale from zero. Trade is the units of both goods that came in during the 60 rounds before a point. A plot gets a point at each multiple of 60, once it has been there for 60 rounds. A point or a mark leaves the chart when it's 10,800 rounds old.
 - **Marks** show each round at which the viewer used Sunlight, Vein, Crack or Erase, even if that changed nothing or came before any plot. Rain and snails aren't marked.
 - **Start over** keeps the plots where they are, with fresh accounts and an empty chart. Choosing another rock removes them.
-- **The Plots tab** has the chart and the accounts, and the Notes tab has the books and the lens's card. Picking up the Plot tool or laying a plot turns to the first, and picking up the lens turns to the second.
+- **The Plots tab** has the chart and the accounts, and the other tab has the books and the lens's card. Picking up the Plot tool or laying a plot turns to the first, and picking up the lens turns to the second.
 
 ## What's proved
 
@@ -74,16 +74,24 @@ These hold for any stocks and cracks, and whatever the viewer has done. None say
 - **The card's Bought and Sold lines are the cell's largest swap each way** in the latest round, with what each side really gained. A line is blank only if there was no such swap.
 - **A cracked border has no flow** for a river to be drawn from. The size and direction of the other flows are only tested.
 
+**Plots** (`plot.stet`, `accounts.stet`, `world.stet`). These stop at the page's numbers too.
+
+- **Every plot's accounts balance,** for each good.
+- **No line is made to fit.** Held now is the sum of what the plot's cells hold. Gathered and Eaten or lost are the rise in those cells' own parts of the books, and all the cells' parts add up to the books. Each round adds to Came in and Went out exactly the swaps that crossed the plot's edge, and never lowers either.
+- **Plots only watch.** After any number of rounds, the rock is just what it would be by itself. Laying a plot, removing one and Count from now leave the rock as it was.
+- **No brush changes a plot,** and nor does a drag that lays another or is refused. No two plots have the same letter.
+
 ## What's only tested
 
+- Which cells are in a plot, which letter it gets, the round that it counts from and what it held then, its cells alive and well-being, the chart's points and marks, and that Start over keeps plots and another rock removes them. The tests compare these with worked cases, and Came in and Went out with a slow model too.
 - That the lattice's borders are those of a honeycomb, and that a drawn line leaves no gap. The tests draw lines from top to bottom and from side to side, closed rings, and lines that start or end on an older crack.
 - That paint lands under the pointer, that the eraser takes nothing from outside its ring, that the arrow keys can put the lens on every cell, and that the shortcuts work whichever control has the focus.
 - Where sunlight, veins and the eraser reach, the size of harvests, when and where the lichen spreads, rain, and the paths of snails.
 - That rivers form, that cells far from both supplies live by them, and that with a crack between the supplies nobody in the middle lasts.
-- All that the page shows. Its tests look in the picture for the bands, sunlight, crystals, cracks, threads, sparks, rain, snails and lens, and read back the books and the cell's card. They use a GPU that's drawn in software, so the frame rate on a real one hasn't been measured.
+- All that the page shows. Its tests look in the picture for the bands, sunlight, crystals, cracks, threads, sparks, rain, snails, lens and plots, and read back the books, the cell's card, the plots' accounts and the chart. They use a GPU that's drawn in software, so the frame rate on a real one hasn't been measured.
 
 ## The code
 
-It's all in `site/src`. Start with `barter.stet` and `market.stet`, which have the rules of trade. `lichen.stet` has a cell's life, and `rock.stet` puts them together with the weather and the snails. `fracture.stet` turns a line into cracks and closes narrow gaps, and `routes.stet` finds who lives by trade. `promises.stet` and `fates.stet` define the words that the claims use. The simulation runs on the CPU, and `picture/` draws it, with no images or meshes. `session.stet` runs each frame, and `panels/` has the rest of the page.
+It's all in `site/src`. Start with `barter.stet` and `market.stet`, which have the rules of trade. `lichen.stet` has a cell's life, and `rock.stet` puts them together with the weather and the snails. `fracture.stet` turns a line into cracks and closes narrow gaps, and `routes.stet` finds who lives by trade. `study.stet` holds the plots, `plot.stet` and `history.stet` watch one, and `accounts.stet` and `chart.stet` get their figures ready for the page. `promises.stet`, `fates.stet` and `balance.stet` define the words that the claims use. The simulation runs on the CPU, and `picture/` draws it, with no images or meshes. `session.stet` runs each frame, and `panels/` has the rest of the page.
 
-The page uses Stet's look, icons, dialog, tooltips and shortcuts. It leaves out extra/data_table, since the books are four fixed lines with nothing to sort or select. It leaves out extra/zoomable and extra/gestures too, since a drag has to paint, and the lens does the magnifying.
+The page uses Stet's look, icons, dialog, tabs, toasts, tooltips and shortcuts. It leaves out extra/data_table, since the books and a plot's accounts are a few fixed lines with nothing to sort or select. Stet has no part for charts, so that's plain SVG. It leaves out extra/zoomable and extra/gestures too, since a drag has to paint, and the lens does the magnifying.
