@@ -2,18 +2,22 @@
 
 A lichen grows on a boulder, and its cells barter. Sunny cells make sugar, cells on a vein gather minerals, and every cell needs both. Neighbors swap whole units, exchange rates show as bands of color, and rivers of trade appear that nobody planned. After each shower the lichen spreads over the rock. In the dry spell that follows, it dies back toward the cells that live by passing goods along.
 
-You can paint sunlight, veins and cracks, erase them, set down snails, and call for rain. A hand lens shows what one cell holds, and what it and its neighbor gained by its latest swaps. Study plots keep accounts for parts of the rock, and chart them over time. Time can be paused, stepped a round at a time or hurried. Each of seven rocks comes with a question for a class, and `?` explains the rest.
+You can paint sunlight, veins and cracks, erase them, set down snails, and call for rain. A hand lens shows what one cell holds, and what it and its neighbor gained by its latest swaps. Study plots keep accounts for parts of the rock, and chart them over time. Upper hand lets the sellers of one good set every price. Time can be paused, stepped a round at a time or hurried. Each of seven rocks comes with a question for a class, and `?` explains the rest.
 
     stet run      # serves it at http://127.0.0.1:8080, for a browser that has WebGPU
     stet prove    # proves the claims
     stet test     # runs the tests, of which those that open the page take a few minutes
+
+## A question for the owner
+
+**May the upper hand leave the weaker side with no gain at all?** The price is meant to be that side's break-even, but SPEC.md says that a swap happens only when both cells are better off. The two clash when the break-even is a whole number. For now SPEC.md wins, and the price is one unit kinder to the weaker side. So if cells hold 90 / 10 and 10 / 90, whose break-evens for 40 minerals are 72 and 8 sugar, the first pays 9 with Sugar sellers and 71 with Mineral sellers.
 
 ## The rules
 
 The brief left these open, and this is how they were settled.
 
 - **Needs.** A cell's well-being is its sugar times its minerals, so it values whichever it lacks. It has room for 50,000 of each.
-- **Swaps.** In each round, each pair of neighbors may swap once. They pick a lot of the scarcer good, and split the difference between the least that one would take and the most that the other would pay.
+- **Swaps.** In each round, each pair of neighbors may swap once. They pick a lot of the scarcer good, and split the difference between the least that one would take and the most that the other would pay, unless one side has the upper hand.
 - **Life.** Every eighth round a cell harvests, and then eats 1 unit of each good and 1 more for each 80 that it holds. If it can't, it dies, and what it held is lost.
 - **Growth.** Spores take wherever there's sun or ore, and a cell that's trading spreads to damp rock beside it, though not across a crack. A new cell brings 300 of each good, which the books count as gathered. Its parent pays nothing.
 - **Weather.** A shower crosses every 28 seconds. It dims the sun and dampens bare rock, as a snail's slime does too.
@@ -27,6 +31,15 @@ Two of those rules have limits that a class may notice.
 - **"Live by trade alone" counts by routes.** So a faint spill of sunlight over the Sealed wall gets over 150 cells counted, erasing part of the sun on Far shores adds about 100 at once, and about a quarter of those counted on Hillside or Far shores die within the next 28 seconds.
 - **A packed lunch comes from nowhere.** So cells with no route to one of the goods can live for four minutes or more, by buying newcomers' lunches.
 
+## Upper hand
+
+This choice is under the tools, and has three settings: Neither, Sugar sellers and Mineral sellers. In any swap, the sugar seller is the cell that hands over sugar, and the mineral seller is the other. The page opens with Neither, where the two split the difference.
+
+- **Only the price changes.** Whether two neighbors swap, and the lot of the scarcer good, are the same at every setting. The price is what's paid for the lot in the other good.
+- **The side with the upper hand takes all that it can get.** The price is the weaker side's break-even, which would leave its well-being just where it was, moved to the next whole unit in its favor. So the weaker side still gains, if only a little. A cell is never paid more than it has room for.
+- **It covers the whole rock, from the next round.** Changing it moves no goods and restarts nothing. Start over keeps it, and choosing another rock puts it back to Neither.
+- **Each change is marked on the chart,** even if it's undone in the same round. Choosing the setting that's already in force does nothing.
+
 ## Study plots
 
 A plot measures one part of the rock over time. Plots only watch, so the rock plays out the same with or without them.
@@ -37,7 +50,7 @@ A plot measures one part of the rock over time. Plots only watch, so the rock pl
 - **Well-being** is the average of sugar times minerals over all of a plot's cells, with bare ones as 0, rounded down.
 - **Count from now** restarts every plot's accounts at the same round, and leaves the chart alone.
 - **The chart** shows well-being, cells alive or trade, on a scale from zero. Trade is the units of both goods that came in during the 60 rounds before a point. A plot gets a point at each multiple of 60, once it has been there for 60 rounds. A point or a mark leaves the chart when it's 10,800 rounds old.
-- **Marks** show each round at which the viewer used Sunlight, Vein, Crack or Erase, even if that changed nothing or came before any plot. Rain and snails aren't marked.
+- **Marks** show each round at which the viewer changed the upper hand or used Sunlight, Vein, Crack or Erase, even if the brush changed nothing or there was no plot yet. Rain and snails aren't marked.
 - **Start over** keeps the plots where they are, with fresh accounts and an empty chart. Choosing another rock removes them.
 - **The Plots tab** has the chart and the accounts, and the other tab has the books and the lens's card. Picking up the Plot tool or laying a plot turns to the first, and picking up the lens turns to the second.
 
