@@ -23,3 +23,30 @@ test "no river forms at the sealed wall, or on bare rock" {
   set_time_limit(120s)
   expect flow_in_middle(each(:sealed_wall, :bare_rock)) < 7
 }
+
+// One number that depends on what every cell holds.
+fn fingerprint(rock: Rock) -> Int {
+  var mixed = 0
+  for stock in rock.market.stocks {
+    mixed = ((mixed * 50_021 + stock.sugar) * 50_021 + stock.minerals) % 1_000_000_007
+  }
+
+  mixed
+}
+
+// These were recorded before there was an upper hand, and take in a shower and a dry spell.
+test "each rock plays out as it always has" {
+  set_time_limit(120s)
+  (scene, recorded) = each(
+    (Scene.hillside, 519_451_826),
+    (Scene.far_shores, 496_198_000),
+    (Scene.two_passes, 437_012_148),
+    (Scene.sealed_wall, 315_637_742),
+    (Scene.maze, 96_697_482),
+    (Scene.lone_vein, 71_923_308),
+    (Scene.bare_rock, 0),
+  )
+  var world = World(scene.rock())
+  world.play(2000)
+  expect fingerprint(world.rock) == recorded
+}
