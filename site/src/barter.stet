@@ -17,6 +17,13 @@ pub fn Stock.welfare(self) -> Int { @sugar * @minerals }
 // The buyer hands over `sugar`, and the seller hands over `minerals`.
 pub data Swap { sugar: Units, minerals: Units }
 
+// Which side sets the price. A swap's buyer is its sugar seller, since it hands over sugar.
+pub table UpperHand | label: Str {
+  neither           | "Neither"
+  sugar_sellers     | "Sugar sellers"
+  mineral_sellers   | "Mineral sellers"
+}
+
 // Whether both cells can pay, have room for what they get, and end up strictly better off. It's
 // written apart from the code below, which it judges.
 pub spec fn suits_both(buyer: Stock, seller: Stock, sugar: Int, minerals: Int) -> Bool {
@@ -34,7 +41,7 @@ pub fn is_keener(cell: Stock, other: Stock) -> Bool {
 }
 
 // The swap that two cells agree on, if they find one.
-pub fn haggle(buyer: Stock, seller: Stock) -> Swap? {
+pub fn haggle(buyer: Stock, seller: Stock, upper_hand: UpperHand = :neither) -> Swap? {
   claim if result is some(swap) { suits_both(buyer, seller, swap.sugar, swap.minerals) }
 
   // Cells aren't stubborn: if even one unit for one would suit both, they make a swap.
@@ -42,17 +49,25 @@ pub fn haggle(buyer: Stock, seller: Stock) -> Swap? {
 
   // They bargain over a lot of the scarcer good, so that its price can be set finely in the other.
   if buyer.sugar + seller.sugar >= buyer.minerals + seller.minerals {
-    return buy_minerals(buyer, seller)
+    return buy_minerals(buyer, seller, upper_hand)
   }
 
-  mirrored = try buy_minerals(seller.mirrored(), buyer.mirrored())
+  mirrored = try buy_minerals(seller.mirrored(), buyer.mirrored(), upper_hand.mirrored())
   Swap { sugar: mirrored.minerals, minerals: mirrored.sugar }
 }
 
 // The two goods play the same part, so buying sugar is buying minerals with the names changed.
 fn Stock.mirrored(self) -> Stock { Stock { sugar: @minerals, minerals: @sugar } }
 
-fn buy_minerals(buyer: Stock, seller: Stock) -> Swap? {
+fn UpperHand.mirrored(self) -> UpperHand {
+  match self {
+    :neither => :neither
+    :sugar_sellers => :mineral_sellers
+    :mineral_sellers => :sugar_sellers
+  }
+}
+
+fn buy_minerals(buyer: Stock, seller: Stock, upper_hand: UpperHand) -> Swap? {
   claim if result is some(swap) { suits_both(buyer, seller, swap.sugar, swap.minerals) }
   claim if suits_both(buyer, seller, 1, 1) { result is not none }
 
@@ -61,13 +76,13 @@ fn buy_minerals(buyer: Stock, seller: Stock) -> Swap? {
   // A lot of this size would leave the two valuing the goods about alike.
   gap = buyer.sugar * seller.minerals - seller.sugar * buyer.minerals
   lot = min(gap / (2 * (buyer.sugar + seller.sugar)), capacity)
-  if lot > 1 and price_lot(buyer, seller, lot) is some(swap) { return swap }
-  price_lot(buyer, seller, 1)
+  if lot > 1 and price_lot(buyer, seller, lot, upper_hand) is some(swap) { return swap }
+  price_lot(buyer, seller, 1, upper_hand)
 }
 
-// Splits the difference between the least sugar that the seller would take for a lot of minerals
-// and the most that the buyer would pay.
-fn price_lot(buyer: Stock, seller: Stock, lot: Units) -> Swap? {
+// Picks a price for a lot of minerals, from the least sugar that the seller would take to the most
+// that the buyer would pay. Neither would agree to a price at which it only broke even.
+fn price_lot(buyer: Stock, seller: Stock, lot: Units, upper_hand: UpperHand) -> Swap? {
   claim if result is some(swap) {
     swap.minerals == lot and suits_both(buyer, seller, swap.sugar, lot)
   }
@@ -80,5 +95,11 @@ fn price_lot(buyer: Stock, seller: Stock, lot: Units) -> Swap? {
   least = lot * seller.sugar / (seller.minerals - lot) + 1
   most = min((lot * buyer.sugar - 1) / (buyer.minerals + lot), capacity - seller.sugar)
   if least > most { return none }
-  Swap { sugar: (least + most) / 2, minerals: lot }
+  price = match upper_hand {
+    :neither => (least + most) / 2
+    :sugar_sellers => least
+    :mineral_sellers => most
+  }
+
+  Swap { sugar: price, minerals: lot }
 }
