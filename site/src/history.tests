@@ -1,4 +1,5 @@
 import shading { vec2 }
+import ./barter { UpperHand }
 import ./fieldwork { accounts_of, laid_on, line, lines_of, pair, play_until }
 import ./rock { Brush }
 import ./scenes { Scene }
@@ -61,6 +62,29 @@ test "a brush marks its round once, and rain, a snail and a rock's own painting 
 
   world.count_from_now()
   expect world.study.marks == [12, 14, 16, 18]
+}
+
+test "a change of the upper hand marks its round, and choosing the same one again doesn't" {
+  var world = laid_on(:bare_rock, 0, [])
+  for chosen in [UpperHand.neither, :sugar_sellers, :sugar_sellers, :mineral_sellers, :neither] {
+    world.play(2)
+    world.set_upper_hand(chosen)
+  }
+
+  expect world.study.marks == [4, 8, 10]
+}
+
+test "a change of the upper hand that's undone in the same round leaves only a mark" {
+  set_time_limit(120s)
+  var world = two_passes(3000)
+  (market, accounts) = (world.rock.market, accounts_of(world))
+  for chosen in [UpperHand.sugar_sellers, :neither] {
+    world.set_upper_hand(chosen)
+    expect world.rock.market == market and accounts_of(world) == accounts
+  }
+
+  play_until(edit world, 4680)
+  expect accounts_of(world)[0].came_in == pair(998_289, 808_675) and world.study.marks == [3000]
 }
 
 test "points and marks leave the chart when they're 10,800 rounds old" {

@@ -1,7 +1,7 @@
 // Every cell's goods, and the only ways in which they can move. Other modules can't write a
 // Market's fields, so its rules hold whatever they do.
 import ./balance { is_booked }
-import ./barter { Stock, Swap, capacity, haggle, nothing }
+import ./barter { Stock, Swap, UpperHand, capacity, haggle, nothing }
 import ./lattice { Border, CellId, cell_count }
 import ./promises {
   after_swaps, could_swap, follow_on, goods_of, had_its_chance, has_gained, held_in, is_carried_out,
@@ -117,7 +117,7 @@ pub fn Market.set_crack(edit self, border: Size, is_cracked: Bool) {
 }
 
 // One round of trade, in which each pair of neighbors has one chance to swap.
-pub fn Market.trade(edit self) -> List<Deal> {
+pub fn Market.trade(edit self, upper_hand: UpperHand = :neither) -> List<Deal> {
   // Trading never creates or destroys a unit of either good, or touches the books.
   claim @stocks.sum(stock => stock.sugar) == (old @stocks).sum(stock => stock.sugar)
   claim @stocks.sum(stock => stock.minerals) == (old @stocks).sum(stock => stock.minerals)
@@ -168,7 +168,7 @@ pub fn Market.trade(edit self) -> List<Deal> {
     }
 
     spec before = @stocks
-    deal = @trade_across(border) else continue
+    deal = @trade_across(border, upper_hand) else continue
 
     // The swap's border isn't cracked, so its two cells are on the same side of any seal.
     prove every region: Set<Int> {
@@ -185,7 +185,7 @@ pub fn Market.trade(edit self) -> List<Deal> {
   deals
 }
 
-fn Market.trade_across(edit self, border: Size) -> Deal? {
+fn Market.trade_across(edit self, border: Size, upper_hand: UpperHand) -> Deal? {
   proved require border < @borders.size
   claim identical(self, Market { ..old self, stocks: @stocks })
   claim match result {
@@ -206,7 +206,7 @@ fn Market.trade_across(edit self, border: Size) -> Deal? {
   (a, b) = (@borders[border].first, @borders[border].second)
   (buyer, seller) = if barter.is_keener(@stocks[a], @stocks[b]) { (a, b) } else { (b, a) }
   (buyer_had, seller_had) = (@stocks[buyer], @stocks[seller])
-  swap = try haggle(buyer_had, seller_had)
+  swap = try haggle(buyer_had, seller_had, upper_hand: upper_hand)
   deal = Deal { border, buyer, seller, swap, buyer_had, seller_had }
   @stocks[buyer] = deal.buyer_has()
   @stocks[seller] = deal.seller_has()

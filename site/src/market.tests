@@ -15,6 +15,28 @@ test "neighbors swap, whichever of them has the sugar" {
   expect market.trade().is_empty()
 }
 
+test "the upper hand goes with the good that a cell sells, whichever side of the border it's on" {
+  (upper_hand, sugar_seller, mineral_seller) = each(
+    (UpperHand.neither, stock(523, 408), stock(507, 402)),
+    (UpperHand.sugar_sellers, stock(803, 408), stock(227, 402)),
+    (UpperHand.mineral_sellers, stock(243, 408), stock(787, 402)),
+  )
+  var market = row_of([stock(900, 110), stock(130, 700)])
+  var turned = row_of([stock(130, 700), stock(900, 110)])
+  expect market.trade(upper_hand: upper_hand).size == 1
+  expect turned.trade(upper_hand: upper_hand).size == 1
+  expect market.stocks[..2] == [sugar_seller, mineral_seller]
+  expect turned.stocks[..2] == [mineral_seller, sugar_seller]
+}
+
+test "the stronger side takes nearly all of the gain" {
+  (upper_hand, gains) =
+    each((UpperHand.sugar_sellers, [228_624, 254]), (UpperHand.mineral_sellers, [144, 225_374]))
+  var market = row_of([stock(900, 110), stock(130, 700)])
+  _ = market.trade(upper_hand: upper_hand)
+  expect [market.stocks[0].welfare() - 900 * 110, market.stocks[1].welfare() - 130 * 700] == gains
+}
+
 test "a crack stops trade until it's mended" {
   var market = row_of([stock(90, 10), stock(10, 90)])
   market.set_crack(0, true)
@@ -55,10 +77,14 @@ test "each cell has its own part of the books, which trade doesn't touch" {
   expect market.used_by[..3] == [Totals {}, Totals { sugar: 7, minerals: 3 }, Totals {}]
 }
 
-test "a round's receipts explain all that it changed" (left: Stock, rest: List<Stock>) {
+test "a round's receipts explain all that it changed" (
+  left: Stock,
+  rest: List<Stock>,
+  upper_hand: UpperHand,
+) {
   var market = row_of([left] + rest[..min(rest.size, 30)])
   var replayed = copy market.stocks
-  for deal in market.trade() {
+  for deal in market.trade(upper_hand: upper_hand) {
     expect (replayed[deal.buyer], replayed[deal.seller]) == (deal.buyer_had, deal.seller_had)
     replayed[deal.buyer] = deal.buyer_has()
     replayed[deal.seller] = deal.seller_has()

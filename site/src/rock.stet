@@ -1,7 +1,7 @@
 // The boulder, what's painted on it, and the lichen that lives there.
 import shading { Vec2, noise, smoothstep }
 import ./balance { is_booked, is_booked_but_for }
-import ./barter { suits_both }
+import ./barter { UpperHand, suits_both }
 import ./fates { crop_of, has_lived, has_turn, is_barren, is_own_doing, only_living_hold, starves }
 import ./fracture { has_no_narrow_gap, is_cracked_rightly, is_hemmed_in }
 import ./grazers { Grazers, is_grazed }
@@ -69,7 +69,7 @@ pub fn Rock.new(seed: u32) -> Rock {
 }
 
 // Every pair of neighbors may swap, and then some of the cells have their turn to eat and grow.
-pub fn Rock.play_round(edit self) {
+pub fn Rock.play_round(edit self, upper_hand: UpperHand = :neither) {
   spec before = old self
 
   // Every swap suits both cells, and is across a border that isn't cracked.
@@ -127,7 +127,7 @@ pub fn Rock.play_round(edit self) {
   claim @market.cracks == before.market.cracks and identical(@supplies, before.supplies)
   claim identical(@lattice, before.lattice) and @round == before.round + 1
 
-  @deals = @market.trade()
+  @deals = @market.trade(upper_hand: upper_hand)
   @lichen.notice(@deals)
   @give_turns()
   @grazers.play_round(edit @lichen, edit @market, @lattice, @round)

@@ -13,7 +13,7 @@ const shortest_drag: F32 = 0.5
 pub type Outcome = laid | nothing_to_lay | no_room
 
 // The plots are in the order of their letters. `marks` has the rounds at which the viewer used a
-// brush, with the oldest first.
+// brush or changed the upper hand, with the oldest first.
 pub type Study { pub readonly plots: List<Plot> = [], pub readonly marks: List<Size> = [] }
   claim every k in 1..@plots.size { Int(@plots[k - 1].letter) < Int(@plots[k].letter) }
 

@@ -1,4 +1,5 @@
 import shading { Vec2, vec2 }
+import ./barter { UpperHand }
 import ./fieldwork { accounts_of, laid_on, line, lines_of, pair }
 import ./lattice
 import ./market { Totals }
@@ -54,6 +55,7 @@ type Deed =
   | paint(Brush, i8, i8, i8, i8)
   | snail(i8, i8)
   | rain
+  | set_upper_hand(UpperHand)
   | start_over
 
 fn place(x: i8, y: i8) -> Vec2 { vec2(44 + F32(x) * 0.4, 27 + F32(y) * 0.3) }
@@ -90,6 +92,7 @@ test "whatever the viewer does, the accounts balance and the rock plays as it wo
 ) {
   set_time_limit(240s)
   var world = World(busy_rock()), alone = busy_rock(), notebooks = Map<Letter, Notebook>()
+  var upper_hand = UpperHand.neither
   first: List<Deed> = [:lay(-60, -20, -5, 20)]
   for deed in first + deeds[..] {
     match deed {
@@ -117,6 +120,10 @@ test "whatever the viewer does, the accounts balance and the rock plays as it wo
         world.start_shower()
         alone.start_shower()
       }
+      :set_upper_hand(chosen) => {
+        world.set_upper_hand(chosen)
+        upper_hand = chosen
+      }
       :start_over => {
         world.start_over(busy_rock())
         alone = busy_rock()
@@ -129,7 +136,7 @@ test "whatever the viewer does, the accounts balance and the rock plays as it wo
 
     world.play(50)
     for _ in 0..50 {
-      alone.play_round()
+      alone.play_round(upper_hand: upper_hand)
       for _, edit notebook in notebooks { notebook.note(alone) }
     }
 

@@ -1,6 +1,7 @@
-// The rock, and all that's kept in order to show it.
+// The rock, the terms that it trades on, and all that's kept in order to show it.
 import shading { Vec2 }
 import ./balance { is_balanced, stays_balanced }
+import ./barter { UpperHand }
 import ./parcels { Parcels }
 import ./picture/crust { Cushion }
 import ./plot { Letter }
@@ -12,6 +13,7 @@ import ./traffic { Traffic, is_dry_at_cracks }
 
 pub type World {
   pub readonly rock: Rock,
+  pub readonly upper_hand: UpperHand = :neither,
   pub readonly traffic: Traffic,
   pub readonly parcels: Parcels = Parcels(),
   pub readonly cushions: List<Cushion> = crust.bare(),
@@ -25,11 +27,16 @@ pub type World {
 
 pub fn World.new(take rock: Rock) -> World { World { traffic: Traffic(rock), rock } }
 
-// Only the places of the plots carry over to the new rock.
+// Only the upper hand and the places of the plots carry over to the new rock.
 pub fn World.start_over(edit self, take rock: Rock) {
   claim identical(@rock, old rock)
 
-  self = World { traffic: Traffic(rock), study: @study.moved_to(rock), rock }
+  self = World {
+    traffic: Traffic(rock),
+    study: @study.moved_to(rock),
+    upper_hand: @upper_hand,
+    rock,
+  }
 }
 
 // Plays some rounds of trade. At the usual speed there are 60 in a second.
@@ -37,15 +44,15 @@ pub fn World.play(edit self, rounds: Size) {
   claim @rock.round == old @rock.round + rounds and @rock.market.cracks == old @rock.market.cracks
 
   // Plots only watch: the rock ends up just as it would by itself.
-  claim identical(@rock, played_alone(old @rock, rounds))
+  claim identical(@rock, played_alone(old @rock, @upper_hand, rounds))
 
   if rounds == 0 { return }
   for done in 0..rounds {
-    invariant identical(@rock, played_alone(old @rock, done))
+    invariant identical(@rock, played_alone(old @rock, @upper_hand, done))
 
     spec before = @rock.market
     spec plots_before = @study.plots
-    @rock.play_round()
+    @rock.play_round(upper_hand: @upper_hand)
     @study.record(@rock)
     prove every k, watched in @study.plots { is_balanced(watched, @rock.market) } by {
       stays_balanced(@rock.deals, before, @rock.market, plots_before[k], watched)
@@ -59,12 +66,16 @@ pub fn World.play(edit self, rounds: Size) {
   crust.follow(edit @cushions, @rock, 1 - (F32(rounds) * -0.1).exp())
 }
 
-spec fn played_alone(start: Rock, rounds: Int) -> Rock {
-  if rounds <= 0 { start } else { after_round(played_alone(start, rounds - 1)) }
+spec fn played_alone(start: Rock, upper_hand: UpperHand, rounds: Int) -> Rock {
+  if rounds <= 0 {
+    start
+  } else {
+    after_round(played_alone(start, upper_hand, rounds - 1), upper_hand)
+  }
 }
 
-fn after_round(take alone: Rock) -> Rock {
-  alone.play_round()
+fn after_round(take alone: Rock, upper_hand: UpperHand) -> Rock {
+  alone.play_round(upper_hand: upper_hand)
   alone
 }
 
@@ -74,6 +85,12 @@ pub fn World.paint(edit self, brush: Brush, stroke: Stroke) {
 
   @rock.paint(brush, stroke)
   @traffic.stop_at_cracks(@rock)
+  @study.mark(@rock.round)
+}
+
+pub fn World.set_upper_hand(edit self, chosen: UpperHand) {
+  if chosen == @upper_hand { return }
+  @upper_hand = chosen
   @study.mark(@rock.round)
 }
 

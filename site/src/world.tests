@@ -1,6 +1,8 @@
 import shading { vec2 }
 import ./barter
 import ./lattice
+import ./market { Deal }
+import ./scenes { Scene }
 import ./traffic { Good }
 
 fn upright(x: F32, top: F32, bottom: F32) -> Stroke {
@@ -50,8 +52,48 @@ test "a new crack cuts the river at once, and no parcel passes over it" {
   }
 }
 
+// Whether a cell would be better off after getting these amounts, of which one is negative.
+fn gains(had: barter.Stock, sugar: Int, minerals: Int) -> Bool {
+  (had.sugar + sugar) * (had.minerals + minerals) > had.sugar * had.minerals
+}
+
+// Whether one unit more or less in the price would leave the weaker side with no gain.
+fn is_hard_bargain(deal: Deal, upper_hand: UpperHand) -> Bool {
+  (buyer, seller, sugar, minerals) =
+    (deal.buyer_had, deal.seller_had, Int(deal.swap.sugar), Int(deal.swap.minerals))
+  is_lot_of_sugar = buyer.sugar + seller.sugar < buyer.minerals + seller.minerals
+  match (upper_hand, is_lot_of_sugar) {
+    (:sugar_sellers, false) => not gains(seller, sugar - 1, -minerals)
+    (:sugar_sellers, true) => not gains(seller, sugar, -minerals - 1)
+    (:mineral_sellers, false) => not gains(buyer, -sugar - 1, minerals)
+    (:mineral_sellers, true) => not gains(buyer, -sugar, minerals - 1)
+    (:neither, _) => false
+  }
+}
+
+test "the upper hand sets every price on the rock from the next round, and outlasts starting over" {
+  set_time_limit(120s)
+  chosen = each(UpperHand.sugar_sellers, UpperHand.mineral_sellers)
+  var world = one_river()
+  expect not world.rock.deals.all(deal => is_hard_bargain(deal, chosen))
+
+  world.set_upper_hand(chosen)
+  world.play(1)
+  expect world.rock.deals.size > 100 and world.rock.deals.all(deal => is_hard_bargain(deal, chosen))
+
+  world.start_over(Scene.hillside.rock())
+  world.play(300)
+  expect world.upper_hand == chosen and world.study.marks.is_empty()
+  expect world.rock.deals.size > 100 and world.rock.deals.all(deal => is_hard_bargain(deal, chosen))
+}
+
 // Anything that a viewer can do, at any place on the rock or off it.
-type Deed = paint(Brush, i8, i8, i8, i8) | snail(i8, i8) | rain | wait(u8)
+type Deed =
+  | paint(Brush, i8, i8, i8, i8)
+  | snail(i8, i8)
+  | rain
+  | set_upper_hand(UpperHand)
+  | wait(u8)
 
 fn place(x: i8, y: i8) -> Vec2 { vec2(44 + F32(x) * 0.4, 27 + F32(y) * 0.3) }
 
@@ -66,6 +108,7 @@ test "whatever the viewer does, only living cells on the boulder hold goods" (de
         world.paint(brush, Stroke { from: place(x1, y1), to: place(x2, y2) })
       :snail(x, y) => world.add_snail(place(x, y))
       :rain => world.start_shower()
+      :set_upper_hand(chosen) => world.set_upper_hand(chosen)
       :wait(rounds) => world.play(rounds)
     }
 
