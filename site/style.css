@@ -34,7 +34,7 @@ body { margin: 0; background: var(--ground); }
 .rock canvas { position: absolute; inset: 0; width: 100%; height: 100%; touch-action: none; cursor: crosshair; outline-offset: -2px; }
 .rock .alert { position: absolute; inset: 40% 15% auto; }
 
-.toolbar { grid-area: tools; padding: 0.3rem 1rem 0.7rem; text-align: center; }
+.toolbar { grid-area: tools; padding: 0.3rem 1rem 0.5rem; text-align: center; }
 .toolbar p { margin: 0.45rem 0 0; font-size: 0.85rem; }
 .tools { display: flex; justify-content: center; gap: 0.4rem; }
 .tools button { --tint: #e8e2d4; border-color: var(--line); background: none; }
@@ -42,6 +42,10 @@ body { margin: 0; background: var(--ground); }
 .tools .tool-vein { --tint: var(--minerals); }
 .tools svg { color: var(--tint); }
 .tools [aria-pressed="true"] { border-color: var(--tint); background: color-mix(in srgb, var(--tint) 18%, transparent); }
+
+.upper-hand { display: flex; flex-wrap: wrap; align-items: center; justify-content: center; gap: 0.2rem 0.5rem; margin-top: 0.3rem; font-size: 0.8rem; }
+.upper-hand .hand-sugar_sellers[aria-pressed="true"] { color: var(--sugar); }
+.upper-hand .hand-mineral_sellers[aria-pressed="true"] { color: var(--minerals); }
 
 .notes { grid-area: side; overflow-y: auto; padding: 0 1.25rem 0.6rem; border-left: 1px solid var(--line); font-size: 0.875rem; }
 .notes [role="tablist"] { position: sticky; top: 0; z-index: 1; background: var(--ground); }

@@ -509,7 +509,7 @@ test "each shortcut does the same whichever control has the focus" {
   set_time_limit(480s)
   expected = effects_of_shortcuts(canvas)
   expect expected.last() == "hillside Plot 0 1 1"
-  for control in ["Rock", "Start over", "Crack", "Pick up the lens"] {
+  for control in ["Rock", "Start over", "Crack", "Sugar sellers", "Pick up the lens"] {
     expect effects_of_shortcuts(control) == expected
   }
 }

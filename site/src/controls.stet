@@ -1,5 +1,6 @@
 // What the viewer has chosen and done. The page's loop collects it on each frame.
 import shading { Vec2, vec2 }
+import ./barter { UpperHand }
 import ./lattice { CellId, cell_at, extent }
 import ./lens { Lens }
 import ./plot { Letter }
@@ -29,6 +30,7 @@ pub type Order =
   | paint(Brush, Stroke)
   | add_snail(Vec2)
   | rain
+  | set_upper_hand(UpperHand)
   | play_one_round
   | start_over(Scene)
   | lay_plot(Stroke)
@@ -38,6 +40,7 @@ pub type Order =
 pub var tool = Tool.sun
 pub var glass = Lens { at: vec2(40, 35) }
 pub var scene = Scene.hillside
+pub var upper_hand = UpperHand.neither
 pub var panel = Panel.notes
 pub var is_paused = false
 pub var is_fast = false
@@ -67,10 +70,16 @@ pub fn turn_to(chosen: Panel) { @panel = chosen }
 pub fn start_over(chosen: Scene) {
   if chosen != @scene {
     @orders = Letter.all.map(letter => Order.remove_plot(letter))
+    set_upper_hand(:neither)
   }
 
   (@scene, @is_paused, @first_corner) = (chosen, false, none)
   @orders.push(:start_over(chosen))
+}
+
+pub fn set_upper_hand(chosen: UpperHand) {
+  @upper_hand = chosen
+  @orders.push(:set_upper_hand(chosen))
 }
 
 pub fn toggle_pause() { @is_paused = not @is_paused }

@@ -78,6 +78,7 @@ fn Session.carry_out(edit self, order: Order) {
     :paint(brush, stroke) => @world.paint(brush, stroke)
     :add_snail(at) => @world.add_snail(at)
     :rain => @world.start_shower()
+    :set_upper_hand(chosen) => @world.set_upper_hand(chosen)
     :play_one_round => @world.play(1)
     :start_over(scene) => @world.start_over(scene.rock())
     :lay_plot(drag) => announce(@world.lay_plot(drag))

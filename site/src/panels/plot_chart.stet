@@ -36,7 +36,7 @@ pub view PlotChart(shown: Chart) {
         if shown.lines.first() is some(first) {
           <span class="when">"At round {first.latest.round.with_commas()}:"</span>
         }
-        <span class="mark-key">"Painted, cracked or erased"</span>
+        <span class="mark-key">"Brush or change of upper hand"</span>
       </p>
       <p class="latest">
         if shown.lines.is_empty() { "A plot gets a point every 60 rounds." }

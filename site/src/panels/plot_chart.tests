@@ -72,6 +72,7 @@ test "two plots and the chart fit beside the rock at 1280 by 760, and within a s
     expect not box.overlaps(uncovered)
   }
 
+  expect tab.bounding_box(css(".mark-key")).y == tab.bounding_box(css(".when")).y
   tab.resize(320, 640)
   expect not tab.overflows_horizontally(css("html"))
     and not tab.overflows_horizontally(css(".notes"))

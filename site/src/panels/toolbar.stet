@@ -1,5 +1,6 @@
-// The row of tools under the rock.
+// The tools under the rock, and the choice of upper hand.
 import icons { Icon }
+import ../barter { UpperHand }
 import ../controls { Tool }
 
 table icon(tool: Tool) -> icons.Drawing {
@@ -27,5 +28,24 @@ pub view Toolbar() {
       }
     </div>
     <p class="muted">{controls.tool.tip}</p>
+    <UpperHandChoice/>
   </footer>
+}
+
+// These are buttons, since the arrow keys in a list would put each setting that they pass in force.
+view UpperHandChoice() {
+  <div class="upper-hand">
+    <span id="upper-hand">"Upper hand"</span>
+    <div class="segmented" role="group" aria-labelledby="upper-hand">
+      for choice in UpperHand.all {
+        <button
+          class="small hand-{choice.name}"
+          aria-pressed={controls.upper_hand == choice}
+          on.click={controls.set_upper_hand(choice)}
+        >
+          {choice.label}
+        </button>
+      }
+    </div>
+  </div>
 }
