@@ -540,6 +540,7 @@ test "the help explains the bargain, and closes again" {
   tab.visit("/")
   tab.click("How it works")
   expect tab.has_text(css("dialog"), "each has 50 of both and scores 2,500")
+  expect tab.has_text(css("dialog"), "cost 9 sugar if sugar sellers had the upper hand, and 71 if")
   expect tab.has_text(css("dialog"), "To lay a plot, press Enter at one corner")
   tab.click("Back to the rock")
   expect tab.count(css("dialog")) == 0

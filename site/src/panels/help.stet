@@ -17,6 +17,19 @@ pub view Help(on.close) {
       "with 90 sugar and 10 minerals scores 900, and so does a neighbor with 10 and 90. If they "
       "swap 40 for 40, each has 50 of both and scores 2,500. Nothing was made, and both gained."
     </p>
+    <h3>"The upper hand"</h3>
+    <p>
+      "Two neighbors pick a lot of the scarcer good, and usually split the difference on its price. "
+      "Give the upper hand to the " <b class="sugar">"sugar sellers"</b> " or the "
+      <b class="minerals">"mineral sellers"</b>
+      ", and in every swap the cell that hands over that good takes all that it can get. Its "
+      "neighbor does only just better than break even. In the swap above, those 40 minerals would "
+      "cost 9 sugar if sugar sellers had the upper hand, and 71 if mineral sellers did."
+    </p>
+    <p>
+      "The setting covers the whole rock from the next round, and changing it moves no goods. Start "
+      "over keeps it, and choosing another rock puts it back to Neither."
+    </p>
     <h3>"The rivers"</h3>
     <p>
       "A cell with no sun and no vein can buy sugar where it's cheap and sell it where it's dear, "
@@ -40,9 +53,10 @@ pub view Help(on.close) {
     </p>
     <p>
       "The chart gets a point every 60 rounds, and covers the latest 10,800. Trade is all that came "
-      "in during those 60 rounds, and a dashed line marks where you painted, cracked or erased. "
-      "Count from now restarts all the accounts together, for a fair comparison. Start over keeps "
-      "the plots, so that you can repeat an experiment, and choosing another rock removes them."
+      "in during those 60 rounds, and a dashed line marks where you used a brush to paint, crack or "
+      "erase, or changed the upper hand. Count from now restarts all the accounts together, for a "
+      "fair comparison. Start over keeps the plots, so that you can repeat an experiment, and "
+      "choosing another rock removes them."
     </p>
     <h3>"Keys"</h3>
     <p>
