@@ -1,4 +1,5 @@
 // How two cells strike a bargain. Everything here is in whole units.
+import ./prices { is_best_price, is_right_bargain }
 
 // A cell has room for this many units of each good.
 pub const capacity = 50_000
@@ -43,6 +44,7 @@ pub fn is_keener(cell: Stock, other: Stock) -> Bool {
 // The swap that two cells agree on, if they find one.
 pub fn haggle(buyer: Stock, seller: Stock, upper_hand: UpperHand = :neither) -> Swap? {
   claim if result is some(swap) { suits_both(buyer, seller, swap.sugar, swap.minerals) }
+  claim is_right_bargain(buyer, seller, upper_hand, result)
 
   // Cells aren't stubborn: if even one unit for one would suit both, they make a swap.
   claim if suits_both(buyer, seller, 1, 1) { result is not none }
@@ -69,6 +71,7 @@ fn UpperHand.mirrored(self) -> UpperHand {
 
 fn buy_minerals(buyer: Stock, seller: Stock, upper_hand: UpperHand) -> Swap? {
   claim if result is some(swap) { suits_both(buyer, seller, swap.sugar, swap.minerals) }
+  claim if result is some(swap) { is_best_price(buyer, seller, upper_hand, swap) }
   claim if suits_both(buyer, seller, 1, 1) { result is not none }
 
   if not is_keener(buyer, seller) { return none }
@@ -86,6 +89,8 @@ fn price_lot(buyer: Stock, seller: Stock, lot: Units, upper_hand: UpperHand) -> 
   claim if result is some(swap) {
     swap.minerals == lot and suits_both(buyer, seller, swap.sugar, lot)
   }
+
+  claim if result is some(swap) { is_best_price(buyer, seller, upper_hand, swap) }
 
   claim if result is none {
     every sugar: Units { not suits_both(buyer, seller, sugar, lot) }

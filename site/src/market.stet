@@ -3,6 +3,7 @@
 import ./balance { is_booked }
 import ./barter { Stock, Swap, UpperHand, capacity, haggle, nothing }
 import ./lattice { Border, CellId, cell_count }
+import ./prices { is_right_bargain }
 import ./promises {
   after_swaps, could_swap, follow_on, goods_of, had_its_chance, has_gained, held_in, is_carried_out,
   is_fair, is_sealed, is_unharmed, stays_on_its_side,
@@ -126,6 +127,11 @@ pub fn Market.trade(edit self, upper_hand: UpperHand = :neither) -> List<Deal> {
   // Every swap suits both cells, and is across a border that isn't cracked.
   claim every deal in result { is_fair(deal, @borders, @cracks) }
 
+  // The upper hand sets the price of every swap.
+  claim every deal in result {
+    is_right_bargain(deal.buyer_had, deal.seller_had, upper_hand, deal.swap)
+  }
+
   // The receipts account for all that the round changed, and no pair swaps twice.
   claim every cell: CellId {
     goods_of(@stocks[cell]) == after_swaps(cell, old @stocks, result)
@@ -195,6 +201,7 @@ fn Market.trade_across(edit self, border: Size, upper_hand: UpperHand) -> Deal? 
 
   claim if result is some(deal) {
     deal.border == border
+      and is_right_bargain(deal.buyer_had, deal.seller_had, upper_hand, deal.swap)
       and has_gained((old @stocks)[deal.buyer], @stocks[deal.buyer])
       and has_gained((old @stocks)[deal.seller], @stocks[deal.seller])
   }

@@ -8,6 +8,7 @@ import ./grazers { Grazers, is_grazed }
 import ./lattice { CellId, Lattice, cell_count }
 import ./lichen { Lichen, Supply, harvest, packed_lunch, rounds_per_turn, turns_on_lunch }
 import ./market { Deal, Market }
+import ./prices { is_right_bargain }
 import ./promises { after_swaps, could_swap, follow_on, goods_of, has_same_goods, is_fair }
 import ./stroke { Stroke }
 import ./weather { Weather }
@@ -75,6 +76,11 @@ pub fn Rock.play_round(edit self, upper_hand: UpperHand = :neither) {
   // Every swap suits both cells, and is across a border that isn't cracked.
   claim every deal in @deals { is_fair(deal, @market.borders, @market.cracks) }
   claim follow_on(@deals, before.market.stocks)
+
+  // The upper hand sets the price of every swap.
+  claim every deal in @deals {
+    is_right_bargain(deal.buyer_had, deal.seller_had, upper_hand, deal.swap)
+  }
 
   // The round doesn't skip its trading.
   claim every border in 0..@market.borders.size {

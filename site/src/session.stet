@@ -74,6 +74,15 @@ fn Session.carry_out(edit self, order: Order) {
     identical(@world.rock, old @world.rock)
   }
 
+  // Only its own order changes the upper hand, and that leaves the rock and the plots as they were.
+  claim if order is :set_upper_hand(chosen) {
+    @world.upper_hand == chosen
+      and identical(@world.rock, old @world.rock)
+      and identical(@world.study.plots, old @world.study.plots)
+  } else {
+    @world.upper_hand == old @world.upper_hand
+  }
+
   match order {
     :paint(brush, stroke) => @world.paint(brush, stroke)
     :add_snail(at) => @world.add_snail(at)

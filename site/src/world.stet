@@ -29,7 +29,7 @@ pub fn World.new(take rock: Rock) -> World { World { traffic: Traffic(rock), roc
 
 // Only the upper hand and the places of the plots carry over to the new rock.
 pub fn World.start_over(edit self, take rock: Rock) {
-  claim identical(@rock, old rock)
+  claim identical(@rock, old rock) and @upper_hand == old @upper_hand
 
   self = World {
     traffic: Traffic(rock),
@@ -44,7 +44,8 @@ pub fn World.play(edit self, rounds: Size) {
   claim @rock.round == old @rock.round + rounds and @rock.market.cracks == old @rock.market.cracks
 
   // Plots only watch: the rock ends up just as it would by itself.
-  claim identical(@rock, played_alone(old @rock, @upper_hand, rounds))
+  claim identical(@rock, played_alone(old @rock, old @upper_hand, rounds))
+  claim @upper_hand == old @upper_hand
 
   if rounds == 0 { return }
   for done in 0..rounds {
@@ -89,6 +90,10 @@ pub fn World.paint(edit self, brush: Brush, stroke: Stroke) {
 }
 
 pub fn World.set_upper_hand(edit self, chosen: UpperHand) {
+  // It moves no goods and restarts nothing.
+  claim identical(self, World { ..old self, upper_hand: chosen, study: @study })
+  claim identical(@study.plots, old @study.plots)
+
   if chosen == @upper_hand { return }
   @upper_hand = chosen
   @study.mark(@rock.round)

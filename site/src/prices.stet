@@ -1,0 +1,131 @@
+// The words that the claims about prices are written in. They're kept apart from barter.stet, which
+// they judge. None of this ever runs.
+import ./barter { Stock, Swap, UpperHand, haggle, suits_both }
+
+// `price` is what's paid for the lot in the other good.
+spec data Terms { lot: Int, price: Int }
+
+spec fn is_lot_of_sugar(buyer: Stock, seller: Stock) -> Bool {
+  buyer.sugar + seller.sugar < buyer.minerals + seller.minerals
+}
+
+spec fn terms_of(buyer: Stock, seller: Stock, swap: Swap) -> Terms {
+  if is_lot_of_sugar(buyer, seller) {
+    Terms { lot: swap.sugar, price: swap.minerals }
+  } else {
+    Terms { lot: swap.minerals, price: swap.sugar }
+  }
+}
+
+// The bargain as it was before there was an upper hand. Don't change it to follow the code.
+spec fn even_terms(buyer: Stock, seller: Stock) -> Terms? {
+  if is_lot_of_sugar(buyer, seller) {
+    even_terms_for(seller.minerals, seller.sugar, buyer.minerals, buyer.sugar)
+  } else {
+    even_terms_for(buyer.sugar, buyer.minerals, seller.sugar, seller.minerals)
+  }
+}
+
+// The payer and the owner each hold some of the plentiful good and some of the scarce one.
+spec fn even_terms_for(
+  payer_plenty: Int,
+  payer_scarce: Int,
+  owner_plenty: Int,
+  owner_scarce: Int,
+) -> Terms? {
+  gap = payer_plenty * owner_scarce - owner_plenty * payer_scarce
+  if gap <= 0 { return none }
+  lot = min(gap / (2 * (payer_plenty + owner_plenty)), 50_000)
+  if lot > 1
+      and split_difference(payer_plenty, payer_scarce, owner_plenty, owner_scarce, lot)
+        is some(terms) {
+    return terms
+  }
+
+  split_difference(payer_plenty, payer_scarce, owner_plenty, owner_scarce, 1)
+}
+
+spec fn split_difference(
+  payer_plenty: Int,
+  payer_scarce: Int,
+  owner_plenty: Int,
+  owner_scarce: Int,
+  lot: Int,
+) -> Terms? {
+  if lot <= 0 or lot >= owner_scarce or payer_scarce + lot > 50_000 { return none }
+  least = lot * owner_plenty / (owner_scarce - lot) + 1
+  most = min((lot * payer_plenty - 1) / (payer_scarce + lot), 50_000 - owner_plenty)
+  if least > most { return none }
+  Terms { lot, price: (least + most) / 2 }
+}
+
+// Whether the side with the upper hand would like one price better than another. It wants a high
+// price for its own good, and a low one for the other.
+spec fn prefers(
+  upper_hand: UpperHand,
+  buyer: Stock,
+  seller: Stock,
+  price: Int,
+  other: Int,
+) -> Bool {
+  match upper_hand {
+    :neither => false
+    :sugar_sellers => if is_lot_of_sugar(buyer, seller) { price > other } else { price < other }
+    :mineral_sellers => if is_lot_of_sugar(buyer, seller) { price < other } else { price > other }
+  }
+}
+
+spec fn would_suit(buyer: Stock, seller: Stock, lot: Int, price: Int) -> Bool {
+  if is_lot_of_sugar(buyer, seller) {
+    suits_both(buyer, seller, lot, price)
+  } else {
+    suits_both(buyer, seller, price, lot)
+  }
+}
+
+// Whether they swap, and the lot, are as in the even bargain. With Neither the price is too, and
+// otherwise it's the best for the upper hand of all the prices that would suit both.
+pub spec fn is_right_bargain(
+  buyer: Stock,
+  seller: Stock,
+  upper_hand: UpperHand,
+  made: Swap?,
+) -> Bool {
+  even = even_terms(buyer, seller) else return made is none
+  swap = made else return false
+  terms = terms_of(buyer, seller, swap)
+  terms.lot == even.lot
+    and (upper_hand != :neither or terms.price == even.price)
+    and every price: Int {
+      if would_suit(buyer, seller, terms.lot, price) {
+        not prefers(upper_hand, buyer, seller, price, terms.price)
+      }
+    }
+}
+
+// For this many minerals, no other amount of sugar would suit both and be better for the upper
+// hand.
+pub spec fn is_best_price(buyer: Stock, seller: Stock, upper_hand: UpperHand, swap: Swap) -> Bool {
+  every sugar: Int {
+    if suits_both(buyer, seller, sugar, swap.minerals) {
+      (upper_hand != :sugar_sellers or swap.sugar <= sugar)
+        and (upper_hand != :mineral_sellers or swap.sugar >= sugar)
+    }
+  }
+}
+
+// For the same two holdings, the side with the upper hand never gives more or gets less than it
+// would with Neither.
+pub proof fn upper_hand_never_loses(buyer: Stock, seller: Stock) {
+  claim if haggle(buyer, seller, upper_hand: :neither) is some(even) {
+    haggle(buyer, seller, upper_hand: :sugar_sellers) is some(hard)
+      and hard.sugar <= even.sugar
+      and hard.minerals >= even.minerals
+  }
+
+  claim if haggle(buyer, seller, upper_hand: :neither) is some(even) {
+    haggle(buyer, seller, upper_hand: :mineral_sellers) is some(hard)
+      and hard.minerals <= even.minerals
+      and hard.sugar >= even.sugar
+  }
+}
