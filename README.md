@@ -26,7 +26,7 @@ The brief left these open, and this is how they were settled.
 - **Living by trade.** The books count a cell as living by trade alone if it has no sun or ore, has outlived its packed lunch or has more of both goods than that gave it, and is joined to both sunlight and a vein by living cells with no crack between them. A crack that cuts it off ends this at once. The cell needn't die, though. It becomes a *castaway*, and may hang on for minutes by buying the lunches of newcomers. The count goes by the rock as it is now, and doesn't trace where each unit came from.
 - **Starting over** doesn't ask first. Start over, choosing another rock (even by an arrow key in the list) and reloading all wipe the viewer's painting, with no undo.
 
-Two of those rules have limits that a class may notice.
+Two of those rules have limits that a class may notice. The figures here and under What's proved were measured with no upper hand.
 
 - **"Live by trade alone" counts by routes.** So a faint spill of sunlight over the Sealed wall gets over 150 cells counted, erasing part of the sun on Far shores adds about 100 at once, and about a quarter of those counted on Hillside or Far shores die within the next 28 seconds.
 - **A packed lunch comes from nowhere.** So cells with no route to one of the goods can live for four minutes or more, by buying newcomers' lunches.
@@ -56,7 +56,7 @@ A plot measures one part of the rock over time. Plots only watch, so the rock pl
 
 ## What's proved
 
-These hold for any stocks and cracks, and whatever the viewer has done. None says that a call can't panic.
+These hold for any stocks, cracks and upper hand, and whatever the viewer has done. None says that a call can't panic.
 
 **Trade** (`barter.stet`, `market.stet`)
 
@@ -65,6 +65,13 @@ These hold for any stocks and cracks, and whatever the viewer has done. None say
 - **Nothing is traded across a crack.** No swap is across a cracked border, and trading leaves the totals of any group of cells that cracks surround just as they were. Which borders a drawn line cracks is only tested.
 - **The receipts account for all that trading changed.** Each cell ends with what it had, plus what its receipts say that it got, less what they say that it paid. Each receipt starts from what the earlier ones left, and no pair swaps twice in a round.
 - **Cells don't simply refuse.** If two neighbors with no crack between them would both gain from a swap of one for one, at least one of them is better off after that round's trading. They can miss a bargain that only works at some other size, as about one pair in eight does on Hillside.
+
+**Upper hand** (`prices.stet`, `rock.stet`, `session.stet`)
+
+- **With Neither, any two holdings strike just the bargain that they did before there was an upper hand,** which `prices.stet` keeps a copy of. That whole rocks then play out as they did is only tested.
+- **For the same two holdings, the setting changes only the price,** and not whether they swap or the lot.
+- **The side with the upper hand gets the best price of all that would suit both cells,** in every swap of a round. For the same two holdings, it never gives more or gets less than it would with Neither.
+- **Changing it leaves the rock and the plots as they were.** Every round is played with the world's setting, which only an order to change it can change. That the page gives that order at the right times is only tested.
 
 **The round that the page plays** (`rock.stet`)
 
@@ -96,6 +103,7 @@ These hold for any stocks and cracks, and whatever the viewer has done. None say
 
 ## What's only tested
 
+- That with Neither, every cell on each of the seven rocks holds at round 2,000 what it did before there was an upper hand, going by a recorded checksum. That the buttons choose the setting, by keyboard and touch too, that another rock puts it back to Neither, and that the chart marks each change.
 - Which cells are in a plot, which letter it gets, the round that it counts from and what it held then, its cells alive and well-being, the chart's points and marks, and that Start over keeps plots and another rock removes them. The tests compare these with worked cases, and Came in and Went out with a slow model too.
 - That the lattice's borders are those of a honeycomb, and that a drawn line leaves no gap. The tests draw lines from top to bottom and from side to side, closed rings, and lines that start or end on an older crack.
 - That paint lands under the pointer, that the eraser takes nothing from outside its ring, that the arrow keys can put the lens on every cell, and that the shortcuts work whichever control has the focus.
@@ -105,6 +113,6 @@ These hold for any stocks and cracks, and whatever the viewer has done. None say
 
 ## The code
 
-It's all in `site/src`. Start with `barter.stet` and `market.stet`, which have the rules of trade. `lichen.stet` has a cell's life, and `rock.stet` puts them together with the weather and the snails. `fracture.stet` turns a line into cracks and closes narrow gaps, and `routes.stet` finds who lives by trade. `study.stet` holds the plots, `plot.stet` and `history.stet` watch one, and `accounts.stet` and `chart.stet` get their figures ready for the page. `promises.stet`, `fates.stet` and `balance.stet` define the words that the claims use. The simulation runs on the CPU, and `picture/` draws it, with no images or meshes. `session.stet` runs each frame, and `panels/` has the rest of the page.
+It's all in `site/src`. Start with `barter.stet` and `market.stet`, which have the rules of trade. `lichen.stet` has a cell's life, and `rock.stet` puts them together with the weather and the snails. `fracture.stet` turns a line into cracks and closes narrow gaps, and `routes.stet` finds who lives by trade. `study.stet` holds the plots, `plot.stet` and `history.stet` watch one, and `accounts.stet` and `chart.stet` get their figures ready for the page. `promises.stet`, `prices.stet`, `fates.stet` and `balance.stet` define the words that the claims use. The simulation runs on the CPU, and `picture/` draws it, with no images or meshes. `session.stet` runs each frame, and `panels/` has the rest of the page.
 
-The page uses Stet's look, icons, dialog, tabs, toasts, tooltips and shortcuts. It leaves out extra/data_table, since the books and a plot's accounts are a few fixed lines with nothing to sort or select. Stet has no part for charts, so that's plain SVG. It leaves out extra/zoomable and extra/gestures too, since a drag has to paint, and the lens does the magnifying.
+The page uses Stet's look, icons, dialog, tabs, toasts, tooltips and shortcuts. It leaves out extra/data_table, since the books and a plot's accounts are a few fixed lines with nothing to sort or select. Stet has no part for charts, so that's plain SVG. Upper hand is the look's segmented buttons, since the arrow keys in a list would put each setting that they pass in force. It leaves out extra/zoomable and extra/gestures too, since a drag has to paint, and the lens does the magnifying.
