@@ -56,22 +56,22 @@ A plot measures one part of the rock over time. Plots only watch, so the rock pl
 
 ## What's proved
 
-These hold for any stocks, cracks and upper hand, and whatever the viewer has done. None says that a call can't panic.
+These hold for any holdings, cracks and upper hand, and whatever the viewer has done. They cover the simulation and the numbers that it hands to the page. How the page shows those numbers is only tested, and no proof says that it can't stop with an error.
 
 **Trade** (`barter.stet`, `market.stet`)
 
 - **A swap happens only when both cells gain.** Each can pay, has room, and ends up strictly better off. After a round's trading, every cell either has just what it had or is better off.
-- **Trading never creates or destroys a unit** of either good. What the cells hold always equals what they've gathered less what they've used, and no other module can write those figures.
+- **Trading never creates or destroys a unit** of either good. What the cells hold always equals what they've gathered less what they've eaten or lost.
 - **Nothing is traded across a crack.** No swap is across a cracked border, and trading leaves the totals of any group of cells that cracks surround just as they were. Which borders a drawn line cracks is only tested.
-- **The receipts account for all that trading changed.** Each cell ends with what it had, plus what its receipts say that it got, less what they say that it paid. Each receipt starts from what the earlier ones left, and no pair swaps twice in a round.
-- **Cells don't simply refuse.** If two neighbors with no crack between them would both gain from a swap of one for one, at least one of them is better off after that round's trading. They can miss a bargain that only works at some other size, as about one pair in eight does on Hillside.
+- **Every swap is recorded, and the records account for all that trading changed.** Each cell ends with what it had, plus what it got, less what it paid. Each swap starts from what the earlier ones left, and no pair swaps twice in a round.
+- **Cells don't simply refuse.** If two neighbors with no crack between them would both gain from a swap of one for one, at least one of them is better off after that round's trading. That a round makes the other swaps that neighbors agree on is only tested. Neighbors can also miss a bargain that would suit both, as about one pair in eight does on Hillside.
 
 **Upper hand** (`prices.stet`, `rock.stet`, `session.stet`)
 
-- **With Neither, any two holdings strike just the bargain that they did before there was an upper hand,** which `prices.stet` keeps a copy of. That whole rocks then play out as they did is only tested.
-- **For the same two holdings, the setting changes only the price,** and not whether they swap or the lot.
-- **The side with the upper hand gets the best price of all that would suit both cells,** in every swap of a round. For the same two holdings, it never gives more or gets less than it would with Neither.
-- **Changing it leaves the rock and the plots as they were.** Every round is played with the world's setting, which only an order to change it can change. That the page gives that order at the right times is only tested.
+- **With Neither, any two holdings strike just the bargain that they did before there was an upper hand.** `prices.stet` keeps a copy of the old rule. That whole rocks then play out as they did is only tested.
+- **For the same two holdings, the setting changes only the price,** and not whether they strike a bargain or the size of the lot.
+- **The side with the upper hand gets the best price at which both cells still gain and have room,** in every swap. For the same two holdings, it never gives more or gets less than it would with Neither. Prices are whole units, so the weaker side can still gain more, and does in about a quarter of swaps.
+- **Changing it leaves the rock and the plots as they were.** Every round is played with the setting that's in force, and no brush, plot or Start over changes that. That the buttons set it, and that another rock puts it back to Neither, are only tested.
 
 **The round that the page plays** (`rock.stet`)
 
@@ -83,21 +83,21 @@ These hold for any stocks, cracks and upper hand, and whatever the viewer has do
 **The viewer** (`rock.stet`, `app.stet`)
 
 - **Painting, calling for rain and setting down a snail move no goods.** Only the crack brush makes a crack, and only the eraser mends one. Sunlight doesn't change veins, a vein doesn't change sunlight, and a crack changes neither.
-- **Only the eraser takes away sun, ore or a snail,** and it adds no sun or ore.
+- **No brush but the eraser takes away sun, ore or a snail,** and the eraser adds no sun or ore. A snail also goes when a ninth is set down, which is only tested.
 - **A cell has sun or ore only if that yields at least a unit** in clear weather, even at a brush's faint edge.
 - **No brush leaves a gap that's one border wide.** Which borders meet at each corner, and that the picture shows every wider gap, are only tested.
 - **No control can go around these rules.** Short of starting over, goods change only in a round, and cracks only by a brush.
 
-**The figures** (`census.stet`, `routes.stet`, `portrait.stet`, `world.stet`). These proofs stop at the numbers that the page is given.
+**The figures** (`census.stet`, `routes.stet`, `portrait.stet`, `world.stet`)
 
-- **Nobody is counted as living by trade alone on a side of a crack that has no sun or no vein,** or on a rock that lacks either. That the right cells are counted elsewhere, the books' total on a rock that has some, and the card's title for a cell are only tested.
-- **The card's Bought and Sold lines are the cell's largest swap each way** in the latest round, with what each side really gained. A line is blank only if there was no such swap.
+- **Nobody is counted as living by trade alone on a side of a crack that has no sun or no vein,** or on a rock that lacks either. The books' count is 0 whenever cracks keep all the sun apart from all the veins. Any other count, who is in it, and the card's title for a cell are only tested.
+- **The card's Bought and Sold lines are the cell's largest purchase and sale of sugar** in the latest round, with what each side really gained. A line is blank only if there was no such swap.
 - **A cracked border has no flow** for a river to be drawn from. The size and direction of the other flows are only tested.
 
-**Plots** (`plot.stet`, `accounts.stet`, `world.stet`). These stop at the page's numbers too.
+**Plots** (`plot.stet`, `accounts.stet`, `world.stet`)
 
 - **Every plot's accounts balance,** for each good.
-- **No line is made to fit.** Held now is the sum of what the plot's cells hold. Gathered and Eaten or lost are the rise in those cells' own parts of the books, and all the cells' parts add up to the books. Each round adds to Came in and Went out exactly the swaps that crossed the plot's edge, and never lowers either.
+- **No line is made to fit.** Held now is the sum of what the plot's cells hold. Gathered and Eaten or lost are how far those cells' own running totals have risen from the plot's starting figures, and all the cells' totals add up to the books. Each round adds to Came in and Went out exactly the swaps that crossed the plot's edge, and never lowers either. That the starting figures are right, Held at start among them, is only tested.
 - **Plots only watch.** After any number of rounds, the rock is just what it would be by itself. Laying a plot, removing one and Count from now leave the rock as it was.
 - **No brush changes a plot,** and nor does a drag that lays another or is refused. No two plots have the same letter.
 
