@@ -68,6 +68,9 @@ pub fn choose(chosen: Tool) {
 pub fn turn_to(chosen: Panel) { @panel = chosen }
 
 pub fn start_over(chosen: Scene) {
+  // Only another rock sets a paused one playing.
+  claim @is_paused == (old @is_paused and chosen == old @scene)
+
   if chosen != @scene {
     @orders = Letter.all.map(letter => Order.remove_plot(letter))
     set_upper_hand(:neither)
