@@ -24,7 +24,7 @@ The brief left these open, and this is how they were settled.
 - **Snails.** The rock has room for eight. Setting down another removes the oldest.
 - **Cracks.** A line cracks every border that it crosses. If it starts or ends within half a cell of an older crack, the two are joined. No gap between two cracks, or between a crack and the lichen's edge, is just one border wide, since it could be too small to see. A line that would leave such a gap closes it, and the eraser won't open one.
 - **Living by trade.** The books count a cell as living by trade alone if it has no sun or ore, has outlived its packed lunch or has more of both goods than that gave it, and is joined to both sunlight and a vein by living cells with no crack between them. A crack that cuts it off ends this at once. The cell needn't die, though. It becomes a *castaway*, and may hang on for minutes by buying the lunches of newcomers. The count goes by the rock as it is now, and doesn't trace where each unit came from.
-- **Starting over** doesn't ask first. Start over, choosing another rock (even by an arrow key in the list) and reloading all wipe the viewer's painting, with no undo.
+- **Starting over** doesn't ask first. Start over, choosing another rock (even by an arrow key in the list) and reloading all wipe the viewer's painting, with no undo. Start over leaves a paused rock paused at round 0, so that two runs can be set up alike, and a running one running. Changing to another rock sets it playing.
 
 Two of those rules have limits that a class may notice. The figures here and under What's proved were measured with no upper hand.
 

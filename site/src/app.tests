@@ -139,7 +139,7 @@ test "time can be hurried, paused and stepped" {
   tab.click("Play one round")
   expect round_shown(tab) == before + 1
   tab.click("Start over")
-  expect round_shown(tab) < 100
+  expect round_shown(tab) == 0
 }
 
 // Pauses the page, and plays the same rounds here. That gives the world that it should be showing.
@@ -542,6 +542,7 @@ test "the help explains the bargain, and closes again" {
   expect tab.has_text(css("dialog"), "each has 50 of both and scores 2,500")
   expect tab.has_text(css("dialog"), "cost 9 sugar if sugar sellers had the upper hand, and 71 if")
   expect tab.has_text(css("dialog"), "To lay a plot, press Enter at one corner")
+  expect tab.has_text(css("dialog"), "A paused rock stays paused there")
   tab.click("Back to the rock")
   expect tab.count(css("dialog")) == 0
 }

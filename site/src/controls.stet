@@ -67,17 +67,21 @@ pub fn choose(chosen: Tool) {
 
 pub fn turn_to(chosen: Panel) { @panel = chosen }
 
-pub fn start_over(chosen: Scene) {
-  // Only another rock sets a paused one playing.
-  claim @is_paused == (old @is_paused and chosen == old @scene)
+pub fn start_over() {
+  // A paused rock waits at round 0, so that two runs can be set up alike.
+  claim @is_paused == old @is_paused and @scene == old @scene
 
-  if chosen != @scene {
-    @orders = Letter.all.map(letter => Order.remove_plot(letter))
-    set_upper_hand(:neither)
-  }
+  @first_corner = none
+  @orders.push(:start_over(@scene))
+}
 
-  (@scene, @is_paused, @first_corner) = (chosen, false, none)
-  @orders.push(:start_over(chosen))
+pub fn change_rock(chosen: Scene) {
+  claim @scene == chosen and not @is_paused
+
+  (@scene, @is_paused) = (chosen, false)
+  @orders = Letter.all.map(letter => Order.remove_plot(letter))
+  set_upper_hand(:neither)
+  start_over()
 }
 
 pub fn set_upper_hand(chosen: UpperHand) {

@@ -58,6 +58,12 @@ pub view Help(on.close) {
       "fair comparison. Start over keeps the plots, so that you can repeat an experiment, and "
       "choosing another rock removes them."
     </p>
+    <h3>"Starting over"</h3>
+    <p>
+      "Start over wipes your painting and goes back to round 0, without asking. A paused rock stays "
+      "paused there, so that you can set up two runs alike, and a running one goes on running. "
+      "Changing to another rock sets it playing."
+    </p>
     <h3>"Keys"</h3>
     <p>
       "On the rock, the arrow keys move your tool. Hold Shift to draw, or press Enter to tap. To lay "

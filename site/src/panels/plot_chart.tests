@@ -49,7 +49,6 @@ test "the chart has each plot's line by each measure, and marks the viewer's str
   expect tab.texts(css(".letter")) == ["A"] and tab.count(css("polyline")) == 1
 
   tab.click("Start over")
-  tab.click("Pause")
   run_until(tab, 59)
   expect tab.count(css("polyline, .mark")) == 0
   run_until(tab, 60)

@@ -46,7 +46,6 @@ test "a plot's card shows its accounts, until they're counted from now or the ro
   expect tab.texts(css(".since")) == ["Counts from round 3,600"]
 
   tab.click("Start over")
-  tab.click("Pause")
   expect round_shown(tab) == 0 and lines_shown(tab, "a") == [zero, zero, zero, zero, zero, zero]
   expect tab.texts(css(".since")) == ["Counts from round 0"]
   expect tab.texts(css(".health span")) == ["0 of 882 cells alive", "Well-being 0"]

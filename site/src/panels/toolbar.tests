@@ -60,7 +60,6 @@ test "Start over keeps the upper hand, another rock puts it back, and neither le
   expect tab.count(css(".mark")) == 1
 
   tab.click("Start over")
-  tab.click("Pause")
   run_until(tab, 300)
   expect setting_shown(tab) == "Mineral sellers"
   expect tab.count(css(".chart")) == 1 and tab.count(css(".mark")) == 0

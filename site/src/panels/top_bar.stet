@@ -7,16 +7,12 @@ pub view TopBar() {
   <header class="top">
     <h1><span class="sugar">"Sugar"</span> " for " <span class="minerals">"Minerals"</span></h1>
     <div class="buttons">
-      <select aria-label="Rock" value={controls.scene} on.change={controls.start_over(value)}>
+      <select aria-label="Rock" value={controls.scene} on.change={controls.change_rock(value)}>
         for scene in Scene.all {
           <option value={scene.name}>{scene.title}</option>
         }
       </select>
-      <IconButton
-        label="Start over"
-        icon={icons.rotate_ccw}
-        on.click={controls.start_over(controls.scene)}
-      />
+      <IconButton label="Start over" icon={icons.rotate_ccw} on.click={controls.start_over()}/>
       <IconButton label="Make it rain" icon={icons.cloud_rain} on.click={controls.call_for_rain()}/>
       <IconButton
         label={if controls.is_paused { "Play" } else { "Pause" }}
