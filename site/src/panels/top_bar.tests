@@ -1,7 +1,9 @@
 // Starting over, and choosing another rock.
+import random
 import shading { vec2 }
 import test_tabs { BrowserTab, css, wait }
-import ../page { drag, open_rock, round_shown, run_until }
+import ../scenes { Scene }
+import ../page { canvas, drag, open_rock, round_shown, run_until }
 
 with test_tabs
 
@@ -96,4 +98,92 @@ test "Change rock opens the other rock, and nothing is asked when there's no wor
   expect tab.count(css("dialog")) == 0
   tab.type("Rock", "Maze")
   expect tab.count(css("dialog")) == 0 and tab.has_text(css(".question"), "No cell can see past")
+}
+
+// What the viewer would lose with the rock, going by what they've done.
+data Work { is_painted: Bool = false, plots: Int = 0 }
+
+type Deed =
+  | drag_brush
+  | tap_brush_by_key
+  | touch_brush
+  | use_snail_or_lens
+  | lay_plot
+  | tap_plot
+  | drag_plot_off_boulder
+  | remove_plots
+  | start_over
+  | change_setting
+  | wait_for_frame
+
+fn carry_out(tab: BrowserTab, deed: Deed, edit work: Work, edit dice: random.Rng) {
+  brush = ["Sunlight", "Vein", "Crack", "Erase"][dice.below(4)]
+  (from, to) = (vec2(30, 20), vec2(40, 30))
+  match deed {
+    :drag_brush => drag(tab, brush, from, to)
+    :tap_brush_by_key => {
+      tab.click(brush)
+      tab.press_in(canvas, "enter")
+    }
+    :touch_brush => {
+      tab.click(brush)
+      tab.tap(canvas)
+    }
+    :use_snail_or_lens => drag(tab, ["Snail", "Lens"][dice.below(2)], from, to)
+    :lay_plot => drag(tab, "Plot", from, to)
+    :tap_plot => drag(tab, "Plot", from, from)
+    :drag_plot_off_boulder => drag(tab, "Plot", vec2(0.1, 0.1), vec2(2, 2))
+    :remove_plots => {
+      tab.click("Plots")
+      wait(100ms)
+      for letter in tab.texts(css(".plot h2")) { tab.click("Remove plot {letter}") }
+    }
+    :start_over => tab.click("Start over")
+    :change_setting =>
+      tab.click(["Mineral sellers", "Make it rain", "Play one round"][dice.below(3)])
+    :wait_for_frame => wait(100ms)
+  }
+
+  match deed {
+    :drag_brush | :tap_brush_by_key | :touch_brush => work.is_painted = true
+    :lay_plot => work.plots = min(work.plots + 1, 3)
+    :remove_plots => work.plots = 0
+    :start_over => work.is_painted = false
+    else => {}
+  }
+}
+
+// The rock, the upper hand and whether it's paused.
+fn settings_shown(tab: BrowserTab) -> (Text, List<Text>, Bool) {
+  (tab.value("Rock"), tab.texts(css(".upper-hand [aria-pressed=true]")), tab.is_visible("Play"))
+}
+
+// No frame comes between two steps unless the test waits, so some deeds are still only orders when
+// the rock is chosen.
+test "whatever the viewer has done, choosing a rock asks just when there's work to lose" {
+  set_time_limit(480s)
+  var dice = random.new(each(1, 2)), work = Work {}
+  tab = open_rock("Bare rock", 900, 600)
+  for _ in 0..30 {
+    for _ in 0..=dice.below(3) {
+      carry_out(tab, Deed.all[dice.below(Deed.all.size)], edit work, edit dice)
+    }
+
+    before = settings_shown(tab)
+    chosen = Scene.all.filter(scene => scene.name != before.0)[dice.below(6)]
+    tab.type("Rock", chosen.title)
+    has_work = work.is_painted or work.plots > 0
+    expect (tab.count(css("dialog"), showing: "Change to {chosen.title}?") == 1) == has_work
+    if has_work and dice.below(3) == 0 {
+      tab.click("Keep this rock")
+      expect settings_shown(tab) == before
+      tab.click("Plots")
+      wait(100ms)
+      expect tab.count(css(".plot")) == work.plots
+    } else {
+      if has_work { tab.click("Change rock") }
+      expect settings_shown(tab) == (chosen.name, ["Neither"], false)
+      work = Work {}
+    }
+  }
 }
