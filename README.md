@@ -24,7 +24,8 @@ The brief left these open, and this is how they were settled.
 - **Snails.** The rock has room for eight. Setting down another removes the oldest.
 - **Cracks.** A line cracks every border that it crosses. If it starts or ends within half a cell of an older crack, the two are joined. No gap between two cracks, or between a crack and the lichen's edge, is just one border wide, since it could be too small to see. A line that would leave such a gap closes it, and the eraser won't open one.
 - **Living by trade.** The books count a cell as living by trade alone if it has no sun or ore, has outlived its packed lunch or has more of both goods than that gave it, and is joined to both sunlight and a vein by living cells with no crack between them. A crack that cuts it off ends this at once. The cell needn't die, though. It becomes a *castaway*, and may hang on for minutes by buying the lunches of newcomers. The count goes by the rock as it is now, and doesn't trace where each unit came from.
-- **Starting over** doesn't ask first. Start over, choosing another rock (even by an arrow key in the list) and reloading all wipe the viewer's painting, with no undo. Start over leaves a paused rock paused at round 0, so that two runs can be set up alike, and a running one running. Changing to another rock sets it playing.
+- **Starting over** wipes the viewer's painting, with no question and no undo, and so does reloading. Start over leaves a paused rock paused at round 0, so that two runs can be set up alike, and a running one running.
+- **Choosing another rock** asks first if there's a plot, or if Sunlight, Vein, Crack or Erase has been used since this rock last started, even if the brush changed nothing. Snails, rain, the upper hand and a plot that's only half laid don't count. Keep this rock has the focus, and it or Escape changes nothing. Asking neither pauses nor unpauses. Change rock wipes the painting, plots and chart, and the new rock starts playing from round 0.
 
 Two of those rules have limits that a class may notice. The figures here and under What's proved were measured with no upper hand.
 
@@ -80,13 +81,15 @@ These hold for any holdings, cracks and upper hand, and whatever the viewer has 
 - **A cell dies only if it starves or is at a snail's mouth,** and one that can't eat does die. Bare rock never holds any goods.
 - **The lichen doesn't grow across a crack.** Bare rock that cracks surround, with no sun or ore, stays bare. That the lichen grows at all is only tested.
 
-**The viewer** (`rock.stet`, `app.stet`)
+**The viewer** (`rock.stet`, `controls.stet`, `app.stet`)
 
 - **Painting, calling for rain and setting down a snail move no goods.** Only the crack brush makes a crack, and only the eraser mends one. Sunlight doesn't change veins, a vein doesn't change sunlight, and a crack changes neither.
 - **No brush but the eraser takes away sun, ore or a snail,** and the eraser adds no sun or ore. A snail also goes when a ninth is set down, which is only tested.
 - **A cell has sun or ore only if that yields at least a unit** in clear weather, even at a brush's faint edge.
 - **No brush leaves a gap that's one border wide.** Which borders meet at each corner, and that the picture shows every wider gap, are only tested.
 - **No control can go around these rules.** Short of starting over, goods change only in a round, and cracks only by a brush.
+- **The rock is changed only after the viewer has agreed, or the page has found no work to lose.** Finding the work is only tested, and so is that keeping the rock changes nothing.
+- **Start over never pauses or unpauses, and another rock always starts out playing.** That the button and the list call those steps, and that the rock is then at round 0, are only tested.
 
 **The figures** (`census.stet`, `routes.stet`, `portrait.stet`, `world.stet`)
 

@@ -1,6 +1,7 @@
 // The page: it finds a GPU, runs the world on each frame, and lays out the panels around it.
 import browser
 import gpu
+import widgets/dialog { ConfirmDialog }
 import widgets/toasts { ToastList }
 import widgets/tooltips { Tooltips }
 import ./controls
@@ -20,6 +21,11 @@ claim never uses Market.trade except [Rock.play_round]
 claim never uses Market.gather except [Rock.play_round]
 claim never uses Market.use_up except [Rock.play_round]
 claim never uses Market.set_crack except [Rock.paint]
+
+// No control changes the rock until the viewer has agreed, unless there's no work to lose.
+claim before controls.change_rock(_) {
+  controls.has_work returned false or dialog.confirm returned true
+}
 
 // The picture, the pointer and the keys all go by the canvas's pixels, so they agree on its turn.
 claim never uses Viewport.new except [Viewport.of]
@@ -84,6 +90,7 @@ view Page() {
       history={session.history}
     />
     if controls.is_reading_help { <Help on.close={controls.show_help(false)}/> }
+    <ConfirmDialog/>
     <ToastList/>
     <Tooltips/>
   </main>

@@ -543,6 +543,7 @@ test "the help explains the bargain, and closes again" {
   expect tab.has_text(css("dialog"), "cost 9 sugar if sugar sellers had the upper hand, and 71 if")
   expect tab.has_text(css("dialog"), "To lay a plot, press Enter at one corner")
   expect tab.has_text(css("dialog"), "A paused rock stays paused there")
+  expect tab.has_text(css("dialog"), "Choosing another rock asks first if there's a plot")
   tab.click("Back to the rock")
   expect tab.count(css("dialog")) == 0
 }

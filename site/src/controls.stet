@@ -1,5 +1,6 @@
 // What the viewer has chosen and done. The page's loop collects it on each frame.
 import shading { Vec2, vec2 }
+import ./accounts { Accounts }
 import ./barter { UpperHand }
 import ./lattice { CellId, cell_at, extent }
 import ./lens { Lens }
@@ -7,6 +8,7 @@ import ./plot { Letter }
 import ./rock { Brush }
 import ./scenes { Scene }
 import ./stroke { Stroke }
+import ./study { marks_out_plot }
 import ./viewport { Viewport }
 
 pub table Tool | label: Str | brush: Brush? | tip: Str {
@@ -58,6 +60,9 @@ pub var first_corner: Vec2? = none
 var pen: Int? = none
 var orders: List<Order> = []
 
+// Whether a brush has been used since the rock last started.
+var is_painted = false
+
 pub fn choose(chosen: Tool) {
   if chosen != @tool { @first_corner = none }
   @tool = chosen
@@ -71,8 +76,16 @@ pub fn start_over() {
   // A paused rock waits at round 0, so that two runs can be set up alike.
   claim @is_paused == old @is_paused and @scene == old @scene
 
-  @first_corner = none
+  (@first_corner, @is_painted) = (none, false)
   @orders.push(:start_over(@scene))
+}
+
+// Whether there's any painting or a plot to lose. `plots` are those of the latest frame, so this
+// allows for the orders that are waiting for the next.
+pub fn has_work(plots: [Accounts]) -> Bool {
+  @is_painted
+    or plots.any(shown => not @orders.has(:remove_plot(shown.letter)))
+    or @orders.any(order => order is :lay_plot(drag) and marks_out_plot(drag))
 }
 
 pub fn change_rock(chosen: Scene) {
@@ -181,7 +194,10 @@ fn finish_plot(to: Vec2) {
 
 fn draw(stroke: Stroke) {
   if @tool == :lens { @glass.slide(stroke.to - stroke.from) }
-  if @tool.brush is some(brush) { @orders.push(:paint(brush, stroke)) }
+  if @tool.brush is some(brush) {
+    @orders.push(:paint(brush, stroke))
+    @is_painted = true
+  }
 }
 
 fn place_of(event: PointerEvent, viewport: Viewport) -> Vec2 {

@@ -32,12 +32,16 @@ pub type Plot {
 }
   claim @is_inside.size == cell_count and @is_inside.has(true)
 
+// For each cell, whether a plot with this area would have it.
+pub fn cells_in(area: Area) -> List<Bool> {
+  List.filled_by(cell_count, cell => is_on_boulder(cell) and area.has(lattice.center(cell)))
+}
+
 // There's no plot if the area has no cells.
 pub fn Plot.lay(letter: Letter, area: Area, rock: Rock) -> Plot? {
   claim if result is some(laid) { laid.letter == letter and is_balanced(laid, rock.market) }
 
-  is_inside =
-    List.filled_by(cell_count, cell => is_on_boulder(cell) and area.has(rock.lattice.centers[cell]))
+  is_inside = cells_in(area)
   if not is_inside.has(true) { return none }
   fresh(letter, area, is_inside, rock)
 }

@@ -2,7 +2,7 @@
 import ./area { Area }
 import ./balance { has_counted }
 import ./history { is_on_chart }
-import ./plot { Letter, Plot }
+import ./plot { Letter, Plot, cells_in }
 import ./rock { Rock }
 import ./stroke { Stroke }
 
@@ -24,14 +24,23 @@ pub fn Study.moved_to(self, rock: Rock) -> Study {
   Study { plots: @plots.map(watched => watched.moved_to(rock)) }
 }
 
+fn is_tap(drag: Stroke) -> Bool { (drag.to - drag.from).length() < shortest_drag }
+
+// Whether a drag lays a plot, if there's room for one.
+pub fn marks_out_plot(drag: Stroke) -> Bool {
+  not is_tap(drag) and cells_in(Area.between(drag.from, drag.to)).has(true)
+}
+
 pub fn Study.lay(edit self, drag: Stroke, rock: Rock) -> Outcome {
+  claim result == :no_room or (result == :laid) == marks_out_plot(drag)
+
   // A drag never disturbs the plots that are already there.
   claim result == :laid or identical(self, old self)
   claim every other in old @plots {
     any kept in @plots { identical(kept, other) }
   }
 
-  if (drag.to - drag.from).length() < shortest_drag { return :nothing_to_lay }
+  if is_tap(drag) { return :nothing_to_lay }
   letter = Letter.all.first_where(free => not @plots.any(other => other.letter == free))
     else return :no_room
   laid = Plot.lay(letter, Area.between(drag.from, drag.to), rock) else return :nothing_to_lay

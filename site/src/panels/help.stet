@@ -61,8 +61,13 @@ pub view Help(on.close) {
     <h3>"Starting over"</h3>
     <p>
       "Start over wipes your painting and goes back to round 0, without asking. A paused rock stays "
-      "paused there, so that you can set up two runs alike, and a running one goes on running. "
-      "Changing to another rock sets it playing."
+      "paused there, so that you can set up two runs alike, and a running one goes on running."
+    </p>
+    <p>
+      "Choosing another rock asks first if there's a plot, or if you've used Sunlight, Vein, Crack or "
+      "Erase since this rock last started. Keep this rock, or Escape, changes nothing. Change rock "
+      "wipes the painting, plots and chart, and sets the new rock playing. Reloading the page wipes "
+      "them without asking."
     </p>
     <h3>"Keys"</h3>
     <p>

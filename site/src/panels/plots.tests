@@ -51,6 +51,7 @@ test "a plot's card shows its accounts, until they're counted from now or the ro
   expect tab.texts(css(".health span")) == ["0 of 882 cells alive", "Well-being 0"]
 
   tab.type("Rock", "Maze")
+  tab.click("Change rock")
   expect letters_shown(tab) == "" and tab.has_text(css(".plots"), "There are no plots yet.")
 }
 
@@ -132,6 +133,7 @@ test "orders that come within one frame keep a plot, or remove it, as they would
   expect letters_shown(tab) == "A"
 
   tab.type("Rock", "Far shores")
+  tab.click("Change rock")
   tab.type("Rock", "Maze")
   tab.click("Start over")
   expect letters_shown(tab) == ""

@@ -67,6 +67,7 @@ test "Start over keeps the upper hand, another rock puts it back, and neither le
   expect not has_played(tab, :two_passes, :neither, 300)
 
   tab.type("Rock", "Maze")
+  tab.click("Change rock")
   tab.click("Pause")
   drag(tab, "Plot", vec2(40, 10), vec2(48, 18))
   run_until(tab, 300)

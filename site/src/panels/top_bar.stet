@@ -1,13 +1,33 @@
 // The title, the choice of rock, and the controls for time and weather.
 import icons { Icon }
+import widgets/dialog
 import ../controls
 import ../scenes { Scene }
+import ../session
+
+action choose_rock(chosen: Scene) {
+  skip if running
+
+  if controls.has_work(session.plots) {
+    has_agreed = await dialog.confirm(
+      "Change to {chosen.title}?",
+      detail: "Your painting, cracks, plots and chart will be lost, and the upper hand will be Neither.",
+      accept: "Change rock",
+      decline: "Keep this rock",
+      is_destructive: true,
+    )
+
+    if not has_agreed { return }
+  }
+
+  controls.change_rock(chosen)
+}
 
 pub view TopBar() {
   <header class="top">
     <h1><span class="sugar">"Sugar"</span> " for " <span class="minerals">"Minerals"</span></h1>
     <div class="buttons">
-      <select aria-label="Rock" value={controls.scene} on.change={controls.change_rock(value)}>
+      <select aria-label="Rock" value={controls.scene} on.change={choose_rock(value)}>
         for scene in Scene.all {
           <option value={scene.name}>{scene.title}</option>
         }

@@ -3,7 +3,7 @@ import random
 import shading { vec2 }
 import test_tabs { BrowserTab, css, wait }
 import ../scenes { Scene }
-import ../page { canvas, drag, open_rock, round_shown, run_until }
+import ../page { canvas, colors_along, drag, open_rock, point_at, redraw, round_shown, run_until }
 
 with test_tabs
 
@@ -75,6 +75,48 @@ test "a stray key in the list of rocks only asks, and Escape or Enter keeps the 
 
   run_until(tab, 4680)
   expect tab.texts(css(".plot dd"))[4..6] == ["998,289 sugar", "808,675 minerals"]
+}
+
+test "a rock runs on while the page asks, and keeps its crack, setting and half-laid plot" {
+  set_time_limit(480s)
+  tab = open_rock("Two passes")
+  drag(tab, "Crack", vec2(33, 40), vec2(33, 50))
+  tab.click("Sugar sellers")
+  tab.click("Play")
+  tab.click("Plot")
+  point_at(tab, vec2(20, 20))
+  tab.press_in(canvas, "enter")
+  tab.click("Notes and books")
+  tab.press_in("Rock", "down")
+  tab.press("up")
+  asked_at = round_shown(tab)
+  wait(1s)
+  expect tab.is_focused("Keep this rock") and round_shown(tab) > asked_at + 50
+
+  tab.press("escape")
+  expect settings_shown(tab) == ("two_passes", ["Sugar sellers"], false)
+  for key in ["right", "right", "down", "down", "enter"] { tab.press_in(canvas, key) }
+
+  tab.set_frame_rate(60)
+  wait(100ms)
+  redraw(tab)
+  expect tab.count(css(".plot")) == 1 and tab.count(css(".mark")) > 0
+  expect colors_along(tab, vec2(32, 45), vec2(34, 45)).any(color => color.brightness() < 40)
+}
+
+test "a finger that's lifted while the page asks doesn't stop the next one from laying a plot" {
+  set_time_limit(480s)
+  tab = open_rock("Maze")
+  tab.finger_down(canvas, 200.0, 200.0)
+  tab.press_in("Rock", "down")
+  tab.finger_up()
+  tab.tap("Keep this rock")
+  tab.tap("Plot")
+  tab.finger_down(canvas, 200.0, 200.0, finger: 2)
+  tab.finger_move(canvas, 300.0, 300.0, finger: 2)
+  tab.finger_up(finger: 2)
+  wait(100ms)
+  expect tab.count(css(".plot")) == 1
 }
 
 test "Change rock opens the other rock, and nothing is asked when there's no work to lose" {
