@@ -15,6 +15,7 @@ import ./traffic { Good }
 import ./world { World }
 import ./page {
   Color, canvas, cell_color, color_at, colors_along, drag, open_page, point_at, redraw, round_shown,
+  touch,
 }
 
 with test_tabs
@@ -533,6 +534,34 @@ test "every control is within the window's width, from a small phone's to a lapt
       expect 0.0 <= box.x and box.x + box.width <= F64(width)
     }
   }
+}
+
+// How tall the rock is drawn, or 0 unless all of it is in the window.
+fn rock_height(tab: BrowserTab, width: Int, height: Int) -> F64 {
+  box = tab.bounding_box(canvas)
+  is_in_sight = 0.0 <= box.x
+    and box.x + box.width <= F64(width)
+    and 0.0 <= box.y
+    and box.y + box.height <= F64(height)
+  if is_in_sight { min(box.height, box.width * 55.0 / 88.0) } else { 0.0 }
+}
+
+test "on a phone held sideways, the rock is large enough to paint, and paint lands under a finger" {
+  set_time_limit(480s)
+  (width, height, least) =
+    each((844, 340, 227.0), (844, 390, 260.0), (932, 430, 287.0), (568, 320, 214.0))
+  tab = open_page(width, height, is_phone: true)
+  tab.type("Rock", "Bare rock")
+  tab.tap("Pause")
+  touch(tab, vec2(70, 44))
+  expect rock_height(tab, width, height) >= least
+
+  // Sunlight reaches 4.6 cells.
+  redraw(tab)
+  colors = [vec2(0, 0), vec2(-6, 0), vec2(6, 0), vec2(0, -6), vec2(0, 6)].map(
+    offset => color_at(tab, vec2(70, 44) + offset)
+  )
+  expect colors.map(color => color.r > color.b + 40) == [true, false, false, false, false]
 }
 
 test "the help explains the bargain, and closes again" {

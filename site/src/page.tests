@@ -9,8 +9,9 @@ pub data Color { r: Int, g: Int, b: Int }
 
 pub fn Color.brightness(self) -> Int { @r + @g + @b }
 
-pub fn open_page(width: Int = 1100, height: Int = 640) -> BrowserTab {
+pub fn open_page(width: Int = 1100, height: Int = 640, is_phone: Bool = false) -> BrowserTab {
   tab = open_blank_tab()
+  if is_phone { tab.add_touch_screen() }
   tab.add_gpu()
   tab.resize(width, height)
   tab.set_gpu_drawing(false)
@@ -54,6 +55,12 @@ pub fn cell_color(tab: BrowserTab, at: Vec2) -> Color {
 pub fn point_at(tab: BrowserTab, at: Vec2) {
   (x, y) = pixel_at(tab, at)
   tab.point_at(canvas, x, y)
+}
+
+pub fn touch(tab: BrowserTab, at: Vec2) {
+  (x, y) = pixel_at(tab, at)
+  tab.finger_down(canvas, x, y)
+  tab.finger_up()
 }
 
 pub fn drag(tab: BrowserTab, tool: Str, from: Vec2, to: Vec2) {
