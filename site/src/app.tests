@@ -564,6 +564,22 @@ test "on a phone held sideways, the rock is large enough to paint, and paint lan
   expect colors.map(color => color.r > color.b + 40) == [true, false, false, false, false]
 }
 
+test "in any short, wide window, the rock is two thirds as tall as the window, and all in sight" {
+  set_time_limit(480s)
+  tab = open_blank_tab()
+  if each(true, false) { tab.add_touch_screen() }
+  tab.visit("/")
+
+  // The widths take in both ends of the range, and both sides of the notes' move at 833.
+  for width in List.filled_by(17, k => 568 + 24 * k) + [833, 956] {
+    for height in 320..=440 by 40 {
+      tab.resize(width, height)
+      expect rock_height(tab, width, height) >= F64(height) * 2.0 / 3.0
+      expect not tab.overflows_horizontally(css("html"))
+    }
+  }
+}
+
 test "the help explains the bargain, and closes again" {
   tab = open_blank_tab()
   tab.visit("/")
