@@ -26,6 +26,7 @@ The brief left these open, and this is how they were settled.
 - **Living by trade.** The books count a cell as living by trade alone if it has no sun or ore, has outlived its packed lunch or has more of both goods than that gave it, and is joined to both sunlight and a vein by living cells with no crack between them. A crack that cuts it off ends this at once. The cell needn't die, though. It becomes a *castaway*, and may hang on for minutes by buying the lunches of newcomers. The count goes by the rock as it is now, and doesn't trace where each unit came from.
 - **Starting over** wipes the viewer's painting, with no question and no undo, and so does reloading. Start over leaves a paused rock paused at round 0, so that two runs can be set up alike, and a running one running.
 - **Choosing another rock** asks first if there's a plot, or if Sunlight, Vein, Crack or Erase has been used since this rock last started, even if the brush changed nothing. Snails, rain, the upper hand and a plot that's only half laid don't count. Keep this rock has the focus, and it or Escape changes nothing. Asking neither pauses nor unpauses. Change rock wipes the painting, plots and chart, and the new rock starts playing from round 0.
+- **On a phone held sideways,** which is any window from 568 to 956 pixels wide and from 320 to 440 tall, the rock is at least two thirds as tall as the window, and wholly on the first screen. The tools and notes are under it, and the page scrolls.
 
 Two of those rules have limits that a class may notice. The figures here and under What's proved were measured with no upper hand.
 

@@ -120,7 +120,9 @@ body { margin: 0; background: var(--ground); }
   .tools button { flex: 1; flex-direction: column; gap: 0.1rem; max-width: 6rem; height: auto; padding: 0.35rem 0; font-size: 0.72rem; }
 }
 
-@media (max-width: 52rem) {
+/* The rock comes first, and the page scrolls. A large phone that's held sideways is wide enough for
+   the notes to go beside the rock, but too short for the tools to fit under it. */
+@media (max-width: 52rem), (max-width: 956px) and (max-height: 440px) {
   .page {
     grid-template: "top" auto "rock" min(68dvh, 140vw) "tools" auto "side" auto / minmax(0, 1fr);
     height: auto;
