@@ -14,7 +14,7 @@ import ./scenes { Scene }
 import ./traffic { Good }
 import ./world { World }
 import ./page {
-  Color, canvas, cell_color, color_at, colors_along, drag, open_page, point_at, redraw, round_shown,
+  Color, canvas, cell_color, color_at, colors_along, drag, look_at, open_page, point_at, redraw, round_shown,
   touch,
 }
 
@@ -332,14 +332,6 @@ test "the lens shows a middleman's goods as a pie, and the page tells of its swa
   redraw(tab)
   upper_right = color_at(tab, middle + vec2(0.2, -0.35))
   expect upper_right.r > upper_right.b + 80
-}
-
-// A lens that's far from the cell jumps right to it, where a near one would only slide.
-fn look_at(tab: BrowserTab, cell: CellId) {
-  at = lattice.center(cell)
-  drag(tab, "Lens", vec2(87, 1), vec2(87, 1))
-  drag(tab, "Lens", at, at)
-  wait(300ms)
 }
 
 // The swaps in which a cell was given sugar, with the largest first.

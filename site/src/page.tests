@@ -1,7 +1,7 @@
 // Helpers for tests that open the page. They take places on the rock, and not pixels.
-import shading { Vec2 }
+import shading { Vec2, vec2 }
 import test_tabs { BrowserTab, css, open_blank_tab, wait }
-import ./lattice
+import ./lattice { CellId }
 
 pub const canvas = css("canvas")
 
@@ -70,6 +70,14 @@ pub fn drag(tab: BrowserTab, tool: Str, from: Vec2, to: Vec2) {
   point_at(tab, to)
   tab.pointer_up()
   tab.hover(css("h1"))
+}
+
+// A lens that's far from the cell jumps right to it, where a near one would only slide.
+pub fn look_at(tab: BrowserTab, cell: CellId) {
+  at = lattice.center(cell)
+  drag(tab, "Lens", vec2(87, 1), vec2(87, 1))
+  drag(tab, "Lens", at, at)
+  wait(300ms)
 }
 
 pub fn round_shown(tab: BrowserTab) -> Int {
