@@ -11,7 +11,7 @@ pub table Living | title: Str          | story: Str {
   sunlit         | "A cell in the sun" | "Its alga makes sugar."
   on_vein        | "A cell on a vein"  | "Its fungus gathers minerals."
   blessed        | "A lucky cell"      | "It has both sunlight and a vein."
-  newcomer       | "A newcomer"        | "It's still living on its packed lunch."
+  newcomer       | "A newcomer"        | "It came with a packed lunch, and it's too soon to tell whether it can live by trade."
   middleman      | "A middleman"       | "It lives by passing goods along."
   castaway       | "A castaway"        | "It's cut off from the sun or the veins, and lives on leftovers and newcomers' lunches."
 }

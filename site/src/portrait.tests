@@ -37,7 +37,6 @@ fn is_true_of(story: Str, rock: Rock, cell: CellId, is_middleman: Bool) -> Bool 
     "Its alga makes sugar." => crop.sugar > 0
     "Its fungus gathers minerals." => crop.minerals > 0
     "It has both sunlight and a vein." => crop.sugar > 0 and crop.minerals > 0
-    "It's still living on its packed lunch." => stock.sugar <= 300 and stock.minerals <= 300
     "It came with a packed lunch, and it's too soon to tell whether it can live by trade." =>
       has_no_supply and not has_outgrown_lunch
     "It lives by passing goods along." => has_no_supply and has_outgrown_lunch and is_middleman
