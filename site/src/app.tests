@@ -14,8 +14,8 @@ import ./scenes { Scene }
 import ./traffic { Good }
 import ./world { World }
 import ./page {
-  Color, canvas, cell_color, color_at, colors_along, drag, look_at, open_page, point_at, redraw, round_shown,
-  touch,
+  Color, canvas, cell_color, color_at, colors_along, drag, look_at, open_page, point_at, redraw,
+  round_shown, touch,
 }
 
 with test_tabs

@@ -1,8 +1,10 @@
 // What the page says about the one cell that's under the lens.
 import ./barter { Stock, Swap }
+import ./fates { crop_of, starves }
 import ./lattice { CellId }
-import ./lichen { Supply }
+import ./lichen { Supply, harvest }
 import ./market { Deal }
+import ./promises { goods_of }
 import ./rock { Rock }
 import ./routes
 
@@ -16,6 +18,8 @@ pub table Living | title: Str          | story: Str {
   castaway       | "A castaway"        | "It's cut off from the sun or the veins, and lives on leftovers and newcomers' lunches."
 }
 
+const warning = "It has run out, and starves unless it trades now."
+
 // A swap from the cell's side, with how much it raised each party's welfare.
 pub data Bargain { swap: Swap, gain: Int, neighbors_gain: Int }
 
@@ -23,12 +27,26 @@ pub data Bargain { swap: Swap, gain: Int, neighbors_gain: Int }
 pub data Portrait {
   living: Living,
   stock: Stock,
+  valuation: Text,
   bought_sugar: Bargain? = none,
   sold_sugar: Bargain? = none,
 }
 
 pub fn Portrait.of(rock: Rock, cell: CellId) -> Portrait {
   claim result.stock == rock.market.stocks[cell]
+
+  // The card never says that a cell starves if its own next harvest would feed it, whatever the
+  // weather is by then.
+  claim every later: Rock {
+    if result.valuation == warning and identical(later.supplies, rock.supplies) {
+      starves(goods_of(result.stock), crop_of(later, cell))
+    }
+  }
+
+  // It does say so if even a harvest in clear weather wouldn't.
+  claim if starves(goods_of(result.stock), harvest(rock.supplies[cell])) {
+    result.valuation == warning
+  }
 
   // Each line tells of the cell's largest swap in that direction, or is blank if it made none.
   claim match result.bought_sugar {
@@ -55,6 +73,7 @@ pub fn Portrait.of(rock: Rock, cell: CellId) -> Portrait {
   Portrait {
     living: living_of(rock, cell),
     stock: rock.market.stocks[cell],
+    valuation: valuation(rock.market.stocks[cell]),
     bought_sugar: purchase.map(deal => Bargain {
       swap: deal.swap,
       gain: sellers_gain(deal),
@@ -102,8 +121,8 @@ fn living_of(rock: Rock, cell: CellId) -> Living {
 }
 
 // The cell's own exchange rate, in words.
-pub fn valuation(stock: Stock) -> Text {
-  if stock.welfare() == 0 { return "It has run out, and starves unless it trades now." }
+fn valuation(stock: Stock) -> Text {
+  if stock.welfare() == 0 { return warning }
   (sugar, minerals) = (F64(stock.sugar), F64(stock.minerals))
   if sugar >= minerals {
     "To it, 1 mineral is worth {(sugar / minerals).to_fixed(1)} sugar."

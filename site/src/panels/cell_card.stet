@@ -1,7 +1,7 @@
 // The cell that's under the lens, and its latest swaps.
 import ../barter { Units }
 import ../controls
-import ../portrait { Bargain, Portrait, valuation }
+import ../portrait { Bargain, Portrait }
 import ../rates { band_at, level }
 import ./figures { Swatch }
 
@@ -32,7 +32,7 @@ view Dealings(cell: Portrait) {
     " and "
     <Minerals units={cell.stock.minerals}/> "."
   </p>
-  <p id="valuation"><Swatch band={band_at(level(cell.stock))}/> {valuation(cell.stock)}</p>
+  <p id="valuation"><Swatch band={band_at(level(cell.stock))}/> {cell.valuation}</p>
   <ul>
     <Swapped verb="Bought" bargain={cell.bought_sugar}/>
     <Swapped verb="Sold" bargain={cell.sold_sugar}/>
