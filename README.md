@@ -24,6 +24,7 @@ The brief left these open, and this is how they were settled.
 - **Snails.** The rock has room for eight. Setting down another removes the oldest.
 - **Cracks.** A line cracks every border that it crosses. If it starts or ends within half a cell of an older crack, the two are joined. No gap between two cracks, or between a crack and the lichen's edge, is just one border wide, since it could be too small to see. A line that would leave such a gap closes it, and the eraser won't open one.
 - **Living by trade.** The books count a cell as living by trade alone if it has no sun or ore, has outlived its packed lunch or has more of both goods than that gave it, and is joined to both sunlight and a vein by living cells with no crack between them. A crack that cuts it off ends this at once. The cell needn't die, though. It becomes a *castaway*, and may hang on for minutes by buying the lunches of newcomers. The count goes by the rock as it is now, and doesn't trace where each unit came from.
+- **Running out.** The lens's card says that a cell starves unless it trades only if it has no sugar and no sun, or no minerals and no vein. Any other cell that has run out is waiting for its next harvest.
 - **Starting over** wipes the viewer's painting, with no question and no undo, and so does reloading. Start over leaves a paused rock paused at round 0, so that two runs can be set up alike, and a running one running.
 - **Choosing another rock** asks first if there's a plot, or if Sunlight, Vein, Crack or Erase has been used since this rock last started, even if the brush changed nothing. Snails, rain, the upper hand and a plot that's only half laid don't count. Keep this rock has the focus, and it or Escape changes nothing. Asking neither pauses nor unpauses. Change rock wipes the painting, plots and chart, and the new rock starts playing from round 0.
 - **On a phone held sideways,** which is any window from 568 to 956 pixels wide and from 320 to 440 tall, the rock is at least two thirds as tall as the window, and wholly on the first screen. The tools and notes are under it, and the page scrolls.
@@ -96,6 +97,7 @@ These hold for any holdings, cracks and upper hand, and whatever the viewer has 
 
 - **Nobody is counted as living by trade alone on a side of a crack that has no sun or no vein,** or on a rock that lacks either. The books' count is 0 whenever cracks keep all the sun apart from all the veins. Any other count, who is in it, and the card's title for a cell are only tested.
 - **The card's Bought and Sold lines are the cell's largest purchase and sale of sugar** in the latest round, with what each side really gained. A line is blank only if there was no such swap.
+- **The card never says that a cell starves unless it trades, if its own next harvest would feed it,** in any weather. It does say so whenever even a harvest in clear weather wouldn't. Its other words are only tested.
 - **A cracked border has no flow** for a river to be drawn from. The size and direction of the other flows are only tested.
 
 **Plots** (`plot.stet`, `accounts.stet`, `world.stet`)

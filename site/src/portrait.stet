@@ -73,7 +73,7 @@ pub fn Portrait.of(rock: Rock, cell: CellId) -> Portrait {
   Portrait {
     living: living_of(rock, cell),
     stock: rock.market.stocks[cell],
-    valuation: valuation(rock.market.stocks[cell]),
+    valuation: valuation(rock.market.stocks[cell], rock.supplies[cell]),
     bought_sugar: purchase.map(deal => Bargain {
       swap: deal.swap,
       gain: sellers_gain(deal),
@@ -120,9 +120,16 @@ fn living_of(rock: Rock, cell: CellId) -> Living {
   }
 }
 
-// The cell's own exchange rate, in words.
-fn valuation(stock: Stock) -> Text {
-  if stock.welfare() == 0 { return warning }
+// The cell's own exchange rate, in words. One that has run out has no rate.
+fn valuation(stock: Stock, supply: Supply) -> Text {
+  if (stock.sugar == 0 and supply.sunlight == 0) or (stock.minerals == 0 and supply.ore == 0) {
+    return warning
+  }
+
+  if stock.welfare() == 0 {
+    return "It has run out, and is waiting for its next harvest."
+  }
+
   (sugar, minerals) = (F64(stock.sugar), F64(stock.minerals))
   if sugar >= minerals {
     "To it, 1 mineral is worth {(sugar / minerals).to_fixed(1)} sugar."
@@ -131,8 +138,14 @@ fn valuation(stock: Stock) -> Text {
   }
 }
 
-expect valuation(Stock { sugar: 500, minerals: 200 }) == "To it, 1 mineral is worth 2.5 sugar."
-expect valuation(Stock { sugar: 10, minerals: 120 }) == "To it, 1 sugar is worth 12.0 minerals."
+expect valuation(Stock { sugar: 500, minerals: 200 }, Supply {})
+  == "To it, 1 mineral is worth 2.5 sugar."
 
-expect valuation(Stock { sugar: 9, minerals: 0 })
+expect valuation(Stock { sugar: 10, minerals: 120 }, Supply {})
+  == "To it, 1 sugar is worth 12.0 minerals."
+
+expect valuation(Stock { sugar: 9, minerals: 0 }, Supply { sunlight: 1 })
   == "It has run out, and starves unless it trades now."
+
+expect valuation(Stock { sugar: 9, minerals: 0 }, Supply { ore: 1 })
+  == "It has run out, and is waiting for its next harvest."
