@@ -8,10 +8,6 @@ You can paint sunlight, veins and cracks, erase them, set down snails, and call 
     stet prove    # proves the claims
     stet test     # runs the tests, of which those that open the page take a few minutes
 
-## A question for the owner
-
-**May the upper hand leave the weaker side with no gain at all?** The price is meant to be that side's break-even, but SPEC.md says that a swap happens only when both cells are better off. The two clash when the break-even is a whole number. For now SPEC.md wins, and the price is one unit kinder to the weaker side. So if cells hold 90 / 10 and 10 / 90, whose break-evens for 40 minerals are 72 and 8 sugar, the first pays 9 with Sugar sellers and 71 with Mineral sellers.
-
 ## The rules
 
 The brief left these open, and this is how they were settled.
@@ -39,7 +35,7 @@ Two of those rules have limits that a class may notice. The figures here and und
 This choice is under the tools, and has three settings: Neither, Sugar sellers and Mineral sellers. In any swap, the sugar seller is the cell that hands over sugar, and the mineral seller is the other. The page opens with Neither, where the two split the difference.
 
 - **Only the price changes.** Whether two neighbors swap, and the lot of the scarcer good, are the same at every setting. The price is what's paid for the lot in the other good.
-- **The side with the upper hand takes all that it can get.** The price is the weaker side's break-even, which would leave its well-being just where it was, moved to the next whole unit in its favor. So the weaker side still gains, if only a little. A cell is never paid more than it has room for.
+- **The side with the upper hand takes all that it can get.** The price is the weaker side's break-even, which would leave its well-being just where it was, moved to the next whole unit in its favor. So the weaker side still gains, if only a little, even when its break-even is a whole number. If cells hold 90 / 10 and 10 / 90, whose break-evens for 40 minerals are 72 and 8 sugar, the first pays 9 with Sugar sellers and 71 with Mineral sellers. A cell is never paid more than it has room for.
 - **It covers the whole rock, from the next round.** Changing it moves no goods and restarts nothing. Start over keeps it, and choosing another rock puts it back to Neither.
 - **Each change is marked on the chart,** even if it's undone in the same round. Choosing the setting that's already in force does nothing.
 
