@@ -106,6 +106,8 @@ These hold for any holdings, cracks and upper hand, and whatever the viewer has 
 ## What's only tested
 
 - That with Neither, every cell on each of the seven rocks holds at round 2,000 what it did before there was an upper hand, going by a recorded checksum. That the buttons choose the setting, by keyboard and touch too, that another rock puts it back to Neither, and that the chart marks each change.
+- That the same painting at the same rounds gives the same holdings on each rock as it always has, going by a checksum too.
+- That the page asks before changing the rock just when there's work to lose, over drawn sequences of deeds by mouse, key and finger. That each story on the lens's card fits its cell, and that the rock is large enough in 95 short, wide windows.
 - Which cells are in a plot, which letter it gets, the round that it counts from and what it held then, its cells alive and well-being, the chart's points and marks, and that Start over keeps plots and another rock removes them. The tests compare these with worked cases, and Came in and Went out with a slow model too.
 - That the lattice's borders are those of a honeycomb, and that a drawn line leaves no gap. The tests draw lines from top to bottom and from side to side, closed rings, and lines that start or end on an older crack.
 - That paint lands under the pointer, that the eraser takes nothing from outside its ring, that the arrow keys can put the lens on every cell, and that the shortcuts work whichever control has the focus.

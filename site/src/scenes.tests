@@ -1,4 +1,5 @@
 import ./world { World }
+import ./fieldwork { line }
 
 // The most trade that crosses any border in the middle of the rock, after a while.
 fn flow_in_middle(scene: Scene) -> F32 {
@@ -49,4 +50,34 @@ test "each rock plays out as it always has" {
   var world = World(scene.rock())
   world.play(2000)
   expect fingerprint(world.rock) == recorded
+}
+
+// Each brush is used once, at its own round, and the first at round 0.
+fn painted(scene: Scene) -> Rock {
+  var world = World(scene.rock())
+  for (brush, stroke) in [
+    (Brush.sun, line(34, 20, 36, 34)),
+    (Brush.vein, line(52, 20, 54, 34)),
+    (Brush.crack, line(40, 15, 42, 30)),
+    (Brush.eraser, line(41, 22, 46, 28)),
+  ] {
+    world.paint(brush, stroke)
+    world.play(250)
+  }
+
+  world.rock
+}
+
+test "a painted rock plays out as it always has" {
+  set_time_limit(120s)
+  (scene, recorded) = each(
+    (Scene.hillside, 55_146_135),
+    (Scene.far_shores, 450_200_179),
+    (Scene.two_passes, 769_736_806),
+    (Scene.sealed_wall, 110_836_873),
+    (Scene.maze, 30_303_746),
+    (Scene.lone_vein, 975_454_600),
+    (Scene.bare_rock, 566_534_295),
+  )
+  expect fingerprint(painted(scene)) == recorded
 }
