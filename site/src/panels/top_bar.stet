@@ -8,6 +8,7 @@ import ../session
 action choose_rock(chosen: Scene) {
   skip if running
 
+  if chosen == controls.scene { return }
   if controls.has_work(session.plots) {
     has_agreed = await dialog.confirm(
       "Change to {chosen.title}?",

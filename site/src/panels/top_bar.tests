@@ -1,7 +1,7 @@
 // Starting over, and choosing another rock.
 import random
 import shading { vec2 }
-import test_tabs { BrowserTab, css, wait }
+import test_tabs { BrowserTab, css, open_tab, wait }
 import ../scenes { Scene }
 import ../page { canvas, colors_along, drag, open_rock, point_at, redraw, round_shown, run_until }
 
@@ -193,6 +193,14 @@ fn carry_out(tab: BrowserTab, deed: Deed, edit work: Work, edit dice: random.Rng
     :start_over => work.is_painted = false
     else => {}
   }
+}
+
+test "choosing the rock that's already showing does nothing" {
+  tab = open_tab("/")
+  tab.click("Sugar sellers")
+  tab.click("Pause")
+  tab.fire_event("Rock", "change")
+  expect settings_shown(tab) == ("hillside", ["Sugar sellers"], true)
 }
 
 // The rock, the upper hand and whether it's paused.
