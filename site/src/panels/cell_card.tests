@@ -1,6 +1,6 @@
 // What the lens's card says of a cell.
 import shading { vec2 }
-import test_tabs { css }
+import test_tabs { css, wait }
 import ../lattice
 import ../page { drag, look_at, open_rock, round_shown, run_until }
 
@@ -47,4 +47,17 @@ test "a cell that has run out is only said to starve if it lacks the supply that
 
   expect round_shown(tab) == 3008
   expect tab.texts(css(".cell h2, #holdings, #valuation")).join(" | ") == afterward
+}
+
+test "with no cell under the lens, the card says what to do" {
+  set_time_limit(480s)
+  tab = open_rock("Maze")
+  drag(tab, "Lens", vec2(1, 1), vec2(1, 1))
+  wait(300ms)
+  expect tab.texts(css(".cell h2, .cell p")) == ["One cell", "Move the lens onto the rock."]
+
+  tab.click("Crack")
+  wait(300ms)
+  expect tab.texts(css(".cell h2, .cell p"))
+    == ["One cell", "Pick up the lens to see what a cell holds, and why it agrees to each swap."]
 }

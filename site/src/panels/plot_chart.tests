@@ -76,3 +76,33 @@ test "two plots and the chart fit beside the rock at 1280 by 760, and within a s
   expect not tab.overflows_horizontally(css("html"))
     and not tab.overflows_horizontally(css(".notes"))
 }
+
+test "a click with the right button leaves no mark, and one with the left does" {
+  set_time_limit(480s)
+  tab = open_rock("Maze")
+  drag(tab, "Plot", vec2(20, 10), vec2(70, 40))
+  tab.click("Crack")
+  tab.right_click(canvas)
+  wait(400ms)
+  expect tab.count(css(".chart")) == 1 and tab.count(css(".mark")) == 0
+
+  tab.click(canvas)
+  wait(400ms)
+  expect tab.count(css(".mark")) == 1
+}
+
+test "the chart's measure outlasts a look at the other tab, and Start over" {
+  set_time_limit(480s)
+  tab = open_rock("Two passes")
+  run_until(tab, 3000)
+  drag(tab, "Plot", vec2(40, 10), vec2(48, 18))
+  run_until(tab, 3060)
+  for control in ["Trade", "Notes and books", "Plots"] { tab.click(control) }
+
+  expect tab.texts(css(".chart [aria-pressed=true], .latest")) == ["Trade", "A 73,326"]
+
+  tab.click("Start over")
+  wait(100ms)
+  expect tab.texts(css(".chart [aria-pressed=true], .latest"))
+    == ["Trade", "A plot gets a point every 60 rounds."]
+}

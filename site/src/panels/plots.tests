@@ -1,4 +1,4 @@
-import shading { vec2 }
+import shading { Vec2, vec2 }
 import test_tabs { BrowserTab, css, wait }
 import ../lattice
 import ../page { canvas, drag, open_rock, point_at, round_shown, run_until }
@@ -155,4 +155,60 @@ test "the books and the lens's card are one click or key away from the plots" {
   expect letters_shown(tab) == "" and tab.count(css(".cell")) == 1
   tab.press("7")
   expect letters_shown(tab) == "A"
+}
+
+test "with the upper hand, mineral sellers do better than the sugar sellers across the rock" {
+  set_time_limit(480s)
+  tab = open_rock("Far shores")
+  run_until(tab, 3000)
+  drag(tab, "Plot", vec2(8, 14), vec2(20, 41))
+  drag(tab, "Plot", vec2(69, 11), vec2(79, 43))
+  tab.click("Mineral sellers")
+  run_until(tab, 4680)
+  expect tab.count(css(".mark")) == 1
+  expect tab.texts(css(".plot-a .health span"))
+    == ["359 of 374 cells alive", "Well-being 5,357,326"]
+  expect lines_shown(tab, "a")[2..4] == ["120,333 / 475,139", "5,202,683 / 8,216"]
+  expect tab.texts(css(".plot-b .health span"))
+    == ["354 of 368 cells alive", "Well-being 10,123,549"]
+  expect lines_shown(tab, "b")[2..4] == ["581,280 / 80,744", "8,405 / 4,026,273"]
+}
+
+test "a plot that's half laid is given up when the rock starts over" {
+  set_time_limit(480s)
+  tab = open_rock("Maze")
+  tab.click("Plot")
+  press_enter_at(tab, vec2(20, 20))
+  tab.click("Start over")
+  press_enter_at(tab, vec2(36, 0.5))
+  expect letters_shown(tab) == ""
+
+  press_enter_at(tab, vec2(52, 54.5))
+  expect letters_shown(tab) == "A" and tab.has_text(css(".health"), "0 of 882 cells alive")
+}
+
+fn press_enter_at(tab: BrowserTab, at: Vec2) {
+  point_at(tab, at)
+  tab.press_in(canvas, "enter")
+}
+
+test "a second finger lays no plot, and doesn't disturb the one that the first is laying" {
+  set_time_limit(480s)
+  tab = open_rock("Maze")
+  tab.click("Plot")
+  tab.finger_down(canvas, 200.0, 200.0)
+  tab.finger_down(canvas, 500.0, 150.0, finger: 2)
+  tab.finger_move(canvas, 700.0, 450.0, finger: 2)
+  tab.finger_up(finger: 2)
+  expect letters_shown(tab) == ""
+
+  tab.finger_move(canvas, 300.0, 300.0)
+  tab.finger_up()
+  expect letters_shown(tab) == "A"
+
+  tab.finger_down(canvas, 200.0, 200.0)
+  tab.finger_move(canvas, 300.0, 300.0)
+  tab.finger_up()
+  expect letters_shown(tab) == "AB"
+  expect tab.texts(css(".plot-a .health")) == tab.texts(css(".plot-b .health"))
 }

@@ -237,3 +237,23 @@ test "whatever the viewer has done, choosing a rock asks just when there's work 
     }
   }
 }
+
+test "Fast forward and the tool in hand outlast Start over and another rock" {
+  set_time_limit(480s)
+  tab = open_rock("Maze")
+  tab.click("Fast forward")
+  tab.click("Vein")
+  tab.click("Start over")
+  wait(100ms)
+  expect tab.attribute("Fast forward", "aria-pressed") == "true"
+  expect tab.texts(css(".tools [aria-pressed=true]")) == ["Vein"]
+
+  tab.type("Rock", "Far shores")
+  wait(1s)
+  expect tab.attribute("Fast forward", "aria-pressed") == "true"
+  expect tab.texts(css(".tools [aria-pressed=true]")) == ["Vein"]
+
+  // The figures lag by up to a quarter of a second, so this stops the rock to let them catch up.
+  tab.click("Pause")
+  expect tab.value("Rock") == "far_shores" and round_shown(tab) > 200
+}
