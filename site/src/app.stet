@@ -5,6 +5,7 @@ import widgets/dialog { ConfirmDialog }
 import widgets/toasts { ToastList }
 import widgets/tooltips { Tooltips }
 import ./controls
+import ./input
 import ./keys
 import ./market { Market }
 import ./panels/help { Help }
@@ -71,12 +72,12 @@ view Page() {
         aria-label="A lichen on a boulder, with rivers of trade between sunny places and mineral veins"
         tabindex="0"
         on.mount={@screen = element}
-        on.keydown={controls.steer(event, screen_viewport())}
-        on.pointerdown={controls.press(event, screen_viewport())}
-        on.pointermove={controls.move(event, screen_viewport())}
-        on.pointerup={controls.release(event, screen_viewport())}
-        on.pointercancel={controls.cancel(event)}
-        on.pointerleave={controls.leave()}
+        on.keydown={input.steer(event, screen_viewport())}
+        on.pointerdown={input.press(event, screen_viewport())}
+        on.pointermove={input.move(event, screen_viewport())}
+        on.pointerup={input.release(event, screen_viewport())}
+        on.pointercancel={input.cancel(event)}
+        on.pointerleave={input.leave()}
       ></canvas>
       if @has_gpu == false {
         <p class="alert">"This page needs a browser that has WebGPU."</p>

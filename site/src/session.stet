@@ -7,9 +7,11 @@ import ./area { Area }
 import ./census { Census }
 import ./chart { Chart }
 import ./controls { Order }
+import ./input
 import ./lattice { CellId }
 import ./picture/cursor { Ring }
 import ./picture/picture { Overlay }
+import ./plot_tool
 import ./portrait { Portrait }
 import ./promises { has_same_goods }
 import ./study { Outcome }
@@ -53,8 +55,8 @@ pub fn Session.play_frame(edit self, elapsed_ms: F64, canvas: HTMLCanvasElement)
   @world.play(rounds.to_int_clamped(0, 100))
 
   @ms_until_report -= elapsed_ms
-  if @ms_until_report <= 0.0 or controls.cell_under_lens != @reported_cell {
-    (@ms_until_report, @reported_cell) = (report_ms, controls.cell_under_lens)
+  if @ms_until_report <= 0.0 or input.cell_under_lens != @reported_cell {
+    (@ms_until_report, @reported_cell) = (report_ms, input.cell_under_lens)
     report_on(@world)
   }
 
@@ -112,17 +114,17 @@ fn announce(outcome: Outcome) {
 
 fn report_on(world: World) {
   @census = Census.of(world.rock)
-  @portrait = controls.cell_under_lens.map(cell => Portrait.of(world.rock, cell))
+  @portrait = input.cell_under_lens.map(cell => Portrait.of(world.rock, cell))
   @plots = world.study.plots.map(watched => Accounts.of(watched, world.rock))
   @history = Chart.of(world.study, world.rock.round)
 }
 
 fn overlay() -> Overlay {
-  if controls.tool == :lens { return :lens(controls.glass) }
-  at = controls.pointer else return :nothing
+  if controls.tool == :lens { return :lens(input.glass) }
+  at = input.pointer else return :nothing
   if controls.tool == :plot {
     ring = Ring { at, radius: 0.5 }
-    corner = controls.first_corner else return :brush(ring)
+    corner = plot_tool.first_corner else return :brush(ring)
     return :corner(ring, Area.between(corner, at))
   }
 

@@ -1,6 +1,8 @@
-// The Plot tool, as the picture shows it.
-import test_tabs { BrowserTab, css, wait }
-import ./page { Color, canvas, color_at, colors_along, drag, open_page, point_at, redraw }
+// Plots, as the picture shows them.
+import shading { vec2 }
+import test_tabs { BrowserTab }
+import ../page { Color, color_at, colors_along, drag, open_page, point_at, redraw }
+import ../viewport { Viewport }
 
 with test_tabs
 
