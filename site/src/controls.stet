@@ -33,6 +33,7 @@ pub type Order =
   | set_upper_hand(UpperHand)
   | play_one_round
   | start_over(Scene)
+  | change_rock(Scene)
   | lay_plot(Stroke)
   | remove_plot(Letter)
   | count_from_now
@@ -73,17 +74,24 @@ pub fn start_over() {
 // allows for the orders that are waiting for the next.
 pub fn has_work(plots: [Accounts]) -> Bool {
   @is_painted
-    or plots.any(shown => not @orders.has(:remove_plot(shown.letter)))
+    or plots.any(
+      shown => not @orders.any(
+        order => order is :change_rock(_) or order == :remove_plot(shown.letter)
+      )
+    )
     or @orders.any(order => order is :lay_plot(drag) and marks_out_plot(drag))
 }
 
 pub fn change_rock(chosen: Scene) {
   claim @scene == chosen and not @is_paused
 
-  (@scene, @is_paused) = (chosen, false)
-  @orders = Letter.all.map(letter => Order.remove_plot(letter))
-  set_upper_hand(:neither)
-  start_over()
+  (@scene, @upper_hand, @is_paused) = (chosen, :neither, false)
+  plot_tool.give_up()
+  @is_painted = false
+
+  // Any waiting orders were for the old rock. A plot among them would still turn to the Plots tab.
+  @orders.clear()
+  @orders.push(:change_rock(chosen))
 }
 
 pub fn set_upper_hand(chosen: UpperHand) {

@@ -66,9 +66,9 @@ pub fn Session.play_frame(edit self, elapsed_ms: F64, canvas: HTMLCanvasElement)
 
 fn Session.carry_out(edit self, order: Order) {
   // This holds for any order that's added later, however it might reach the market.
-  claim order is :play_one_round | :start_over(_)
+  claim order is :play_one_round | :start_over(_) | :change_rock(_)
     or has_same_goods(@world.rock.market, old @world.rock.market)
-  claim order is :paint(_, _) | :start_over(_)
+  claim order is :paint(_, _) | :start_over(_) | :change_rock(_)
     or @world.rock.market.cracks == old @world.rock.market.cracks
 
   // Plots only watch.
@@ -76,13 +76,14 @@ fn Session.carry_out(edit self, order: Order) {
     identical(@world.rock, old @world.rock)
   }
 
-  // Only its own order changes the upper hand, and that leaves the rock and the plots as they were.
-  claim if order is :set_upper_hand(chosen) {
-    @world.upper_hand == chosen
+  // Changing the upper hand leaves the rock and the plots as they were. Another rock starts with
+  // Neither and no plots, and nothing else touches the upper hand.
+  claim match order {
+    :set_upper_hand(chosen) => @world.upper_hand == chosen
       and identical(@world.rock, old @world.rock)
       and identical(@world.study.plots, old @world.study.plots)
-  } else {
-    @world.upper_hand == old @world.upper_hand
+    :change_rock(_) => @world.upper_hand == :neither and @world.study.plots.is_empty()
+    else => @world.upper_hand == old @world.upper_hand
   }
 
   match order {
@@ -92,13 +93,14 @@ fn Session.carry_out(edit self, order: Order) {
     :set_upper_hand(chosen) => @world.set_upper_hand(chosen)
     :play_one_round => @world.play(1)
     :start_over(scene) => @world.start_over(scene.rock())
+    :change_rock(scene) => @world = World(scene.rock())
     :lay_plot(drag) => announce(@world.lay_plot(drag))
     :remove_plot(letter) => @world.remove_plot(letter)
     :count_from_now => @world.count_from_now()
   }
 
   // The plots' figures don't wait, so a button never acts on a plot that's no longer there.
-  if order is :lay_plot(_) | :remove_plot(_) | :count_from_now | :start_over(_) {
+  if order is :lay_plot(_) | :remove_plot(_) | :count_from_now | :start_over(_) | :change_rock(_) {
     @ms_until_report = 0.0
   }
 }
