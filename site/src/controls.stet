@@ -1,13 +1,12 @@
 // The viewer's settings, and the orders that wait for the next frame to carry them out.
 import shading { Vec2 }
-import ./accounts { Accounts }
 import ./barter { UpperHand }
 import ./plot { Letter }
 import ./plot_tool
 import ./rock { Brush }
 import ./scenes { Scene }
 import ./stroke { Stroke }
-import ./study { marks_out_plot }
+import ./work { Work }
 
 pub table Tool | label: Str | brush: Brush? | tip: Str {
   sun          | "Sunlight" | :sun          | "Drag to paint sunlight, where algae make sugar."
@@ -48,9 +47,7 @@ pub var is_reading_help = false
 pub live rounds_per_second = if @is_paused { 0.0 } else if @is_fast { 240.0 } else { 60.0 }
 
 var orders: List<Order> = []
-
-// Whether a brush has been used since the rock last started.
-var is_painted = false
+var work = Work()
 
 pub fn choose(chosen: Tool) {
   if chosen != @tool { plot_tool.give_up() }
@@ -66,20 +63,7 @@ pub fn start_over() {
   claim @is_paused == old @is_paused and @scene == old @scene
 
   plot_tool.give_up()
-  @is_painted = false
-  @orders.push(:start_over(@scene))
-}
-
-// Whether there's any painting or a plot to lose. `plots` are those of the latest frame, so this
-// allows for the orders that are waiting for the next.
-pub fn has_work(plots: [Accounts]) -> Bool {
-  @is_painted
-    or plots.any(
-      shown => not @orders.any(
-        order => order is :change_rock(_) or order == :remove_plot(shown.letter)
-      )
-    )
-    or @orders.any(order => order is :lay_plot(drag) and marks_out_plot(drag))
+  give(:start_over(@scene))
 }
 
 pub fn change_rock(chosen: Scene) {
@@ -87,16 +71,15 @@ pub fn change_rock(chosen: Scene) {
 
   (@scene, @upper_hand, @is_paused) = (chosen, :neither, false)
   plot_tool.give_up()
-  @is_painted = false
 
-  // Any waiting orders were for the old rock. A plot among them would still turn to the Plots tab.
+  // Waiting orders were meant for the old rock. Left here, one could still turn to the Plots tab.
   @orders.clear()
-  @orders.push(:change_rock(chosen))
+  give(:change_rock(chosen))
 }
 
 pub fn set_upper_hand(chosen: UpperHand) {
   @upper_hand = chosen
-  @orders.push(:set_upper_hand(chosen))
+  give(:set_upper_hand(chosen))
 }
 
 pub fn toggle_pause() { @is_paused = not @is_paused }
@@ -105,24 +88,32 @@ pub fn toggle_speed() { @is_fast = not @is_fast }
 
 pub fn play_one_round() {
   @is_paused = true
-  @orders.push(:play_one_round)
+  give(:play_one_round)
 }
 
-pub fn paint(brush: Brush, stroke: Stroke) {
-  @orders.push(:paint(brush, stroke))
-  @is_painted = true
-}
+pub fn paint(brush: Brush, stroke: Stroke) { give(:paint(brush, stroke)) }
 
-pub fn add_snail(at: Vec2) { @orders.push(:add_snail(at)) }
+pub fn add_snail(at: Vec2) { give(:add_snail(at)) }
 
-pub fn call_for_rain() { @orders.push(:rain) }
+pub fn call_for_rain() { give(:rain) }
 
-pub fn lay_plot(drag: Stroke) { @orders.push(:lay_plot(drag)) }
+pub fn lay_plot(drag: Stroke) { give(:lay_plot(drag)) }
 
-pub fn remove_plot(letter: Letter) { @orders.push(:remove_plot(letter)) }
+pub fn remove_plot(letter: Letter) { give(:remove_plot(letter)) }
 
-pub fn count_from_now() { @orders.push(:count_from_now) }
+pub fn count_from_now() { give(:count_from_now) }
 
 pub fn show_help(is_shown: Bool) { @is_reading_help = is_shown }
 
+fn give(order: Order) {
+  @work.follow(order)
+  @orders.push(order)
+}
+
+// Hands over the waiting orders. Whoever carries them out then calls `finish_orders`.
 pub fn take_orders() -> List<Order> { replace(edit @orders, []) }
+
+pub fn finish_orders(plots_left: [Letter]) { @work.settle(plots_left) }
+
+// Whether there's any painting or a plot to lose.
+pub fn has_work() -> Bool { not @work.is_empty() }

@@ -47,8 +47,7 @@ pub fn Session.new() -> Session {
 }
 
 pub fn Session.play_frame(edit self, elapsed_ms: F64, canvas: HTMLCanvasElement) {
-  for order in controls.take_orders() { @carry_out(order) }
-
+  @carry_out_orders()
   @rounds_due += min(elapsed_ms, longest_frame_ms) / 1000.0 * controls.rounds_per_second
   rounds = @rounds_due.floor()
   @rounds_due -= rounds
@@ -62,6 +61,14 @@ pub fn Session.play_frame(edit self, elapsed_ms: F64, canvas: HTMLCanvasElement)
 
   graphics.resize_to_display(canvas)
   picture.draw(@world, overlay(), canvas)
+}
+
+fn Session.carry_out_orders(edit self) {
+  orders = controls.take_orders()
+  if orders.is_empty() { return }
+  for order in orders { @carry_out(order) }
+
+  controls.finish_orders(@world.study.plots.map(watched => watched.letter))
 }
 
 fn Session.carry_out(edit self, order: Order) {

@@ -3,13 +3,12 @@ import icons { Icon }
 import widgets/dialog
 import ../controls
 import ../scenes { Scene }
-import ../session
 
 action choose_rock(chosen: Scene) {
   skip if running
 
   if chosen == controls.scene { return }
-  if controls.has_work(session.plots) {
+  if controls.has_work() {
     has_agreed = await dialog.confirm(
       "Change to {chosen.title}?",
       detail: "Your painting, cracks, plots and chart will be lost, and the upper hand will be Neither.",
