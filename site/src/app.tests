@@ -300,9 +300,9 @@ test "the lens shows a middleman's goods as a pie, and the page tells of its swa
   wait(5s)
   rock = pause_and_replay(tab).rock
   is_middleman = routes.middlemen(rock)
-  sale = rock.deals.filter(deal => is_middleman[deal.buyer]).max_by(deal => deal.swap.sugar)
+  sale = rock.deals.filter(deal => is_middleman[deal.sugar_seller]).max_by(deal => deal.swap.sugar)
     else panic("there are rivers")
-  (at, stock) = (rock.lattice.centers[sale.buyer], rock.market.stocks[sale.buyer])
+  (at, stock) = (rock.lattice.centers[sale.sugar_seller], rock.market.stocks[sale.sugar_seller])
   tab.click("Pick up the lens")
   drag(tab, "Lens", vec2(80, 27), at)
   wait(300ms)
@@ -312,10 +312,10 @@ test "the lens shows a middleman's goods as a pie, and the page tells of its swa
   ]
 
   (sugar, minerals) = (sale.swap.sugar, sale.swap.minerals)
-  gain =
-    (sale.buyer_had.sugar - sugar) * (sale.buyer_had.minerals + minerals) - sale.buyer_had.welfare()
-  others = (sale.seller_had.sugar + sugar) * (sale.seller_had.minerals - minerals)
-    - sale.seller_had.welfare()
+  gain = (sale.sugar_seller_had.sugar - sugar) * (sale.sugar_seller_had.minerals + minerals)
+    - sale.sugar_seller_had.welfare()
+  others = (sale.mineral_seller_had.sugar + sugar) * (sale.mineral_seller_had.minerals - minerals)
+    - sale.mineral_seller_had.welfare()
   expect tab.texts(css(".cell li:last-child div")) == ["Sold {sugar} sugar for {minerals} minerals"]
   expect tab.texts(css(".cell li:last-child small"))
     == ["Well-being +{gain.with_commas()}, neighbor's +{others.with_commas()}"]
@@ -336,7 +336,7 @@ test "the lens shows a middleman's goods as a pie, and the page tells of its swa
 
 // The swaps in which a cell was given sugar, with the largest first.
 fn purchases(rock: Rock, cell: CellId) -> List<Deal> {
-  rock.deals.filter(deal => deal.seller == cell).sorted_by(deal => -deal.swap.sugar)
+  rock.deals.filter(deal => deal.mineral_seller == cell).sorted_by(deal => -deal.swap.sugar)
 }
 
 // The first cell on the left of the rock, well away from where `look_at` parks the lens.
@@ -359,12 +359,12 @@ test "the card tells of a cell's largest purchase of sugar, and what each side g
     largest.swap.sugar > second.swap.sugar
       and largest.swap.sugar > largest.swap.minerals > 1
       and min(second.border, third.border) < largest.border < max(second.border, third.border)
-      and rock.deals.any(deal => deal.buyer == cell)
+      and rock.deals.any(deal => deal.sugar_seller == cell)
   })
 
   deal = purchases(rock, cell)[0]
   (sugar, minerals) = (deal.swap.sugar, deal.swap.minerals)
-  (had, other) = (deal.seller_had, deal.buyer_had)
+  (had, other) = (deal.mineral_seller_had, deal.sugar_seller_had)
   gain = (had.sugar + sugar) * (had.minerals - minerals) - had.sugar * had.minerals
   others = (other.sugar - sugar) * (other.minerals + minerals) - other.sugar * other.minerals
   expect gain != others
@@ -378,7 +378,9 @@ test "the card tells of a cell's largest purchase of sugar, and what each side g
   // A cell that only sold sugar has nothing on that line.
   look_at(
     tab,
-    find_cell(id => purchases(rock, id).is_empty() and rock.deals.any(sale => sale.buyer == id)),
+    find_cell(
+      id => purchases(rock, id).is_empty() and rock.deals.any(sale => sale.sugar_seller == id)
+    ),
   )
 
   expect tab.texts(css(".cell li:first-child")) == ["Bought no sugar this round"]

@@ -50,11 +50,11 @@ pub spec fn gain(cell: Int, deal: Deal, good: Good) -> Int {
 }
 
 spec fn giver(deal: Deal, good: Good) -> CellId {
-  if good == :sugar { deal.buyer } else { deal.seller }
+  if good == :sugar { deal.sugar_seller } else { deal.mineral_seller }
 }
 
 spec fn taker(deal: Deal, good: Good) -> CellId {
-  if good == :sugar { deal.seller } else { deal.buyer }
+  if good == :sugar { deal.mineral_seller } else { deal.sugar_seller }
 }
 
 spec fn lot(deal: Deal, good: Good) -> Int {
@@ -120,7 +120,8 @@ pub spec fn is_balanced(watched: Plot, market: Market) -> Bool {
 // A plot that counts a round's receipts is still balanced after that round.
 pub proof fn stays_balanced(deals: [Deal], before: Market, after: Market, was: Plot, now: Plot) {
   require is_booked_but_for(deals, before, after) and has_counted(deals, was, now)
-  require is_balanced(was, before) and every deal in deals { deal.buyer != deal.seller }
+  require is_balanced(was, before)
+    and every deal in deals { deal.sugar_seller != deal.mineral_seller }
   claim is_balanced(now, after)
 
   // The same argument holds for each good.
@@ -136,7 +137,7 @@ proof fn surplus_follows_swaps(
   good: Good,
 ) {
   require is_booked_but_for(deals, before, after)
-    and every deal in deals { deal.buyer != deal.seller }
+    and every deal in deals { deal.sugar_seller != deal.mineral_seller }
   claim surplus_in(is_inside, after, good)
     == surplus_in(is_inside, before, good)
       + deals.sum(deal => inflow(is_inside, deal, good))
@@ -162,16 +163,16 @@ proof fn surplus_follows_swaps(
 
 // A swap within the plot cancels out, so only one across its edge changes what it has.
 proof fn one_swap(deal: Deal, is_inside: [Bool], good: Good) {
-  require deal.buyer != deal.seller
+  require deal.sugar_seller != deal.mineral_seller
   claim range_list(0, cell_count).sum(cell => if_inside(is_inside, cell, gain(cell, deal, good)))
     == inflow(is_inside, deal, good) - outflow(is_inside, deal, good)
 
   cells = range_list(0, cell_count)
   sum_differs_at(
     cells,
-    deal.buyer,
+    deal.sugar_seller,
     cell => if_inside(is_inside, cell, gain(cell, deal, good)),
-    cell => if cell == deal.seller {
+    cell => if cell == deal.mineral_seller {
       if_inside(is_inside, cell, gain(cell, deal, good))
     } else {
       0
@@ -179,8 +180,8 @@ proof fn one_swap(deal: Deal, is_inside: [Bool], good: Good) {
   )
   sum_differs_at(
     cells,
-    deal.seller,
-    cell => if cell == deal.seller {
+    deal.mineral_seller,
+    cell => if cell == deal.mineral_seller {
       if_inside(is_inside, cell, gain(cell, deal, good))
     } else {
       0

@@ -1,7 +1,7 @@
 fn stock(sugar: Units, minerals: Units) -> Stock { Stock { sugar, minerals } }
 
 test "opposite cells meet in the middle" {
-  // For 40 minerals, the seller would take 9 sugar and the buyer would pay 71.
+  // For 40 minerals, one would take 9 sugar and the other would pay 71.
   expect haggle(stock(90, 10), stock(10, 90)) == Swap { sugar: 40, minerals: 40 }
 }
 
@@ -39,25 +39,28 @@ test "a lot's price is the middle one of all that suit both, or the best for the
   c: u8,
   d: u8,
 ) {
-  (buyer, seller) = (stock(a, b), stock(c, d))
+  (sugar_seller, mineral_seller) = (stock(a, b), stock(c, d))
   for lot in 1..20 {
     var prices = List<Int>()
-    for sugar in 1..=buyer.sugar {
-      buyer_gains = (buyer.sugar - sugar) * (buyer.minerals + lot) > buyer.welfare()
-      seller_gains = (seller.sugar + sugar) * (seller.minerals - lot) > seller.welfare()
-      if buyer_gains and seller_gains { prices.push(sugar) }
+    for sugar in 1..=sugar_seller.sugar {
+      sugar_seller_gains =
+        (sugar_seller.sugar - sugar) * (sugar_seller.minerals + lot) > sugar_seller.welfare()
+      mineral_seller_gains =
+        (mineral_seller.sugar + sugar) * (mineral_seller.minerals - lot) > mineral_seller.welfare()
+      if sugar_seller_gains and mineral_seller_gains { prices.push(sugar) }
     }
 
-    expect price_lot(buyer, seller, lot, :neither)?.sugar == prices.get((prices.size - 1) / 2)
-    expect price_lot(buyer, seller, lot, :sugar_sellers)?.sugar == prices.first()
-    expect price_lot(buyer, seller, lot, :mineral_sellers)?.sugar == prices.last()
+    expect price_lot(sugar_seller, mineral_seller, lot, :neither)?.sugar
+      == prices.get((prices.size - 1) / 2)
+    expect price_lot(sugar_seller, mineral_seller, lot, :sugar_sellers)?.sugar == prices.first()
+    expect price_lot(sugar_seller, mineral_seller, lot, :mineral_sellers)?.sugar == prices.last()
   }
 }
 
 // The sugar and minerals that change hands with Neither, Sugar sellers and Mineral sellers.
-fn swaps(buyer: Stock, seller: Stock) -> List<(Int, Int)> {
+fn swaps(sugar_seller: Stock, mineral_seller: Stock) -> List<(Int, Int)> {
   UpperHand.all.filter_map(upper_hand => {
-    swap = try haggle(buyer, seller, upper_hand: upper_hand)
+    swap = try haggle(sugar_seller, mineral_seller, upper_hand: upper_hand)
     (Int(swap.sugar), Int(swap.minerals))
   })
 }

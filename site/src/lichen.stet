@@ -56,8 +56,8 @@ pub fn Lichen.dampen(edit self, cell: CellId) {
 
 pub fn Lichen.notice(edit self, deals: [Deal]) {
   for deal in deals {
-    @is_trading[deal.buyer] = true
-    @is_trading[deal.seller] = true
+    @is_trading[deal.sugar_seller] = true
+    @is_trading[deal.mineral_seller] = true
   }
 }
 

@@ -19,11 +19,11 @@ pub fn Totals.add(edit self, sugar: Int, minerals: Int) {
 // A receipt for one swap, with what the two cells had just before it.
 pub data Deal {
   border: Size,
-  buyer: CellId,
-  seller: CellId,
+  sugar_seller: CellId,
+  mineral_seller: CellId,
   swap: Swap,
-  buyer_had: Stock,
-  seller_had: Stock,
+  sugar_seller_had: Stock,
+  mineral_seller_had: Stock,
 }
 
 // `cracks` says which of the borders are cracked. `gathered_by` and `used_by` have each cell's part
@@ -129,7 +129,7 @@ pub fn Market.trade(edit self, upper_hand: UpperHand = :neither) -> List<Deal> {
 
   // The upper hand sets the price of every swap.
   claim every deal in result {
-    is_right_bargain(deal.buyer_had, deal.seller_had, upper_hand, deal.swap)
+    is_right_bargain(deal.sugar_seller_had, deal.mineral_seller_had, upper_hand, deal.swap)
   }
 
   // The receipts account for all that the round changed, and no pair swaps twice.
@@ -201,9 +201,9 @@ fn Market.trade_across(edit self, border: Size, upper_hand: UpperHand) -> Deal? 
 
   claim if result is some(deal) {
     deal.border == border
-      and is_right_bargain(deal.buyer_had, deal.seller_had, upper_hand, deal.swap)
-      and has_gained((old @stocks)[deal.buyer], @stocks[deal.buyer])
-      and has_gained((old @stocks)[deal.seller], @stocks[deal.seller])
+      and is_right_bargain(deal.sugar_seller_had, deal.mineral_seller_had, upper_hand, deal.swap)
+      and has_gained((old @stocks)[deal.sugar_seller], @stocks[deal.sugar_seller])
+      and has_gained((old @stocks)[deal.mineral_seller], @stocks[deal.mineral_seller])
   }
 
   // Neighbors who would both gain from a swap of one for one don't miss their chance.
@@ -211,19 +211,30 @@ fn Market.trade_across(edit self, border: Size, upper_hand: UpperHand) -> Deal? 
 
   if @cracks[border] { return none }
   (a, b) = (@borders[border].first, @borders[border].second)
-  (buyer, seller) = if barter.is_keener(@stocks[a], @stocks[b]) { (a, b) } else { (b, a) }
-  (buyer_had, seller_had) = (@stocks[buyer], @stocks[seller])
-  swap = try haggle(buyer_had, seller_had, upper_hand: upper_hand)
-  deal = Deal { border, buyer, seller, swap, buyer_had, seller_had }
-  @stocks[buyer] = deal.buyer_has()
-  @stocks[seller] = deal.seller_has()
+  (sugar_seller, mineral_seller) = if barter.is_keener(@stocks[a], @stocks[b]) {
+    (a, b)
+  } else {
+    (b, a)
+  }
+
+  (sugar_seller_had, mineral_seller_had) = (@stocks[sugar_seller], @stocks[mineral_seller])
+  swap = try haggle(sugar_seller_had, mineral_seller_had, upper_hand: upper_hand)
+  deal = Deal { border, sugar_seller, mineral_seller, swap, sugar_seller_had, mineral_seller_had }
+  @stocks[sugar_seller] = deal.sugar_seller_has()
+  @stocks[mineral_seller] = deal.mineral_seller_has()
   deal
 }
 
-pub fn Deal.buyer_has(self) -> Stock {
-  Stock { sugar: @buyer_had.sugar - @swap.sugar, minerals: @buyer_had.minerals + @swap.minerals }
+pub fn Deal.sugar_seller_has(self) -> Stock {
+  Stock {
+    sugar: @sugar_seller_had.sugar - @swap.sugar,
+    minerals: @sugar_seller_had.minerals + @swap.minerals,
+  }
 }
 
-pub fn Deal.seller_has(self) -> Stock {
-  Stock { sugar: @seller_had.sugar + @swap.sugar, minerals: @seller_had.minerals - @swap.minerals }
+pub fn Deal.mineral_seller_has(self) -> Stock {
+  Stock {
+    sugar: @mineral_seller_had.sugar + @swap.sugar,
+    minerals: @mineral_seller_had.minerals - @swap.minerals,
+  }
 }

@@ -85,9 +85,10 @@ test "a round's receipts explain all that it changed" (
   var market = row_of([left] + rest[..min(rest.size, 30)])
   var replayed = copy market.stocks
   for deal in market.trade(upper_hand: upper_hand) {
-    expect (replayed[deal.buyer], replayed[deal.seller]) == (deal.buyer_had, deal.seller_had)
-    replayed[deal.buyer] = deal.buyer_has()
-    replayed[deal.seller] = deal.seller_has()
+    expect (replayed[deal.sugar_seller], replayed[deal.mineral_seller])
+      == (deal.sugar_seller_had, deal.mineral_seller_had)
+    replayed[deal.sugar_seller] = deal.sugar_seller_has()
+    replayed[deal.mineral_seller] = deal.mineral_seller_has()
   }
 
   expect replayed == market.stocks

@@ -101,8 +101,8 @@ fn Plot.count_crossings(edit self, deals: [Deal]) {
   claim has_counted(deals, old self, self)
 
   for deal in deals {
-    if @is_inside[deal.buyer] == @is_inside[deal.seller] { continue }
-    if @is_inside[deal.buyer] {
+    if @is_inside[deal.sugar_seller] == @is_inside[deal.mineral_seller] { continue }
+    if @is_inside[deal.sugar_seller] {
       @went_out.sugar += deal.swap.sugar
       @came_in.minerals += deal.swap.minerals
       @history.add_trade(deal.swap.minerals)

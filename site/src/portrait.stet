@@ -50,47 +50,53 @@ pub fn Portrait.of(rock: Rock, cell: CellId) -> Portrait {
 
   // Each line tells of the cell's largest swap in that direction, or is blank if it made none.
   claim match result.bought_sugar {
-    none => every deal in rock.deals { deal.seller != cell }
+    none => every deal in rock.deals { deal.mineral_seller != cell }
     some(bargain) => (any deal in rock.deals {
-      deal.seller == cell and tells_of_purchase(bargain, deal)
-    }) and every deal in rock.deals { deal.seller != cell or deal.swap.sugar <= bargain.swap.sugar }
+      deal.mineral_seller == cell and tells_of_purchase(bargain, deal)
+    })
+      and every deal in rock.deals {
+        deal.mineral_seller != cell or deal.swap.sugar <= bargain.swap.sugar
+      }
   }
 
   claim match result.sold_sugar {
-    none => every deal in rock.deals { deal.buyer != cell }
+    none => every deal in rock.deals { deal.sugar_seller != cell }
     some(bargain) => (any deal in rock.deals {
-      deal.buyer == cell and tells_of_sale(bargain, deal)
-    }) and every deal in rock.deals { deal.buyer != cell or deal.swap.sugar <= bargain.swap.sugar }
+      deal.sugar_seller == cell and tells_of_sale(bargain, deal)
+    })
+      and every deal in rock.deals {
+        deal.sugar_seller != cell or deal.swap.sugar <= bargain.swap.sugar
+      }
   }
 
   // The card puts a plus sign before each gain.
   claim if result.bought_sugar is some(bargain) { bargain.gain > 0 and bargain.neighbors_gain > 0 }
   claim if result.sold_sugar is some(bargain) { bargain.gain > 0 and bargain.neighbors_gain > 0 }
 
-  // A deal's buyer is the one who buys minerals, and so sells sugar.
-  sale = rock.deals.filter(deal => deal.buyer == cell).max_by(deal => deal.swap.sugar)
-  purchase = rock.deals.filter(deal => deal.seller == cell).max_by(deal => deal.swap.sugar)
+  sale = rock.deals.filter(deal => deal.sugar_seller == cell).max_by(deal => deal.swap.sugar)
+  purchase = rock.deals.filter(deal => deal.mineral_seller == cell).max_by(deal => deal.swap.sugar)
   Portrait {
     living: living_of(rock, cell),
     stock: rock.market.stocks[cell],
     valuation: valuation(rock.market.stocks[cell], rock.supplies[cell]),
     bought_sugar: purchase.map(deal => Bargain {
       swap: deal.swap,
-      gain: sellers_gain(deal),
-      neighbors_gain: buyers_gain(deal),
+      gain: mineral_sellers_gain(deal),
+      neighbors_gain: sugar_sellers_gain(deal),
     }),
     sold_sugar: sale.map(deal => Bargain {
       swap: deal.swap,
-      gain: buyers_gain(deal),
-      neighbors_gain: sellers_gain(deal),
+      gain: sugar_sellers_gain(deal),
+      neighbors_gain: mineral_sellers_gain(deal),
     }),
   }
 }
 
 spec fn tells_of_purchase(bargain: Bargain, deal: Deal) -> Bool {
   bargain.swap == deal.swap
-    and bargain.gain == gain_by(deal.seller_had, deal.swap.sugar, -deal.swap.minerals)
-    and bargain.neighbors_gain == gain_by(deal.buyer_had, -deal.swap.sugar, deal.swap.minerals)
+    and bargain.gain == gain_by(deal.mineral_seller_had, deal.swap.sugar, -deal.swap.minerals)
+    and bargain.neighbors_gain
+      == gain_by(deal.sugar_seller_had, -deal.swap.sugar, deal.swap.minerals)
 }
 
 spec fn tells_of_sale(bargain: Bargain, deal: Deal) -> Bool {
@@ -104,9 +110,13 @@ spec fn gain_by(had: Stock, sugar: Int, minerals: Int) -> Int {
   (had.sugar + sugar) * (had.minerals + minerals) - had.sugar * had.minerals
 }
 
-fn buyers_gain(deal: Deal) -> Int { deal.buyer_has().welfare() - deal.buyer_had.welfare() }
+fn sugar_sellers_gain(deal: Deal) -> Int {
+  deal.sugar_seller_has().welfare() - deal.sugar_seller_had.welfare()
+}
 
-fn sellers_gain(deal: Deal) -> Int { deal.seller_has().welfare() - deal.seller_had.welfare() }
+fn mineral_sellers_gain(deal: Deal) -> Int {
+  deal.mineral_seller_has().welfare() - deal.mineral_seller_had.welfare()
+}
 
 fn living_of(rock: Rock, cell: CellId) -> Living {
   if not rock.lichen.is_alive(cell) { return :bare }

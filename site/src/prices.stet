@@ -5,12 +5,12 @@ import ./barter { Stock, Swap, UpperHand, haggle, suits_both }
 // `price` is what's paid for the lot in the other good.
 spec data Terms { lot: Int, price: Int }
 
-spec fn is_lot_of_sugar(buyer: Stock, seller: Stock) -> Bool {
-  buyer.sugar + seller.sugar < buyer.minerals + seller.minerals
+spec fn is_lot_of_sugar(sugar_seller: Stock, mineral_seller: Stock) -> Bool {
+  sugar_seller.sugar + mineral_seller.sugar < sugar_seller.minerals + mineral_seller.minerals
 }
 
-spec fn terms_of(buyer: Stock, seller: Stock, swap: Swap) -> Terms {
-  if is_lot_of_sugar(buyer, seller) {
+spec fn terms_of(sugar_seller: Stock, mineral_seller: Stock, swap: Swap) -> Terms {
+  if is_lot_of_sugar(sugar_seller, mineral_seller) {
     Terms { lot: swap.sugar, price: swap.minerals }
   } else {
     Terms { lot: swap.minerals, price: swap.sugar }
@@ -18,11 +18,15 @@ spec fn terms_of(buyer: Stock, seller: Stock, swap: Swap) -> Terms {
 }
 
 // The bargain as it was before there was an upper hand. Don't change it to follow the code.
-spec fn even_terms(buyer: Stock, seller: Stock) -> Terms? {
-  if is_lot_of_sugar(buyer, seller) {
-    even_terms_for(seller.minerals, seller.sugar, buyer.minerals, buyer.sugar)
+spec fn even_terms(sugar_seller: Stock, mineral_seller: Stock) -> Terms? {
+  if is_lot_of_sugar(sugar_seller, mineral_seller) {
+    even_terms_for(
+      mineral_seller.minerals, mineral_seller.sugar, sugar_seller.minerals, sugar_seller.sugar,
+    )
   } else {
-    even_terms_for(buyer.sugar, buyer.minerals, seller.sugar, seller.minerals)
+    even_terms_for(
+      sugar_seller.sugar, sugar_seller.minerals, mineral_seller.sugar, mineral_seller.minerals,
+    )
   }
 }
 
@@ -63,51 +67,64 @@ spec fn split_difference(
 // price for its own good, and a low one for the other.
 spec fn prefers(
   upper_hand: UpperHand,
-  buyer: Stock,
-  seller: Stock,
+  sugar_seller: Stock,
+  mineral_seller: Stock,
   price: Int,
   other: Int,
 ) -> Bool {
   match upper_hand {
     :neither => false
-    :sugar_sellers => if is_lot_of_sugar(buyer, seller) { price > other } else { price < other }
-    :mineral_sellers => if is_lot_of_sugar(buyer, seller) { price < other } else { price > other }
+    :sugar_sellers => if is_lot_of_sugar(sugar_seller, mineral_seller) {
+      price > other
+    } else {
+      price < other
+    }
+    :mineral_sellers => if is_lot_of_sugar(sugar_seller, mineral_seller) {
+      price < other
+    } else {
+      price > other
+    }
   }
 }
 
-spec fn would_suit(buyer: Stock, seller: Stock, lot: Int, price: Int) -> Bool {
-  if is_lot_of_sugar(buyer, seller) {
-    suits_both(buyer, seller, lot, price)
+spec fn would_suit(sugar_seller: Stock, mineral_seller: Stock, lot: Int, price: Int) -> Bool {
+  if is_lot_of_sugar(sugar_seller, mineral_seller) {
+    suits_both(sugar_seller, mineral_seller, lot, price)
   } else {
-    suits_both(buyer, seller, price, lot)
+    suits_both(sugar_seller, mineral_seller, price, lot)
   }
 }
 
 // Whether they swap, and the lot, are as in the even bargain. With Neither the price is too, and
 // otherwise it's the best for the upper hand of all the prices that would suit both.
 pub spec fn is_right_bargain(
-  buyer: Stock,
-  seller: Stock,
+  sugar_seller: Stock,
+  mineral_seller: Stock,
   upper_hand: UpperHand,
   made: Swap?,
 ) -> Bool {
-  even = even_terms(buyer, seller) else return made is none
+  even = even_terms(sugar_seller, mineral_seller) else return made is none
   swap = made else return false
-  terms = terms_of(buyer, seller, swap)
+  terms = terms_of(sugar_seller, mineral_seller, swap)
   terms.lot == even.lot
     and (upper_hand != :neither or terms.price == even.price)
     and every price: Int {
-      if would_suit(buyer, seller, terms.lot, price) {
-        not prefers(upper_hand, buyer, seller, price, terms.price)
+      if would_suit(sugar_seller, mineral_seller, terms.lot, price) {
+        not prefers(upper_hand, sugar_seller, mineral_seller, price, terms.price)
       }
     }
 }
 
 // For this many minerals, no other amount of sugar would suit both and be better for the upper
 // hand.
-pub spec fn is_best_price(buyer: Stock, seller: Stock, upper_hand: UpperHand, swap: Swap) -> Bool {
+pub spec fn is_best_price(
+  sugar_seller: Stock,
+  mineral_seller: Stock,
+  upper_hand: UpperHand,
+  swap: Swap,
+) -> Bool {
   every sugar: Int {
-    if suits_both(buyer, seller, sugar, swap.minerals) {
+    if suits_both(sugar_seller, mineral_seller, sugar, swap.minerals) {
       (upper_hand != :sugar_sellers or swap.sugar <= sugar)
         and (upper_hand != :mineral_sellers or swap.sugar >= sugar)
     }
@@ -116,15 +133,15 @@ pub spec fn is_best_price(buyer: Stock, seller: Stock, upper_hand: UpperHand, sw
 
 // For the same two holdings, the side with the upper hand never gives more or gets less than it
 // would with Neither.
-pub proof fn upper_hand_never_loses(buyer: Stock, seller: Stock) {
-  claim if haggle(buyer, seller, upper_hand: :neither) is some(even) {
-    haggle(buyer, seller, upper_hand: :sugar_sellers) is some(hard)
+pub proof fn upper_hand_never_loses(sugar_seller: Stock, mineral_seller: Stock) {
+  claim if haggle(sugar_seller, mineral_seller, upper_hand: :neither) is some(even) {
+    haggle(sugar_seller, mineral_seller, upper_hand: :sugar_sellers) is some(hard)
       and hard.sugar <= even.sugar
       and hard.minerals >= even.minerals
   }
 
-  claim if haggle(buyer, seller, upper_hand: :neither) is some(even) {
-    haggle(buyer, seller, upper_hand: :mineral_sellers) is some(hard)
+  claim if haggle(sugar_seller, mineral_seller, upper_hand: :neither) is some(even) {
+    haggle(sugar_seller, mineral_seller, upper_hand: :mineral_sellers) is some(hard)
       and hard.minerals <= even.minerals
       and hard.sugar >= even.sugar
   }

@@ -7,8 +7,10 @@ pub spec fn is_fair(deal: Deal, borders: [Border], cracks: [Bool]) -> Bool {
   deal.border < borders.size
     and deal.border < cracks.size
     and not cracks[deal.border]
-    and joins(borders[deal.border], deal.buyer, deal.seller)
-    and suits_both(deal.buyer_had, deal.seller_had, deal.swap.sugar, deal.swap.minerals)
+    and joins(borders[deal.border], deal.sugar_seller, deal.mineral_seller)
+    and suits_both(
+      deal.sugar_seller_had, deal.mineral_seller_had, deal.swap.sugar, deal.swap.minerals,
+    )
 }
 
 pub spec fn joins(border: Border, a: CellId, b: CellId) -> Bool {
@@ -41,14 +43,14 @@ pub spec fn had_its_chance(
 pub spec fn is_carried_out(deal: Deal, before: [Stock], after: [Stock]) -> Bool {
   before.size == cell_count
     and after.size == cell_count
-    and before[deal.buyer] == deal.buyer_had
-    and before[deal.seller] == deal.seller_had
-    and after[deal.buyer].sugar == deal.buyer_had.sugar - deal.swap.sugar
-    and after[deal.buyer].minerals == deal.buyer_had.minerals + deal.swap.minerals
-    and after[deal.seller].sugar == deal.seller_had.sugar + deal.swap.sugar
-    and after[deal.seller].minerals == deal.seller_had.minerals - deal.swap.minerals
+    and before[deal.sugar_seller] == deal.sugar_seller_had
+    and before[deal.mineral_seller] == deal.mineral_seller_had
+    and after[deal.sugar_seller].sugar == deal.sugar_seller_had.sugar - deal.swap.sugar
+    and after[deal.sugar_seller].minerals == deal.sugar_seller_had.minerals + deal.swap.minerals
+    and after[deal.mineral_seller].sugar == deal.mineral_seller_had.sugar + deal.swap.sugar
+    and after[deal.mineral_seller].minerals == deal.mineral_seller_had.minerals - deal.swap.minerals
     and every cell: CellId {
-      cell == deal.buyer or cell == deal.seller or after[cell] == before[cell]
+      cell == deal.sugar_seller or cell == deal.mineral_seller or after[cell] == before[cell]
     }
 }
 
@@ -69,9 +71,9 @@ pub spec fn after_swaps(cell: CellId, before: [Stock], deals: [Deal]) -> Goods {
 }
 
 spec fn sugar_to(cell: CellId, deal: Deal) -> Int {
-  if cell == deal.buyer {
+  if cell == deal.sugar_seller {
     -deal.swap.sugar
-  } else if cell == deal.seller {
+  } else if cell == deal.mineral_seller {
     deal.swap.sugar
   } else {
     0
@@ -79,9 +81,9 @@ spec fn sugar_to(cell: CellId, deal: Deal) -> Int {
 }
 
 spec fn minerals_to(cell: CellId, deal: Deal) -> Int {
-  if cell == deal.buyer {
+  if cell == deal.sugar_seller {
     deal.swap.minerals
-  } else if cell == deal.seller {
+  } else if cell == deal.mineral_seller {
     -deal.swap.minerals
   } else {
     0
@@ -91,8 +93,8 @@ spec fn minerals_to(cell: CellId, deal: Deal) -> Int {
 // Each receipt says that its cells had just what the receipts before it left them.
 pub spec fn follow_on(deals: [Deal], before: [Stock]) -> Bool {
   every k, deal in deals {
-    goods_of(deal.buyer_had) == after_swaps(deal.buyer, before, deals[..k])
-      and goods_of(deal.seller_had) == after_swaps(deal.seller, before, deals[..k])
+    goods_of(deal.sugar_seller_had) == after_swaps(deal.sugar_seller, before, deals[..k])
+      and goods_of(deal.mineral_seller_had) == after_swaps(deal.mineral_seller, before, deals[..k])
   }
 }
 
@@ -139,14 +141,14 @@ spec fn share(region: Set<Int>, cell: Int, stocks: [Stock]) -> Stock {
 
 // A swap between two cells that are both in a region, or both outside it, leaves its totals alone.
 pub proof fn stays_on_its_side(region: Set<Int>, deal: Deal, before: [Stock], after: [Stock]) {
-  require deal.buyer != deal.seller and is_carried_out(deal, before, after)
-  claim if region.has(deal.buyer) == region.has(deal.seller) {
+  require deal.sugar_seller != deal.mineral_seller and is_carried_out(deal, before, after)
+  claim if region.has(deal.sugar_seller) == region.has(deal.mineral_seller) {
     held_in(region, after) == held_in(region, before)
   }
 
-  halfway = before.with_item_at(deal.buyer, after[deal.buyer])
-  one_cell_changes(region, deal.buyer, before, halfway)
-  one_cell_changes(region, deal.seller, halfway, after)
+  halfway = before.with_item_at(deal.sugar_seller, after[deal.sugar_seller])
+  one_cell_changes(region, deal.sugar_seller, before, halfway)
+  one_cell_changes(region, deal.mineral_seller, halfway, after)
 }
 
 proof fn one_cell_changes(region: Set<Int>, cell: CellId, before: [Stock], after: [Stock]) {

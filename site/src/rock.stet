@@ -56,7 +56,7 @@ pub type Rock {
 
   // The lens reads the receipts, even after a crack has been drawn over one.
   claim every deal in @deals {
-    suits_both(deal.buyer_had, deal.seller_had, deal.swap.sugar, deal.swap.minerals)
+    suits_both(deal.sugar_seller_had, deal.mineral_seller_had, deal.swap.sugar, deal.swap.minerals)
   }
 
 pub fn Rock.new(seed: u32) -> Rock {
@@ -79,7 +79,7 @@ pub fn Rock.play_round(edit self, upper_hand: UpperHand = :neither) {
 
   // The upper hand sets the price of every swap.
   claim every deal in @deals {
-    is_right_bargain(deal.buyer_had, deal.seller_had, upper_hand, deal.swap)
+    is_right_bargain(deal.sugar_seller_had, deal.mineral_seller_had, upper_hand, deal.swap)
   }
 
   // The round doesn't skip its trading.

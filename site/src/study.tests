@@ -78,8 +78,8 @@ fn Notebook.has(self, cell: lattice.CellId) -> Bool {
 fn Notebook.note(edit self, rock: Rock) {
   for deal in rock.deals {
     for (giver, taker, sugar, minerals) in [
-      (deal.buyer, deal.seller, Int(deal.swap.sugar), 0),
-      (deal.seller, deal.buyer, 0, Int(deal.swap.minerals)),
+      (deal.sugar_seller, deal.mineral_seller, Int(deal.swap.sugar), 0),
+      (deal.mineral_seller, deal.sugar_seller, 0, Int(deal.swap.minerals)),
     ] {
       if @has(taker) and not @has(giver) { @came_in.add(sugar, minerals) }
       if @has(giver) and not @has(taker) { @went_out.add(sugar, minerals) }

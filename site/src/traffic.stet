@@ -29,7 +29,7 @@ pub fn Traffic.record(edit self, rock: Rock) {
   for deal in rock.deals {
     // This measure of a swap's size favors neither good.
     size = F32(deal.swap.sugar * deal.swap.minerals).sqrt() * weight_of_round
-    @flows[deal.border] += if deal.buyer < deal.seller { size } else { -size }
+    @flows[deal.border] += if deal.sugar_seller < deal.mineral_seller { size } else { -size }
   }
 }
 

@@ -10,12 +10,12 @@ test "the rivers show each swap on its own border, and in the direction that eac
   for deal in rock.deals {
     size = F32(deal.swap.sugar * deal.swap.minerals).sqrt() / 25
     (onward, back) = (
-      Way { border: deal.border, neighbor: deal.seller },
-      Way { border: deal.border, neighbor: deal.buyer },
+      Way { border: deal.border, neighbor: deal.mineral_seller },
+      Way { border: deal.border, neighbor: deal.sugar_seller },
     )
 
-    expect (traffic.outflow(:sugar, deal.buyer, onward) - size).abs() < 0.001
-    expect (traffic.outflow(:minerals, deal.seller, back) - size).abs() < 0.001
+    expect (traffic.outflow(:sugar, deal.sugar_seller, onward) - size).abs() < 0.001
+    expect (traffic.outflow(:minerals, deal.mineral_seller, back) - size).abs() < 0.001
   }
 }
 

@@ -59,14 +59,15 @@ fn gains(had: barter.Stock, sugar: Int, minerals: Int) -> Bool {
 
 // Whether one unit more or less in the price would leave the weaker side with no gain.
 fn is_hard_bargain(deal: Deal, upper_hand: UpperHand) -> Bool {
-  (buyer, seller, sugar, minerals) =
-    (deal.buyer_had, deal.seller_had, Int(deal.swap.sugar), Int(deal.swap.minerals))
-  is_lot_of_sugar = buyer.sugar + seller.sugar < buyer.minerals + seller.minerals
+  (sugar_seller, mineral_seller, sugar, minerals) =
+    (deal.sugar_seller_had, deal.mineral_seller_had, Int(deal.swap.sugar), Int(deal.swap.minerals))
+  is_lot_of_sugar =
+    sugar_seller.sugar + mineral_seller.sugar < sugar_seller.minerals + mineral_seller.minerals
   match (upper_hand, is_lot_of_sugar) {
-    (:sugar_sellers, false) => not gains(seller, sugar - 1, -minerals)
-    (:sugar_sellers, true) => not gains(seller, sugar, -minerals - 1)
-    (:mineral_sellers, false) => not gains(buyer, -sugar - 1, minerals)
-    (:mineral_sellers, true) => not gains(buyer, -sugar, minerals - 1)
+    (:sugar_sellers, false) => not gains(mineral_seller, sugar - 1, -minerals)
+    (:sugar_sellers, true) => not gains(mineral_seller, sugar, -minerals - 1)
+    (:mineral_sellers, false) => not gains(sugar_seller, -sugar - 1, minerals)
+    (:mineral_sellers, true) => not gains(sugar_seller, -sugar, minerals - 1)
     (:neither, _) => false
   }
 }
