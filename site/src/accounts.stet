@@ -1,16 +1,16 @@
 // A plot's figures, for the page to show.
 import ./balance { amount, held_by, if_inside, is_balanced, part_of }
+import ./barter { Good }
 import ./lattice { cell_count }
 import ./market { Totals }
 import ./plot { Letter, Plot, tally }
 import ./rock { Rock }
-import ./traffic { Good }
 
 pub data Accounts {
   key letter: Letter,
   counts_from: Size,
   cells: Int,
-  living: Int,
+  cells_alive: Int,
   well_being: Int,
   held_at_start: Totals,
   gathered: Totals,
@@ -49,7 +49,7 @@ pub fn Accounts.of(watched: Plot, rock: Rock) -> Accounts {
     letter: watched.letter,
     counts_from: watched.counts_from,
     cells: watched.size(),
-    living: watched.living(rock),
+    cells_alive: watched.cells_alive(rock),
     well_being: watched.well_being(rock),
     held_at_start: opening.held,
     gathered: rise(opening.gathered, now.gathered),

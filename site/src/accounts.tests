@@ -12,7 +12,7 @@ test "a strip across Far shores has the same accounts, whichever corner it's dra
       letter: :a,
       counts_from: 3000,
       cells: 882,
-      living: 622,
+      cells_alive: 622,
       well_being: 611_306,
       held_at_start: pair(417_885, 311_147),
       gathered: pair(24_300, 24_300),

@@ -88,7 +88,7 @@ view Page() {
       census={session.census}
       portrait={session.portrait}
       plots={session.plots}
-      history={session.history}
+      chart={session.chart}
     />
     if controls.is_reading_help { <Help on.close={controls.show_help(false)}/> }
     <ConfirmDialog/>

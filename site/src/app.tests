@@ -1,6 +1,7 @@
 import math
 import shading { Vec2, vec2 }
 import test_tabs { BrowserTab, css, open_blank_tab, wait }
+import ./barter { Good }
 import ./census { Census }
 import ./keys
 import ./lattice { CellId }
@@ -11,7 +12,6 @@ import ./rates
 import ./rock { Rock }
 import ./routes
 import ./scenes { Scene }
-import ./traffic { Good }
 import ./world { World }
 import ./page {
   Color, canvas, cell_color, color_at, colors_along, drag, look_at, open_page, point_at, redraw,
@@ -179,7 +179,7 @@ test "the books show what the cells hold, and that trade has made nothing" {
   expect tab.texts(css(".books dt")) == ["Gathered", "Eaten or lost", "Held now", "Made by trade"]
   expect counted.middlemen > 0
   expect tab.texts(css(".counts dd"))
-    == [counted.living(), counted.middlemen, world.rock.deals.size].map(
+    == [counted.cells_alive(), counted.middlemen, world.rock.deals.size].map(
       count => count.with_commas()
     )
 }
@@ -195,7 +195,7 @@ fn quiet_cells(world: World, band: Int) -> List<Vec2> {
   world.cushions.filter_map(cushion => {
     (cell, at) = (cushion.cell, world.rock.lattice.centers[cushion.cell])
     stock = world.rock.market.stocks[cell]
-    is_in_band = (rates.level(stock) - F32(band - 6)).abs() < 0.2 and stock.welfare() > 10_000
+    is_in_band = (rates.level(stock) - F32(band - 6)).abs() < 0.2 and stock.well_being() > 10_000
     is_quiet = world.rock.lattice.ways[cell].all(way => world.traffic.flows[way.border].abs() < 4)
     is_clear =
       world.rock.supplies[cell] == Supply {} and (world.rock.grazers.snails[0].at - at).length() > 5
@@ -313,9 +313,9 @@ test "the lens shows a middleman's goods as a pie, and the page tells of its swa
 
   (sugar, minerals) = (sale.swap.sugar, sale.swap.minerals)
   gain = (sale.sugar_seller_had.sugar - sugar) * (sale.sugar_seller_had.minerals + minerals)
-    - sale.sugar_seller_had.welfare()
+    - sale.sugar_seller_had.well_being()
   others = (sale.mineral_seller_had.sugar + sugar) * (sale.mineral_seller_had.minerals - minerals)
-    - sale.mineral_seller_had.welfare()
+    - sale.mineral_seller_had.well_being()
   expect tab.texts(css(".cell li:last-child div")) == ["Sold {sugar} sugar for {minerals} minerals"]
   expect tab.texts(css(".cell li:last-child small"))
     == ["Well-being +{gain.with_commas()}, neighbor's +{others.with_commas()}"]

@@ -1,9 +1,9 @@
 // The words that the claims about plots are written in, and the lemmas that show that their
 // accounts balance. None of this ever runs.
+import ./barter { Good }
 import ./lattice { CellId, cell_count }
 import ./market { Deal, Market, Totals }
 import ./plot { Plot, Tally }
-import ./traffic { Good }
 
 pub spec fn amount(totals: Totals, good: Good) -> Int {
   if good == :sugar { totals.sugar } else { totals.minerals }

@@ -1,6 +1,8 @@
 // How two cells strike a bargain. Everything here is in whole units.
 import ./prices { is_best_price, is_right_bargain }
 
+pub type Good = sugar | minerals
+
 // A cell has room for this many units of each good.
 pub const capacity = 50_000
 
@@ -13,7 +15,7 @@ pub const nothing = Stock { sugar: 0, minerals: 0 }
 
 // How well off a cell is by its own needs. It's the product of the two goods, so neither is any use
 // alone, and one more unit is worth most in whichever good the cell lacks.
-pub fn Stock.welfare(self) -> Int { @sugar * @minerals }
+pub fn Stock.well_being(self) -> Int { @sugar * @minerals }
 
 // What two cells hand over. The one that gives the sugar is the swap's sugar seller, and the other
 // is its mineral seller.

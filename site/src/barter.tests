@@ -44,9 +44,9 @@ test "a lot's price is the middle one of all that suit both, or the best for the
     var prices = List<Int>()
     for sugar in 1..=sugar_seller.sugar {
       sugar_seller_gains =
-        (sugar_seller.sugar - sugar) * (sugar_seller.minerals + lot) > sugar_seller.welfare()
-      mineral_seller_gains =
-        (mineral_seller.sugar + sugar) * (mineral_seller.minerals - lot) > mineral_seller.welfare()
+        (sugar_seller.sugar - sugar) * (sugar_seller.minerals + lot) > sugar_seller.well_being()
+      mineral_seller_gains = (mineral_seller.sugar + sugar) * (mineral_seller.minerals - lot)
+        > mineral_seller.well_being()
       if sugar_seller_gains and mineral_seller_gains { prices.push(sugar) }
     }
 

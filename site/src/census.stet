@@ -48,7 +48,7 @@ pub fn Census.of(rock: Rock) -> Census {
   census
 }
 
-pub fn Census.living(self) -> Int { @cells_in_band.sum() }
+pub fn Census.cells_alive(self) -> Int { @cells_in_band.sum() }
 
 // What the cells hold that gathering and using don't explain. It's proved to be nothing, and is
 // worked out anyway so that a class can check.

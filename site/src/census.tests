@@ -9,9 +9,9 @@ test "the census agrees with a count by hand" {
 
   census = Census.of(rock)
   stocks = rock.market.stocks
-  expect census.living() == rock.lichen.patches.count(patch => patch is :living(_))
+  expect census.cells_alive() == rock.lichen.patches.count(patch => patch is :living(_))
   expect census.unexplained() == Totals {}
-  expect 200 < census.middlemen < census.living()
+  expect 200 < census.middlemen < census.cells_alive()
   expect census.middlemen == routes.middlemen(rock).filter(is_middleman => is_middleman).size
 
   // In the middle band, neither good is more than the cube root of 2 times the other.
@@ -46,7 +46,7 @@ test "nobody lives by trade alone while a wall keeps the two goods apart" {
   var rock = Scene.sealed_wall.rock()
   for _ in 0..1200 { rock.play_round() }
 
-  expect Census.of(rock).living() > 1000 and Census.of(rock).middlemen == 0
+  expect Census.of(rock).cells_alive() > 1000 and Census.of(rock).middlemen == 0
   expect most_middlemen(edit rock) == 0
 }
 

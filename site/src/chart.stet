@@ -5,14 +5,14 @@ import ./study { Study }
 
 pub table Measure | label: Str    | axis_label: Str {
   well_being      | "Well-being"  | "Well-being"
-  living          | "Cells alive" | "Cells alive"
+  cells_alive     | "Cells alive" | "Cells alive"
   trade           | "Trade"       | "Units in per 60 rounds"
 }
 
 pub fn Measure.of(self, point: Point) -> Int {
   match self {
     :well_being => point.well_being
-    :living => point.living
+    :cells_alive => point.cells_alive
     :trade => point.trade
   }
 }

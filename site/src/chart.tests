@@ -1,6 +1,6 @@
 fn chart_ending_at(values: [Int]) -> Chart {
   lines = List.filled_by(values.size, k => {
-    latest = Point { round: 60, well_being: values[k], living: 0, trade: 0 }
+    latest = Point { round: 60, well_being: values[k], cells_alive: 0, trade: 0 }
     Line { letter: Letter.all[k], points: [latest], latest }
   })
 

@@ -27,8 +27,8 @@ test "the first points come after 60 rounds, and Count from now leaves them all 
   world.count_from_now()
   world.play(1)
   expect points_of(world) == [
-    [Point { round: 3060, well_being: 2_852_474, living: 67, trade: 73_326 }],
-    [Point { round: 3060, well_being: 3_978_315, living: 58, trade: 72_459 }],
+    [Point { round: 3060, well_being: 2_852_474, cells_alive: 67, trade: 73_326 }],
+    [Point { round: 3060, well_being: 3_978_315, cells_alive: 58, trade: 72_459 }],
   ]
 
   play_until(edit world, 4680)

@@ -34,7 +34,8 @@ test "the stronger side takes nearly all of the gain" {
     each((UpperHand.sugar_sellers, [228_624, 254]), (UpperHand.mineral_sellers, [144, 225_374]))
   var market = row_of([stock(900, 110), stock(130, 700)])
   _ = market.trade(upper_hand: upper_hand)
-  expect [market.stocks[0].welfare() - 900 * 110, market.stocks[1].welfare() - 130 * 700] == gains
+  expect [market.stocks[0].well_being() - 900 * 110, market.stocks[1].well_being() - 130 * 700]
+    == gains
 }
 
 test "a crack stops trade until it's mended" {

@@ -1,10 +1,11 @@
 // A few of the goods are marked, so that the viewer can see which way they go. Each parcel follows
 // the real trade from cell to cell. None is counted in any stock.
 import shading { Vec2, saturate }
+import ./barter { Good }
 import ./dice { Dice }
 import ./lattice { CellId, Way, cell_count }
 import ./rock { Rock }
-import ./traffic { Good, Traffic }
+import ./traffic { Traffic }
 
 const cells_per_round: F32 = 0.085
 const rounds_of_life = 130

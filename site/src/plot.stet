@@ -3,11 +3,11 @@ import ./area { Area }
 import ./balance {
   amount, has_counted, held_by, if_inside, is_balanced, part_of, surplus_in, surplus_of,
 }
+import ./barter { Good }
 import ./history { History, rounds_per_point }
 import ./lattice { cell_count, is_on_boulder }
 import ./market { Deal, Totals }
 import ./rock { Rock }
-import ./traffic { Good }
 
 // style.css gives each plot the same color.
 pub table Letter | label: Str | color: u32 {
@@ -93,7 +93,7 @@ pub fn Plot.record(edit self, rock: Rock) {
 
   @count_crossings(rock.deals)
   if rock.round % rounds_per_point == 0 {
-    @history.end_stretch(rock.round, @well_being(rock), @living(rock))
+    @history.end_stretch(rock.round, @well_being(rock), @cells_alive(rock))
   }
 }
 
@@ -116,20 +116,20 @@ fn Plot.count_crossings(edit self, deals: [Deal]) {
 
 pub fn Plot.size(self) -> Int { @is_inside.count(is_inside => is_inside) }
 
-pub fn Plot.living(self, rock: Rock) -> Int {
-  var living = 0
+pub fn Plot.cells_alive(self, rock: Rock) -> Int {
+  var cells_alive = 0
   for cell in 0..cell_count {
-    if @is_inside[cell] and rock.lichen.is_alive(cell) { living += 1 }
+    if @is_inside[cell] and rock.lichen.is_alive(cell) { cells_alive += 1 }
   }
 
-  living
+  cells_alive
 }
 
 // The average over all of the plot's cells, rounded down. Bare ones hold nothing, and so score 0.
 pub fn Plot.well_being(self, rock: Rock) -> Int {
   var total = 0
   for cell in 0..cell_count {
-    if @is_inside[cell] { total += rock.market.stocks[cell].welfare() }
+    if @is_inside[cell] { total += rock.market.stocks[cell].well_being() }
   }
 
   total / @size()

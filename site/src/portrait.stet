@@ -8,24 +8,25 @@ import ./promises { goods_of }
 import ./rock { Rock }
 import ./routes
 
-pub table Living | title: Str          | story: Str {
-  bare           | "Bare rock"         | "Nothing lives here at the moment."
-  sunlit         | "A cell in the sun" | "Its alga makes sugar."
-  on_vein        | "A cell on a vein"  | "Its fungus gathers minerals."
-  blessed        | "A lucky cell"      | "It has both sunlight and a vein."
-  newcomer       | "A newcomer"        | "It came with a packed lunch, and it's too soon to tell whether it can live by trade."
-  middleman      | "A middleman"       | "It lives by passing goods along."
-  castaway       | "A castaway"        | "It's cut off from the sun or the veins, and lives on leftovers and newcomers' lunches."
+// How a cell makes its living.
+pub table Livelihood | title: Str          | story: Str {
+  bare               | "Bare rock"         | "Nothing lives here at the moment."
+  sunlit             | "A cell in the sun" | "Its alga makes sugar."
+  on_vein            | "A cell on a vein"  | "Its fungus gathers minerals."
+  blessed            | "A lucky cell"      | "It has both sunlight and a vein."
+  newcomer           | "A newcomer"        | "It came with a packed lunch, and it's too soon to tell whether it can live by trade."
+  middleman          | "A middleman"       | "It lives by passing goods along."
+  castaway           | "A castaway"        | "It's cut off from the sun or the veins, and lives on leftovers and newcomers' lunches."
 }
 
 const warning = "It has run out, and starves unless it trades now."
 
-// A swap from the cell's side, with how much it raised each party's welfare.
+// A swap from the cell's side, with how much it raised each party's well-being.
 pub data Bargain { swap: Swap, gain: Int, neighbors_gain: Int }
 
 // The two bargains are the largest of the latest round in each direction.
 pub data Portrait {
-  living: Living,
+  livelihood: Livelihood,
   stock: Stock,
   valuation: Text,
   bought_sugar: Bargain? = none,
@@ -76,7 +77,7 @@ pub fn Portrait.of(rock: Rock, cell: CellId) -> Portrait {
   sale = rock.deals.filter(deal => deal.sugar_seller == cell).max_by(deal => deal.swap.sugar)
   purchase = rock.deals.filter(deal => deal.mineral_seller == cell).max_by(deal => deal.swap.sugar)
   Portrait {
-    living: living_of(rock, cell),
+    livelihood: livelihood_of(rock, cell),
     stock: rock.market.stocks[cell],
     valuation: valuation(rock.market.stocks[cell], rock.supplies[cell]),
     bought_sugar: purchase.map(deal => Bargain {
@@ -111,14 +112,14 @@ spec fn gain_by(had: Stock, sugar: Int, minerals: Int) -> Int {
 }
 
 fn sugar_sellers_gain(deal: Deal) -> Int {
-  deal.sugar_seller_has().welfare() - deal.sugar_seller_had.welfare()
+  deal.sugar_seller_has().well_being() - deal.sugar_seller_had.well_being()
 }
 
 fn mineral_sellers_gain(deal: Deal) -> Int {
-  deal.mineral_seller_has().welfare() - deal.mineral_seller_had.welfare()
+  deal.mineral_seller_has().well_being() - deal.mineral_seller_had.well_being()
 }
 
-fn living_of(rock: Rock, cell: CellId) -> Living {
+fn livelihood_of(rock: Rock, cell: CellId) -> Livelihood {
   if not rock.lichen.is_alive(cell) { return :bare }
   Supply { sunlight, ore } = rock.supplies[cell]
   match (sunlight > 0, ore > 0) {
@@ -136,7 +137,7 @@ fn valuation(stock: Stock, supply: Supply) -> Text {
     return warning
   }
 
-  if stock.welfare() == 0 {
+  if stock.well_being() == 0 {
     return "It has run out, and is waiting for its next harvest."
   }
 

@@ -5,7 +5,7 @@ import ./scenes { Scene }
 import ./stroke { Stroke }
 
 fn title_at(rock: Rock, x: F32, y: F32) -> Str {
-  Portrait.of(rock, lattice.cell_at(vec2(x, y)) else panic("it's on the boulder")).living.title
+  Portrait.of(rock, lattice.cell_at(vec2(x, y)) else panic("it's on the boulder")).livelihood.title
 }
 
 test "the card names each way of making a living" {
@@ -54,7 +54,7 @@ test "on every rock, after a shower and in a dry spell, each card's story is tru
 
     is_middleman = routes.middlemen(rock)
     for cell in 0..lattice.cell_count by 7 {
-      story = Portrait.of(rock, cell).living.story
+      story = Portrait.of(rock, cell).livelihood.story
       expect is_true_of(story, rock, cell, is_middleman[cell])
     }
   }

@@ -1,10 +1,10 @@
 // Which cells the sun's sugar and the veins' minerals can get to. Goods only pass from one living
 // cell to the next, and never across a crack.
+import ./barter { Good }
 import ./lattice { CellId, cell_count }
 import ./lichen { Supply }
 import ./promises { is_sealed }
 import ./rock { Rock }
-import ./traffic { Good }
 
 // For each cell, whether it lives by passing goods along. Doing well without a supply isn't enough,
 // since a cell that's cut off can go on for minutes by buying newcomers' packed lunches.

@@ -29,7 +29,7 @@ const head_start = 1100
 pub var census = Census {}
 pub var portrait: Portrait? = none
 pub var plots: List<Accounts> = []
-pub var history = Chart {}
+pub var chart = Chart {}
 
 // It keeps nothing on the GPU from frame to frame, so it outlasts the loss of one. Starting a
 // quarter of a round ahead stops a frame that's a hair early from playing no round at all.
@@ -125,7 +125,7 @@ fn report_on(world: World) {
   @census = Census.of(world.rock)
   @portrait = input.cell_under_lens.map(cell => Portrait.of(world.rock, cell))
   @plots = world.study.plots.map(watched => Accounts.of(watched, world.rock))
-  @history = Chart.of(world.study, world.rock.round)
+  @chart = Chart.of(world.study, world.rock.round)
 }
 
 fn overlay() -> Overlay {

@@ -1,12 +1,11 @@
 // How much trade has lately crossed each border. The rivers are drawn from this.
 import shading { Vec2 }
+import ./barter { Good }
 import ./lattice { CellId, Way }
 import ./rock { Rock }
 
 // Each round makes up this much of the running average.
 const weight_of_round: F32 = 0.04
-
-pub type Good = sugar | minerals
 
 // A flow is positive if sugar goes from the border's first cell to its second. Minerals always go
 // the other way. `bends` has the place where a river passes through each cell.

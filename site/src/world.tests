@@ -1,9 +1,8 @@
 import shading { vec2 }
-import ./barter
+import ./barter { Good }
 import ./lattice
 import ./market { Deal }
 import ./scenes { Scene }
-import ./traffic { Good }
 
 fn upright(x: F32, top: F32, bottom: F32) -> Stroke {
   Stroke { from: vec2(x, top), to: vec2(x, bottom) }

@@ -8,9 +8,9 @@ import ./figures { Swatch }
 pub view CellCard(portrait: Portrait?) {
   <section class="cell">
     if portrait is some(cell) {
-      <h2>{cell.living.title}</h2>
-      <p class="muted">{cell.living.story}</p>
-      if cell.living != :bare { <Dealings cell={cell}/> }
+      <h2>{cell.livelihood.title}</h2>
+      <p class="muted">{cell.livelihood.story}</p>
+      if cell.livelihood != :bare { <Dealings cell={cell}/> }
     } else {
       <h2>"One cell"</h2>
       if controls.tool == :lens {

@@ -38,7 +38,7 @@ pub view Books(census: Census) {
   <section>
     <h2>"The books" <small id="round">"round {census.round.with_commas()}"</small></h2>
     <dl class="counts">
-      <div><dt>"cells alive"</dt><dd>{census.living().with_commas()}</dd></div>
+      <div><dt>"cells alive"</dt><dd>{census.cells_alive().with_commas()}</dd></div>
       <div><dt>"live by trade alone"</dt><dd>{census.middlemen.with_commas()}</dd></div>
       <div><dt>"swaps this round"</dt><dd>{census.swaps.with_commas()}</dd></div>
     </dl>

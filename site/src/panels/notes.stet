@@ -9,7 +9,7 @@ import ./cell_card { CellCard }
 import ./figures { Books, RateKey }
 import ./plots { Plots }
 
-pub view Notes(census: Census, portrait: Portrait?, plots: [Accounts], history: Chart) {
+pub view Notes(census: Census, portrait: Portrait?, plots: [Accounts], chart: Chart) {
   <aside class="notes">
     <tabs.Tabs
       id="side"
@@ -25,7 +25,7 @@ pub view Notes(census: Census, portrait: Portrait?, plots: [Accounts], history: 
         :notes => <WholeRock census={census} portrait={portrait}/>
         :plots => {
           <p class="question">{controls.scene.question}</p>
-          <Plots plots={plots} history={history}/>
+          <Plots plots={plots} chart={chart}/>
         }
       }
     </tabs.Panel>

@@ -5,7 +5,7 @@ import ../controls
 import ./figures { Entry }
 import ./plot_chart { PlotChart }
 
-pub view Plots(plots: [Accounts], history: Chart) {
+pub view Plots(plots: [Accounts], chart: Chart) {
   <div class="plots" tabindex="-1">
     if plots.is_empty() {
       <p class="muted">
@@ -19,9 +19,9 @@ pub view Plots(plots: [Accounts], history: Chart) {
         ", to measure that part of it over time."
       </p>
     } else {
-      <PlotChart shown={history}/>
+      <PlotChart shown={chart}/>
       <div class="now">
-        <small id="round">"round {history.round.with_commas()}"</small>
+        <small id="round">"round {chart.round.with_commas()}"</small>
         <button class="small" on.click={controls.count_from_now()}>"Count from now"</button>
       </div>
       for shown in plots { <PlotCard shown={shown}/> }
@@ -44,7 +44,8 @@ view PlotCard(shown: Accounts) {
     </header>
     <p class="health">
       <span>
-        <b>{shown.living.with_commas()}</b> " of {shown.cells.with_noun("cell", "cells")} alive"
+        <b>{shown.cells_alive.with_commas()}</b>
+        " of {shown.cells.with_noun("cell", "cells")} alive"
       </span>
       <span>"Well-being " <b>{shown.well_being.with_commas()}</b></span>
     </p>

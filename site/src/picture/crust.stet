@@ -32,7 +32,7 @@ pub fn follow(edit cushions: [Cushion], rock: Rock, part: F32) {
 
 // A new cell takes a couple of seconds to fill out.
 fn vigor(stock: Stock, age: Size) -> F32 {
-  (0.1 + ln(1 + F32(stock.welfare()).sqrt() / 25) / 6) * min(F32(age + 3) / 18, 1)
+  (0.1 + ln(1 + F32(stock.well_being()).sqrt() / 25) / 6) * min(F32(age + 3) / 18, 1)
 }
 
 pub fn Cushion.is_visible(self) -> Bool { @vigor > 0.02 }

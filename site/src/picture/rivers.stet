@@ -1,10 +1,11 @@
 // Rivers of trade: a pale thread across each busy border, and sparks for the parcels that it
 // carries.
 import shading { Quad, Rgb, Rgba, Vec2, rgb, smoothstep }
+import ../barter { Good }
 import ../parcels { Parcels }
 import ../rock { Rock }
 import ../stroke { Stroke }
-import ../traffic { Good, Traffic }
+import ../traffic { Traffic }
 import ./crust { Cushion }
 import ./light { Shot }
 
