@@ -19,7 +19,11 @@ pub table Livelihood | title: Str          | story: Str {
   castaway           | "A castaway"        | "It's cut off from the sun or the veins, and lives on leftovers and newcomers' lunches."
 }
 
-const warning = "It has run out, and starves unless it trades now."
+// What's in store for a cell that has run out of a good.
+pub table Shortage | warning: Str {
+  starving         | "It has run out, and starves unless it trades now."
+  awaiting_harvest | "It has run out, and is waiting for its next harvest."
+}
 
 // A swap from the cell's side, with how much it raised each party's well-being.
 pub data Bargain { swap: Swap, gain: Int, neighbors_gain: Int }
@@ -28,7 +32,7 @@ pub data Bargain { swap: Swap, gain: Int, neighbors_gain: Int }
 pub data Portrait {
   livelihood: Livelihood,
   stock: Stock,
-  valuation: Text,
+  shortage: Shortage?,
   bought_sugar: Bargain? = none,
   sold_sugar: Bargain? = none,
 }
@@ -39,14 +43,14 @@ pub fn Portrait.of(rock: Rock, cell: CellId) -> Portrait {
   // The card never says that a cell starves if its own next harvest would feed it, whatever the
   // weather is by then.
   claim every later: Rock {
-    if result.valuation == warning and identical(later.supplies, rock.supplies) {
+    if result.shortage == :starving and identical(later.supplies, rock.supplies) {
       starves(goods_of(result.stock), crop_of(later, cell))
     }
   }
 
   // It does say so if even a harvest in clear weather wouldn't.
   claim if starves(goods_of(result.stock), harvest(rock.supplies[cell])) {
-    result.valuation == warning
+    result.shortage == :starving
   }
 
   // Each line tells of the cell's largest swap in that direction, or is blank if it made none.
@@ -79,7 +83,7 @@ pub fn Portrait.of(rock: Rock, cell: CellId) -> Portrait {
   Portrait {
     livelihood: livelihood_of(rock, cell),
     stock: rock.market.stocks[cell],
-    valuation: valuation(rock.market.stocks[cell], rock.supplies[cell]),
+    shortage: shortage_of(rock.market.stocks[cell], rock.supplies[cell]),
     bought_sugar: purchase.map(deal => Bargain {
       swap: deal.swap,
       gain: mineral_sellers_gain(deal),
@@ -131,16 +135,24 @@ fn livelihood_of(rock: Rock, cell: CellId) -> Livelihood {
   }
 }
 
-// The cell's own exchange rate, in words. One that has run out has no rate.
-fn valuation(stock: Stock, supply: Supply) -> Text {
+fn shortage_of(stock: Stock, supply: Supply) -> Shortage? {
   if (stock.sugar == 0 and supply.sunlight == 0) or (stock.minerals == 0 and supply.ore == 0) {
-    return warning
+    return :starving
   }
 
-  if stock.well_being() == 0 {
-    return "It has run out, and is waiting for its next harvest."
-  }
+  if stock.well_being() == 0 { :awaiting_harvest } else { none }
+}
 
+expect shortage_of(Stock { sugar: 1, minerals: 1 }, Supply {}) is none
+
+expect shortage_of(Stock { sugar: 9, minerals: 0 }, Supply { sunlight: 1 })?.warning
+  == "It has run out, and starves unless it trades now."
+
+expect shortage_of(Stock { sugar: 9, minerals: 0 }, Supply { ore: 1 })?.warning
+  == "It has run out, and is waiting for its next harvest."
+
+// A cell's own exchange rate, in words. One that has a shortage has no rate.
+pub fn valuation(stock: Stock) -> Text {
   (sugar, minerals) = (F64(stock.sugar), F64(stock.minerals))
   if sugar >= minerals {
     "To it, 1 mineral is worth {(sugar / minerals).to_fixed(1)} sugar."
@@ -149,14 +161,5 @@ fn valuation(stock: Stock, supply: Supply) -> Text {
   }
 }
 
-expect valuation(Stock { sugar: 500, minerals: 200 }, Supply {})
-  == "To it, 1 mineral is worth 2.5 sugar."
-
-expect valuation(Stock { sugar: 10, minerals: 120 }, Supply {})
-  == "To it, 1 sugar is worth 12.0 minerals."
-
-expect valuation(Stock { sugar: 9, minerals: 0 }, Supply { sunlight: 1 })
-  == "It has run out, and starves unless it trades now."
-
-expect valuation(Stock { sugar: 9, minerals: 0 }, Supply { ore: 1 })
-  == "It has run out, and is waiting for its next harvest."
+expect valuation(Stock { sugar: 500, minerals: 200 }) == "To it, 1 mineral is worth 2.5 sugar."
+expect valuation(Stock { sugar: 10, minerals: 120 }) == "To it, 1 sugar is worth 12.0 minerals."

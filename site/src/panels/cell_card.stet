@@ -1,7 +1,7 @@
 // The cell that's under the lens, and its latest swaps.
 import ../barter { Units }
 import ../controls
-import ../portrait { Bargain, Portrait }
+import ../portrait { Bargain, Portrait, valuation }
 import ../rates { band_at, level }
 import ./figures { Swatch }
 
@@ -32,7 +32,10 @@ view Dealings(cell: Portrait) {
     " and "
     <Minerals units={cell.stock.minerals}/> "."
   </p>
-  <p id="valuation"><Swatch band={band_at(level(cell.stock))}/> {cell.valuation}</p>
+  <p id="valuation">
+    <Swatch band={band_at(level(cell.stock))}/>
+    if cell.shortage is some(shortage) { {shortage.warning} } else { {valuation(cell.stock)} }
+  </p>
   <ul>
     <Swapped verb="Bought" bargain={cell.bought_sugar}/>
     <Swapped verb="Sold" bargain={cell.sold_sugar}/>
