@@ -1,9 +1,10 @@
-// Which borders a drawn line cracks. Cracking every border that it crosses leaves no way from one
-// side of it to the other.
+// Which borders a drawn line cracks, and which the eraser mends. Cracking every border that a line
+// crosses leaves no way from one side of it to the other.
 import shading { Vec2 }
 import ./lattice { JunctionId, Lattice, junction_count }
 import ./market { Market }
 import ./promises { has_same_goods }
+import ./rock { Brush }
 import ./stroke { Stroke }
 
 // A crack is drawn along the walls between cells, and its dark gap is never this far from one.
@@ -55,6 +56,11 @@ fn joint_at(end: Vec2, honeycomb: Lattice, cracks: [Bool]) -> List<Size> {
 fn is_near(end: Vec2, honeycomb: Lattice, border: Size) -> Bool {
   first = honeycomb.centers[honeycomb.borders[border].first]
   (first.x - end.x).abs() <= joint_radius and (first.y - end.y).abs() <= joint_radius
+}
+
+// Whether a border is within the eraser's reach.
+pub fn is_erased(stroke: Stroke, honeycomb: Lattice, border: Size) -> Bool {
+  stroke.distance_to(honeycomb.bridge(border).middle()) < Brush.eraser.reach
 }
 
 // Cracks each border that's all that's left of a gap.
@@ -114,6 +120,25 @@ spec fn may_crack(stroke: Stroke, honeycomb: Lattice, before: [Bool], border: In
 
 spec fn is_by_an_end(stroke: Stroke, honeycomb: Lattice, border: Size) -> Bool {
   is_near(stroke.from, honeycomb, border) or is_near(stroke.to, honeycomb, border)
+}
+
+// The eraser mends just the cracks within its reach, except any that would make too narrow a gap.
+pub spec fn is_mended_rightly(
+  stroke: Stroke,
+  honeycomb: Lattice,
+  before: [Bool],
+  after: [Bool],
+) -> Bool {
+  spared = range_list(0, before.size).map(border => is_spared(stroke, honeycomb, before, border))
+  every border, was_cracked in before {
+    after.get(border)
+      == (was_cracked and (spared[border] or is_hemmed_in(border, honeycomb, spared)))
+  }
+}
+
+spec fn is_spared(stroke: Stroke, honeycomb: Lattice, before: [Bool], border: Int) -> Bool {
+  index = Size.of(border) else return false
+  before.get(index) == true and not is_erased(stroke, honeycomb, index)
 }
 
 // No gap is just one border wide, since the dark of the cracks beside it could hide it.

@@ -1,30 +1,18 @@
-// The boulder, what's painted on it, and the lichen that lives there.
-import shading { Vec2, noise, smoothstep }
+// The boulder and the lichen that lives there, and one round of play. brushes.stet paints it.
+import shading { Vec2 }
 import ./balance { is_booked, is_booked_but_for }
 import ./barter { UpperHand, suits_both }
 import ./fates { crop_of, has_lived, has_turn, is_barren, is_own_doing, only_living_hold, starves }
-import ./fracture { has_no_narrow_gap, is_cracked_rightly, is_hemmed_in }
+import ./fracture { has_no_narrow_gap }
 import ./grazers { Grazers, is_grazed }
 import ./lattice { CellId, Lattice, cell_count }
 import ./lichen { Lichen, Supply, harvest, packed_lunch, rounds_per_turn, turns_on_lunch }
 import ./market { Deal, Market }
 import ./prices { is_right_bargain }
-import ./promises { after_swaps, could_swap, follow_on, goods_of, has_same_goods, is_fair }
-import ./stroke { Stroke }
+import ./promises { after_swaps, could_swap, follow_on, goods_of, is_fair }
 import ./weather { Weather }
 
-// `reach` is how far from the stroke a brush has any effect.
-pub table Brush | reach: F32 {
-  sun           | 4.6
-  vein          | 1.9
-  crack         | fracture.half_width
-  eraser        | 3.2
-}
-
-// Paint is faint at its edge, so its ring is a little inside its reach. The eraser's edge is hard.
-pub fn Brush.ring_radius(self) -> F32 {
-  if self == :eraser { @reach } else { @reach * 0.85 }
-}
+part brushes
 
 // `deals` has the receipts of the latest round.
 pub type Rock {
@@ -199,123 +187,4 @@ pub fn Rock.add_snail(edit self, at: Vec2) {
   claim identical(self, Rock { ..old self, grazers: @grazers })
 
   @grazers.add(at, @round + 2 * @grazers.snails.size)
-}
-
-pub fn Rock.paint(edit self, brush: Brush, stroke: Stroke) {
-  // No brush touches any goods, the books or a cell's life.
-  claim identical(self, Rock {
-    ..old self,
-    supplies: @supplies,
-    market: @market,
-    grazers: @grazers,
-  })
-
-  claim has_same_goods(@market, old @market)
-
-  // Only the crack brush makes a crack. Only the eraser mends one, and only within its reach.
-  claim match brush {
-    :sun | :vein => @market.cracks == old @market.cracks
-    :crack => is_cracked_rightly(stroke, @lattice, old @market.cracks, @market.cracks)
-    :eraser => is_mended_rightly(stroke, @lattice, old @market.cracks, @market.cracks)
-  }
-
-  // Sunlight leaves veins alone, a vein leaves sunlight alone, and a crack leaves both.
-  claim every cell: CellId {
-    (had, has) = ((old @supplies)[cell], @supplies[cell])
-    (brush is :sun | :eraser or identical(has.sunlight, had.sunlight))
-      and (brush is :vein | :eraser or identical(has.ore, had.ore))
-  }
-
-  // Only the eraser takes away sun, ore or a snail, and it adds no sun or ore.
-  claim brush == :eraser or identical(@grazers, old @grazers)
-  claim every cell: CellId {
-    (had, has) = ((old @supplies)[cell], @supplies[cell])
-    if brush == :eraser {
-      identical(has, had) or has == Supply {}
-    } else {
-      not (has.sunlight < had.sunlight or has.ore < had.ore)
-    }
-  }
-
-  match brush {
-    :sun | :vein => @paint_supplies(brush, stroke)
-    :crack => @crack(stroke)
-    :eraser => {
-      @paint_supplies(brush, stroke)
-      @mend(stroke)
-      @grazers.remove_near(stroke, brush.reach)
-    }
-  }
-}
-
-fn Rock.paint_supplies(edit self, brush: Brush, stroke: Stroke) {
-  for cell, at in @lattice.centers {
-    distance = stroke.distance_to(at) / brush.reach
-    if distance >= 1 { continue }
-
-    // Noise roughens the edge, so that nothing on the rock is a perfect circle.
-    strength = smoothstep(1, 0.45, distance * (1 + noise(at * 0.4) * 0.3))
-    edit supply = @supplies[cell]
-    painted = Supply { sunlight: max(supply.sunlight, strength), ore: max(supply.ore, strength) }
-
-    // The very edge is too faint to yield a unit, and so leaves nothing.
-    match brush {
-      :sun => if harvest(painted).sugar > 0 { supply.sunlight = painted.sunlight }
-      :vein => if harvest(painted).minerals > 0 { supply.ore = painted.ore }
-      else => supply = Supply {}
-    }
-  }
-}
-
-fn Rock.crack(edit self, stroke: Stroke) {
-  claim identical(self, Rock { ..old self, market: @market })
-    and has_same_goods(@market, old @market)
-  claim is_cracked_rightly(stroke, @lattice, old @market.cracks, @market.cracks)
-
-  cut = fracture.borders_cut_by(stroke, @lattice, @market.cracks)
-  for done, border in cut {
-    invariant every other in 0..@lattice.borders.size {
-      @market.cracks[other] == ((old @market.cracks)[other] or cut[..done].has(other))
-    }
-
-    @market.set_crack(border, true)
-  }
-
-  fracture.close_narrow_gaps(edit @market, @lattice)
-}
-
-fn Rock.mend(edit self, stroke: Stroke) {
-  claim identical(self, Rock { ..old self, market: @market })
-    and has_same_goods(@market, old @market)
-  claim is_mended_rightly(stroke, @lattice, old @market.cracks, @market.cracks)
-
-  for border in 0..@lattice.borders.size {
-    if not @market.cracks[border] { continue }
-    if is_erased(stroke, @lattice, border) { @market.set_crack(border, false) }
-  }
-
-  fracture.close_narrow_gaps(edit @market, @lattice)
-}
-
-// The eraser mends just the cracks within its reach, except any that would make too narrow a gap.
-spec fn is_mended_rightly(
-  stroke: Stroke,
-  honeycomb: Lattice,
-  before: [Bool],
-  after: [Bool],
-) -> Bool {
-  spared = range_list(0, before.size).map(border => is_spared(stroke, honeycomb, before, border))
-  every border, was_cracked in before {
-    after.get(border)
-      == (was_cracked and (spared[border] or is_hemmed_in(border, honeycomb, spared)))
-  }
-}
-
-spec fn is_spared(stroke: Stroke, honeycomb: Lattice, before: [Bool], border: Int) -> Bool {
-  index = Size.of(border) else return false
-  before.get(index) == true and not is_erased(stroke, honeycomb, index)
-}
-
-fn is_erased(stroke: Stroke, honeycomb: Lattice, border: Size) -> Bool {
-  stroke.distance_to(honeycomb.bridge(border).middle()) < Brush.eraser.reach
 }
