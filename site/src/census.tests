@@ -32,7 +32,7 @@ fn most_middlemen(edit rock: Rock) -> Int {
 
     most = max(most, Census.of(rock).middlemen)
     for cell in 0..lattice.cell_count {
-      if rock.lives_off_neighbors(cell) { has_castaways = true }
+      if routes.lives_off_neighbors(rock, cell) { has_castaways = true }
     }
   }
 

@@ -130,7 +130,7 @@ fn livelihood_of(rock: Rock, cell: CellId) -> Livelihood {
     (true, true) => :blessed
     (true, false) => :sunlit
     (false, true) => :on_vein
-    (false, false) if not rock.lives_off_neighbors(cell) => :newcomer
+    (false, false) if not routes.lives_off_neighbors(rock, cell) => :newcomer
     (false, false) => if routes.middlemen(rock)[cell] { :middleman } else { :castaway }
   }
 }

@@ -6,7 +6,7 @@ import ./fates { crop_of, has_lived, has_turn, is_barren, is_own_doing, only_liv
 import ./fracture { has_no_narrow_gap }
 import ./grazers { Grazers, is_grazed }
 import ./lattice { CellId, Lattice, cell_count }
-import ./lichen { Lichen, Supply, harvest, packed_lunch, rounds_per_turn, turns_on_lunch }
+import ./lichen { Lichen, Supply, harvest, rounds_per_turn }
 import ./market { Deal, Market }
 import ./prices { is_right_bargain }
 import ./promises { after_swaps, could_swap, follow_on, goods_of, is_fair }
@@ -165,16 +165,6 @@ fn Rock.give_turn(edit self, cell: CellId) {
   rain = @weather.rain_at(@lattice.centers[cell])
   if rain > 0.5 { @lichen.dampen(cell) }
   @lichen.take_turn(edit @market, cell, @lattice.ways[cell], @supplies[cell].under(rain))
-}
-
-// Whether a cell with no supply has done what its packed lunch can't explain: it has outlived that,
-// or has more of both goods. It may owe that to its neighbors, or to a supply that was since
-// erased.
-pub fn Rock.lives_off_neighbors(self, cell: CellId) -> Bool {
-  :living(age) = @lichen.patches[cell] else return false
-  stock = @market.stocks[cell]
-  has_thrived = stock.sugar > packed_lunch.sugar and stock.minerals > packed_lunch.minerals
-  @supplies[cell] == Supply {} and (age > turns_on_lunch or has_thrived)
 }
 
 pub fn Rock.start_shower(edit self) {

@@ -1,8 +1,8 @@
-// Which cells the sun's sugar and the veins' minerals can get to. Goods only pass from one living
-// cell to the next, and never across a crack.
+// Which cells live by trade alone: those that do well with no supply, and that both goods can get
+// to. Goods only pass from one living cell to the next, and never across a crack.
 import ./barter { Good }
 import ./lattice { CellId, cell_count }
-import ./lichen { Supply }
+import ./lichen { Supply, packed_lunch, turns_on_lunch }
 import ./promises { is_sealed }
 import ./rock { Rock }
 
@@ -26,8 +26,18 @@ pub fn middlemen(rock: Rock) -> List<Bool> {
   (gets_sugar, gets_minerals) = (reached_by(:sugar, rock), reached_by(:minerals, rock))
   List.filled_by(
     cell_count,
-    cell => gets_sugar[cell] and gets_minerals[cell] and rock.lives_off_neighbors(cell),
+    cell => gets_sugar[cell] and gets_minerals[cell] and lives_off_neighbors(rock, cell),
   )
+}
+
+// Whether a cell with no supply has done what its packed lunch can't explain: it has outlived that,
+// or has more of both goods. It may owe that to its neighbors, or to a supply that was since
+// erased.
+pub fn lives_off_neighbors(rock: Rock, cell: CellId) -> Bool {
+  :living(age) = rock.lichen.patches[cell] else return false
+  stock = rock.market.stocks[cell]
+  has_thrived = stock.sugar > packed_lunch.sugar and stock.minerals > packed_lunch.minerals
+  rock.supplies[cell] == Supply {} and (age > turns_on_lunch or has_thrived)
 }
 
 // For each cell, whether a route leads to it from a cell that harvests the good.
