@@ -52,11 +52,7 @@ pub fn is_keener(cell: Stock, other: Stock) -> Bool {
 }
 
 // The swap that two cells agree on, if they find one.
-pub fn haggle(
-  sugar_seller: Stock,
-  mineral_seller: Stock,
-  upper_hand: UpperHand = :neither,
-) -> Swap? {
+pub fn haggle(sugar_seller: Stock, mineral_seller: Stock, upper_hand: UpperHand) -> Swap? {
   claim if result is some(swap) {
     suits_both(sugar_seller, mineral_seller, swap.sugar, swap.minerals)
   }

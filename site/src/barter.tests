@@ -2,35 +2,35 @@ fn stock(sugar: Units, minerals: Units) -> Stock { Stock { sugar, minerals } }
 
 test "opposite cells meet in the middle" {
   // For 40 minerals, one would take 9 sugar and the other would pay 71.
-  expect haggle(stock(90, 10), stock(10, 90)) == Swap { sugar: 40, minerals: 40 }
+  expect haggle(stock(90, 10), stock(10, 90), :neither) == Swap { sugar: 40, minerals: 40 }
 }
 
 test "the scarcer good fetches more of the other" {
-  expect haggle(stock(900, 10), stock(300, 30)) == Swap { sugar: 300, minerals: 10 }
-  expect haggle(stock(30, 300), stock(10, 900)) == Swap { sugar: 10, minerals: 300 }
+  expect haggle(stock(900, 10), stock(300, 30), :neither) == Swap { sugar: 300, minerals: 10 }
+  expect haggle(stock(30, 300), stock(10, 900), :neither) == Swap { sugar: 10, minerals: 300 }
 }
 
 test "cells that value the goods alike don't swap, however unequal they are" {
-  expect haggle(stock(4000, 2000), stock(40, 20)) is none
-  expect haggle(stock(40, 20), stock(4000, 2000)) is none
+  expect haggle(stock(4000, 2000), stock(40, 20), :neither) is none
+  expect haggle(stock(40, 20), stock(4000, 2000), :neither) is none
 }
 
 test "a swap that would only leave a cell as well off isn't made" {
-  expect haggle(stock(2, 1), stock(1, 2)) is none
-  expect haggle(stock(3, 1), stock(1, 3)) == Swap { sugar: 1, minerals: 1 }
+  expect haggle(stock(2, 1), stock(1, 2), :neither) is none
+  expect haggle(stock(3, 1), stock(1, 3), :neither) == Swap { sugar: 1, minerals: 1 }
 }
 
 test "a cell with nothing is neither robbed nor given charity" {
-  expect haggle(nothing, stock(5, 500)) is none
-  expect haggle(stock(500, 5), nothing) is none
+  expect haggle(nothing, stock(5, 500), :neither) is none
+  expect haggle(stock(500, 5), nothing, :neither) is none
 }
 
 test "a cell with just one good can still trade for the other" {
-  expect haggle(stock(10, 0), stock(0, 10)) == Swap { sugar: 5, minerals: 5 }
+  expect haggle(stock(10, 0), stock(0, 10), :neither) == Swap { sugar: 5, minerals: 5 }
 }
 
 test "a full cell takes no more" {
-  expect haggle(stock(capacity, 10), stock(capacity, capacity)) is none
+  expect haggle(stock(capacity, 10), stock(capacity, capacity), :neither) is none
 }
 
 test "a lot's price is the middle one of all that suit both, or the best for the upper hand" (
@@ -60,7 +60,7 @@ test "a lot's price is the middle one of all that suit both, or the best for the
 // The sugar and minerals that change hands with Neither, Sugar sellers and Mineral sellers.
 fn swaps(sugar_seller: Stock, mineral_seller: Stock) -> List<(Int, Int)> {
   UpperHand.all.filter_map(upper_hand => {
-    swap = try haggle(sugar_seller, mineral_seller, upper_hand: upper_hand)
+    swap = try haggle(sugar_seller, mineral_seller, upper_hand)
     (Int(swap.sugar), Int(swap.minerals))
   })
 }

@@ -5,7 +5,7 @@ import ./stroke { Stroke }
 
 test "the census agrees with a count by hand" {
   var rock = Scene.hillside.rock()
-  for _ in 0..2000 { rock.play_round() }
+  for _ in 0..2000 { rock.play_round(:neither) }
 
   census = Census.of(rock)
   stocks = rock.market.stocks
@@ -28,7 +28,7 @@ test "the census agrees with a count by hand" {
 fn most_middlemen(edit rock: Rock) -> Int {
   var most = 0, has_castaways = false
   for _ in 0..100 {
-    for _ in 0..50 { rock.play_round() }
+    for _ in 0..50 { rock.play_round(:neither) }
 
     most = max(most, Census.of(rock).middlemen)
     for cell in 0..lattice.cell_count {
@@ -44,7 +44,7 @@ fn most_middlemen(edit rock: Rock) -> Int {
 test "nobody lives by trade alone while a wall keeps the two goods apart" {
   set_time_limit(120s)
   var rock = Scene.sealed_wall.rock()
-  for _ in 0..1200 { rock.play_round() }
+  for _ in 0..1200 { rock.play_round(:neither) }
 
   expect Census.of(rock).cells_alive() > 1000 and Census.of(rock).middlemen == 0
   expect most_middlemen(edit rock) == 0
@@ -67,7 +67,7 @@ test "nobody lives by trade alone on a rock that has only one of the goods" {
 test "a crack across the river ends living by trade, and a gap in the crack brings it back" {
   set_time_limit(120s)
   var rock = Scene.far_shores.rock()
-  for _ in 0..1500 { rock.play_round() }
+  for _ in 0..1500 { rock.play_round(:neither) }
 
   expect Census.of(rock).middlemen > 200
   rock.paint(:crack, Stroke { from: vec2(44, -1), to: vec2(44, 56) })

@@ -64,7 +64,7 @@ test "a swap marks both of its cells as trading, but only until their next turn"
   for cell in 0..3 { lichen.sprout(edit market, cell) }
 
   market.gather(0, Stock { sugar: 900, minerals: 0 })
-  lichen.notice(market.trade())
+  lichen.notice(market.trade(:neither))
   expect lichen.is_trading[..3] == [true, true, false]
 
   lichen.take_turn(edit market, 0, [], Supply {})

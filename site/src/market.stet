@@ -118,7 +118,7 @@ pub fn Market.set_crack(edit self, border: Size, is_cracked: Bool) {
 }
 
 // One round of trade, in which each pair of neighbors has one chance to swap.
-pub fn Market.trade(edit self, upper_hand: UpperHand = :neither) -> List<Deal> {
+pub fn Market.trade(edit self, upper_hand: UpperHand) -> List<Deal> {
   // Trading never creates or destroys a unit of either good, or touches the books.
   claim @stocks.sum(stock => stock.sugar) == (old @stocks).sum(stock => stock.sugar)
   claim @stocks.sum(stock => stock.minerals) == (old @stocks).sum(stock => stock.minerals)
@@ -218,7 +218,7 @@ fn Market.trade_across(edit self, border: Size, upper_hand: UpperHand) -> Deal? 
   }
 
   (sugar_seller_had, mineral_seller_had) = (@stocks[sugar_seller], @stocks[mineral_seller])
-  swap = try haggle(sugar_seller_had, mineral_seller_had, upper_hand: upper_hand)
+  swap = try haggle(sugar_seller_had, mineral_seller_had, upper_hand)
   deal = Deal { border, sugar_seller, mineral_seller, swap, sugar_seller_had, mineral_seller_had }
   @stocks[sugar_seller] = deal.sugar_seller_has()
   @stocks[mineral_seller] = deal.mineral_seller_has()

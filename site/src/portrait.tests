@@ -15,7 +15,7 @@ test "the card names each way of making a living" {
   rock.paint(:vein, Stroke.dot(vec2(30, 20)))
   expect title_at(rock, 30, 30) == "Bare rock"
 
-  for _ in 0..900 { rock.play_round() }
+  for _ in 0..900 { rock.play_round(:neither) }
 
   expect title_at(rock, 30, 30) == "A cell in the sun"
   expect title_at(rock, 50, 30) == "A cell on a vein"
@@ -50,7 +50,7 @@ test "on every rock, after a shower and in a dry spell, each card's story is tru
   set_time_limit(240s)
   var rock = Scene.all[each(0..Scene.all.size)].rock()
   for round in [2300, 3000] {
-    while rock.round < round { rock.play_round() }
+    while rock.round < round { rock.play_round(:neither) }
 
     is_middleman = routes.middlemen(rock)
     for cell in 0..lattice.cell_count by 7 {

@@ -17,7 +17,8 @@ spec fn terms_of(sugar_seller: Stock, mineral_seller: Stock, swap: Swap) -> Term
   }
 }
 
-// The bargain as it was before there was an upper hand. Don't change it to follow the code.
+// The bargain that splits the difference. It's worked out apart from `haggle`, so that one slip
+// can't change both. Don't change it to follow the code.
 spec fn even_terms(sugar_seller: Stock, mineral_seller: Stock) -> Terms? {
   if is_lot_of_sugar(sugar_seller, mineral_seller) {
     even_terms_for(
@@ -134,14 +135,14 @@ pub spec fn is_best_price(
 // For the same two holdings, the side with the upper hand never gives more or gets less than it
 // would with Neither.
 pub proof fn upper_hand_never_loses(sugar_seller: Stock, mineral_seller: Stock) {
-  claim if haggle(sugar_seller, mineral_seller, upper_hand: :neither) is some(even) {
-    haggle(sugar_seller, mineral_seller, upper_hand: :sugar_sellers) is some(hard)
+  claim if haggle(sugar_seller, mineral_seller, :neither) is some(even) {
+    haggle(sugar_seller, mineral_seller, :sugar_sellers) is some(hard)
       and hard.sugar <= even.sugar
       and hard.minerals >= even.minerals
   }
 
-  claim if haggle(sugar_seller, mineral_seller, upper_hand: :neither) is some(even) {
-    haggle(sugar_seller, mineral_seller, upper_hand: :mineral_sellers) is some(hard)
+  claim if haggle(sugar_seller, mineral_seller, :neither) is some(even) {
+    haggle(sugar_seller, mineral_seller, :mineral_sellers) is some(hard)
       and hard.minerals <= even.minerals
       and hard.sugar >= even.sugar
   }

@@ -58,7 +58,7 @@ pub fn Rock.new(seed: u32) -> Rock {
 }
 
 // Every pair of neighbors may swap, and then some of the cells have their turn to eat and grow.
-pub fn Rock.play_round(edit self, upper_hand: UpperHand = :neither) {
+pub fn Rock.play_round(edit self, upper_hand: UpperHand) {
   spec before = old self
 
   // Every swap suits both cells, and is across a border that isn't cracked.
@@ -121,7 +121,7 @@ pub fn Rock.play_round(edit self, upper_hand: UpperHand = :neither) {
   claim @market.cracks == before.market.cracks and identical(@supplies, before.supplies)
   claim identical(@lattice, before.lattice) and @round == before.round + 1
 
-  @deals = @market.trade(upper_hand: upper_hand)
+  @deals = @market.trade(upper_hand)
   @lichen.notice(@deals)
   @give_turns()
   @grazers.play_round(edit @lichen, edit @market, @lattice, @round)

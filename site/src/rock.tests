@@ -10,7 +10,7 @@ fn cell(x: F32, y: F32) -> CellId {
 }
 
 fn play(edit rock: Rock, rounds: Int) {
-  for _ in 0..rounds { rock.play_round() }
+  for _ in 0..rounds { rock.play_round(:neither) }
 }
 
 // The sun is on the left and the vein is on the right, with plain rock between them.

@@ -49,7 +49,7 @@ test "the middlemen are the cells that do well with no supply, on an island that
   // This leaves the north-east with only ore.
   rock.paint(:crack, Stroke { from: vec2(40, -1), to: vec2(89, 36) })
   for _ in 0..14 {
-    for _ in 0..200 { rock.play_round() }
+    for _ in 0..200 { rock.play_round(:neither) }
 
     found = dependents(rock)
     expect middlemen(rock) == List.filled_by(cell_count, cell => found.get(cell) == true)
@@ -65,7 +65,7 @@ test "bare rock parts the goods as a crack does" {
   rock.paint(:sun, Stroke { from: vec2(8, 22), to: vec2(8, 32) })
   rock.paint(:vein, Stroke.dot(vec2(82, 27)))
   for _ in 0..14 {
-    for _ in 0..200 { rock.play_round() }
+    for _ in 0..200 { rock.play_round(:neither) }
 
     found = dependents(rock)
     expect middlemen(rock) == List.filled_by(cell_count, cell => found.get(cell) == true)

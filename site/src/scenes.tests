@@ -35,7 +35,8 @@ fn fingerprint(rock: Rock) -> Int {
   mixed
 }
 
-// These were recorded before there was an upper hand, and take in a shower and a dry spell.
+// Any change to how a rock plays out with Neither changes its number. The rounds take in a shower
+// and a dry spell.
 test "each rock plays out as it always has" {
   set_time_limit(120s)
   (scene, recorded) = each(

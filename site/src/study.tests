@@ -136,7 +136,7 @@ test "whatever the viewer does, the accounts balance and the rock plays as it wo
 
     world.play(50)
     for _ in 0..50 {
-      alone.play_round(upper_hand: upper_hand)
+      alone.play_round(upper_hand)
       for _, edit notebook in notebooks { notebook.note(alone) }
     }
 

@@ -2,7 +2,7 @@ import ./scenes { Scene }
 
 test "the rivers show each swap on its own border, and in the direction that each good went" {
   var rock = Scene.hillside.rock()
-  for _ in 0..400 { rock.play_round() }
+  for _ in 0..400 { rock.play_round(:neither) }
 
   var traffic = Traffic(rock)
   traffic.record(rock)
@@ -21,7 +21,7 @@ test "the rivers show each swap on its own border, and in the direction that eac
 
 test "a river fades once its swaps stop" {
   var rock = Scene.hillside.rock()
-  for _ in 0..400 { rock.play_round() }
+  for _ in 0..400 { rock.play_round(:neither) }
 
   var traffic = Traffic(rock)
   traffic.record(rock)

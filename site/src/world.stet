@@ -53,7 +53,7 @@ pub fn World.play(edit self, rounds: Size) {
 
     spec before = @rock.market
     spec plots_before = @study.plots
-    @rock.play_round(upper_hand: @upper_hand)
+    @rock.play_round(@upper_hand)
     @study.record(@rock)
     prove every k, watched in @study.plots { is_balanced(watched, @rock.market) } by {
       stays_balanced(@rock.deals, before, @rock.market, plots_before[k], watched)
@@ -76,7 +76,7 @@ spec fn played_alone(start: Rock, upper_hand: UpperHand, rounds: Int) -> Rock {
 }
 
 fn after_round(take alone: Rock, upper_hand: UpperHand) -> Rock {
-  alone.play_round(upper_hand: upper_hand)
+  alone.play_round(upper_hand)
   alone
 }
 
