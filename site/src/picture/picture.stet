@@ -76,7 +76,7 @@ fn render_close_up(edit frame: Frame, world: World, glass: Lens, wide_shot: Shot
   frame.render_to_texture(side, side, black.opaque(), (edit pass) => {
     pass.camera = glass.camera()
     draw_world(edit pass, world, shot)
-    draw_outlines(edit pass, outlines.around(world.study.plots), no_hole, shot)
+    draw_outlines(edit pass, outlines.around(world.study.plots), shot)
     pass.draw_quads(
       gpu.Buffer.of(close_up.pies(world.rock, glass)),
       :premultiplied,
@@ -88,8 +88,6 @@ fn render_close_up(edit frame: Frame, world: World, glass: Lens, wide_shot: Shot
     }
   })
 }
-
-const no_hole = Ring { at: Vec2.zero(), radius: 0 }
 
 // Plots are drawn straight onto the screen, so that they don't glow and their letters are upright.
 fn draw_plots(
@@ -109,14 +107,15 @@ fn draw_plots(
   for edit line in lines { line.area = viewport.upright_area(line.area) }
 
   // The lens has its own, magnified lines. A tag shows on top of it, except at its very middle.
-  var hole = no_hole
+  var lens_at: Vec2? = none
   var letters = tags.on(world.study.plots, viewport)
   if overlay is :lens(glass) {
-    hole = Ring { at: viewport.upright(glass.at), radius: lens.radius }
-    letters.retain(tag => (tag.at - hole.at).length() > lens.zoom)
+    middle = viewport.upright(glass.at)
+    lens_at = middle
+    letters.retain(tag => (tag.at - middle).length() > lens.zoom)
   }
 
-  draw_outlines(edit pass, lines, hole, shot)
+  draw_outlines(edit pass, lines, shot, lens_at: lens_at)
   if letters.is_empty() { return }
   pass.draw_quads(
     gpu.Buffer.of(letters),
@@ -126,8 +125,8 @@ fn draw_plots(
   )
 }
 
-// Nothing is drawn inside the hole.
-fn draw_outlines(edit pass: RenderPass, lines: [Outline], hole: Ring, shot: Shot) {
+// Nothing is drawn under the lens, if there is one.
+fn draw_outlines(edit pass: RenderPass, lines: [Outline], shot: Shot, lens_at: Vec2? = none) {
   if lines.is_empty() { return }
   items = gpu.Buffer.of(lines)
   for is_shadow in [true, false] {
@@ -137,7 +136,7 @@ fn draw_outlines(edit pass: RenderPass, lines: [Outline], hole: Ring, shot: Shot
       line => line.quad(),
       (pixel, line) => {
         at = pixel.position_2d()
-        if (at - hole.at).length() < hole.radius { return transparent }
+        if lens_at is some(middle) and (at - middle).length() < lens.radius { return transparent }
         if is_shadow { line.shadow_at(at) } else { line.line_at(at, shot) }
       },
     )
