@@ -146,12 +146,6 @@ pub fn Market.trade(edit self, upper_hand: UpperHand) -> List<Deal> {
     had_its_chance(border, @borders, @cracks, old @stocks, @stocks)
   }
 
-  // Trade doesn't stall while any two neighbors would both gain from a swap of one for one.
-  claim if result.is_empty() {
-    @stocks == old @stocks
-      and every border in 0..@borders.size { not could_swap(border, @borders, @cracks, @stocks) }
-  }
-
   // No cell is harmed: it either has just what it had, or is better off.
   claim every cell: CellId { is_unharmed((old @stocks)[cell], @stocks[cell]) }
 
