@@ -1,5 +1,6 @@
 import shading { vec2 }
-import ./fieldwork { accounts_of, laid_on, line, lines_of, pair, play_until }
+import ./helpers/plots { accounts_of, laid_on, lines_of, pair, play_until }
+import ./helpers/rocks { line }
 import ./world { World }
 
 test "a strip across Far shores has the same accounts, whichever corner it's dragged from" {

@@ -3,6 +3,10 @@ import shading { Vec2, vec2 }
 import test_tabs { BrowserTab, css, open_blank_tab, wait }
 import ./barter { Good }
 import ./census { Census }
+import ./helpers/page {
+  Color, canvas, cell_color, color_at, colors_along, drag, look_at, open_page, point_at, redraw,
+  round_shown, touch,
+}
 import ./keys
 import ./lattice { CellId }
 import ./lichen { Supply }
@@ -13,10 +17,6 @@ import ./rock { Rock }
 import ./routes
 import ./scenes { Scene }
 import ./world { World }
-import ./page {
-  Color, canvas, cell_color, color_at, colors_along, drag, look_at, open_page, point_at, redraw,
-  round_shown, touch,
-}
 
 with test_tabs
 

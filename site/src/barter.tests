@@ -1,4 +1,4 @@
-fn stock(sugar: Units, minerals: Units) -> Stock { Stock { sugar, minerals } }
+import ./helpers/rocks { stock }
 
 test "opposite cells meet in the middle" {
   // For 40 minerals, one would take 9 sugar and the other would pay 71.

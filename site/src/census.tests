@@ -1,12 +1,12 @@
 import shading { vec2 }
+import ./helpers/rocks { line, play }
 import ./lattice
 import ./scenes { Scene }
 import ./stroke { Stroke }
 
 test "the census agrees with a count by hand" {
   var rock = Scene.hillside.rock()
-  for _ in 0..2000 { rock.play_round(:neither) }
-
+  play(edit rock, 2000)
   census = Census.of(rock)
   stocks = rock.market.stocks
   expect census.cells_alive() == rock.lichen.patches.count(patch => patch is :living(_))
@@ -28,8 +28,7 @@ test "the census agrees with a count by hand" {
 fn most_middlemen(edit rock: Rock) -> Int {
   var most = 0, has_castaways = false
   for _ in 0..100 {
-    for _ in 0..50 { rock.play_round(:neither) }
-
+    play(edit rock, 50)
     most = max(most, Census.of(rock).middlemen)
     for cell in 0..lattice.cell_count {
       if routes.lives_off_neighbors(rock, cell) { has_castaways = true }
@@ -44,8 +43,7 @@ fn most_middlemen(edit rock: Rock) -> Int {
 test "nobody lives by trade alone while a wall keeps the two goods apart" {
   set_time_limit(120s)
   var rock = Scene.sealed_wall.rock()
-  for _ in 0..1200 { rock.play_round(:neither) }
-
+  play(edit rock, 1200)
   expect Census.of(rock).cells_alive() > 1000 and Census.of(rock).middlemen == 0
   expect most_middlemen(edit rock) == 0
 }
@@ -60,17 +58,16 @@ test "sunlight that spills over a wall, too faint to make any sugar, feeds nobod
 test "nobody lives by trade alone on a rock that has only one of the goods" {
   set_time_limit(120s)
   var rock = Rock(1)
-  rock.paint(each(:sun, :vein), Stroke { from: vec2(30, 20), to: vec2(30, 35) })
+  rock.paint(each(:sun, :vein), line(30, 20, 30, 35))
   expect most_middlemen(edit rock) == 0
 }
 
 test "a crack across the river ends living by trade, and a gap in the crack brings it back" {
   set_time_limit(120s)
   var rock = Scene.far_shores.rock()
-  for _ in 0..1500 { rock.play_round(:neither) }
-
+  play(edit rock, 1500)
   expect Census.of(rock).middlemen > 200
-  rock.paint(:crack, Stroke { from: vec2(44, -1), to: vec2(44, 56) })
+  rock.paint(:crack, line(44, -1, 44, 56))
   expect Census.of(rock).middlemen == 0 and most_middlemen(edit rock) == 0
 
   rock.paint(:eraser, Stroke.dot(vec2(44, 27)))

@@ -1,5 +1,6 @@
 import shading { direction, vec2 }
-import ./lattice { Border, CellId, beyond_edge, cell_at, cell_count, center }
+import ./helpers/rocks { cell_under, leaks, leaks_between }
+import ./lattice { Border, CellId, beyond_edge, center }
 import ./picture/cracks { gap_at, walls }
 import ./picture/light { Shot }
 import ./rock { Rock }
@@ -10,7 +11,7 @@ data Spot { x: u8, y: u8, is_on_center: Bool }
 
 fn Spot.at(self) -> Vec2 {
   at = vec2(20 + F32(@x) * 0.19, 8 + F32(@y) * 0.15)
-  if @is_on_center { center(cell_at(at) else panic("it's on the boulder")) } else { at }
+  if @is_on_center { center(cell_under(at)) } else { at }
 }
 
 fn draw(edit rock: Rock, path: [Vec2]) {
@@ -33,32 +34,9 @@ fn is_inside(outline: [Vec2], at: Vec2) -> Bool? {
   is_odd
 }
 
-// Whether goods could get from any of some cells to any of some others.
-fn leaks(rock: Rock, is_source: fn(CellId) -> Bool, is_sink: fn(CellId) -> Bool) -> Bool {
-  var is_found = List.filled_by(cell_count, cell => is_source(cell)), waiting = List<CellId>()
-  for cell in 0..cell_count {
-    if is_found[cell] { waiting.push(cell) }
-  }
-
-  while waiting.pop() is some(cell) {
-    if is_sink(cell) { return true }
-    for way in rock.lattice.ways[cell] {
-      if rock.market.cracks[way.border] or is_found[way.neighbor] { continue }
-      is_found[way.neighbor] = true
-      waiting.push(way.neighbor)
-    }
-  }
-
-  false
-}
-
 fn leaks_out_of(outline: [Vec2], rock: Rock) -> Bool {
   sides = rock.lattice.centers.map(at => is_inside(outline, at))
   leaks(rock, cell => sides[cell] == true, cell => sides[cell] == false)
-}
-
-fn leaks_between(a: Vec2, b: Vec2, rock: Rock) -> Bool {
-  leaks(rock, cell => cell_at(a) == cell, cell => cell_at(b) == cell)
 }
 
 test "nothing gets out of a closed ring, even one that crosses itself" (spots: [Spot; 5]) {
@@ -70,7 +48,7 @@ test "nothing gets out of a closed ring, even one that crosses itself" (spots: [
 
 test "a ring around one cell cracks its six borders, and no others" {
   var rock = Rock(1)
-  cell = cell_at(vec2(44, 27)) else panic("it's on the boulder")
+  cell = cell_under(vec2(44, 27))
   ring = List.filled_by(12, k => center(cell) + direction(F32(k) * 0.5236) * 0.2)
   expect leaks_out_of(ring, rock)
 
@@ -142,7 +120,7 @@ test "lines that end on an upright crack, but one border short of it, leave no g
 test "a line that ends on the older line itself joins it, even at a bend" (bend: Spot) {
   var rock = Rock(1)
   middle = vec2(max(bend.at().x, 30), bend.at().y.clamp(16, 40))
-  at = if bend.is_on_center { center(cell_at(middle) else panic("it's inside")) } else { middle }
+  at = if bend.is_on_center { center(cell_under(middle)) } else { middle }
   draw(edit rock, [vec2(44, -1), at, vec2(44, 56)])
   expect not leaks_past_branch(rock, at, each(false, true))
 }

@@ -1,6 +1,7 @@
 import shading { vec2 }
 import ./barter { UpperHand }
-import ./fieldwork { accounts_of, laid_on, line, lines_of, pair, play_until }
+import ./helpers/plots { accounts_of, laid_on, lines_of, pair, play_until }
+import ./helpers/rocks { line }
 import ./rock { Brush }
 import ./scenes { Scene }
 import ./world { World }

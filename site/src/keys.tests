@@ -1,6 +1,6 @@
 import shading { vec2 }
 import test_tabs { css }
-import ./page { drag, open_rock, round_shown }
+import ./helpers/page { drag, open_rock, round_shown }
 
 with test_tabs
 

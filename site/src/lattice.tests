@@ -1,3 +1,5 @@
+import ./helpers/rocks { cell_under }
+
 test "most of the lattice is on the boulder, and each border joins two cells that touch" {
   lattice = Lattice()
   expect 4200 < lattice.ways.count(ways => not ways.is_empty()) < 5200
@@ -8,7 +10,7 @@ test "most of the lattice is on the boulder, and each border joins two cells tha
 
 test "a cell in the middle has six ways out, each by a border that it shares" {
   lattice = Lattice()
-  cell = cell_at(extent / 2) else panic("the middle is on the boulder")
+  cell = cell_under(extent / 2)
   expect lattice.ways[cell].map(way => way.neighbor - cell).sorted() == [-89, -88, -1, 1, 88, 89]
   for way in lattice.ways[cell] {
     border = lattice.borders[way.border]

@@ -1,4 +1,4 @@
-fn stock(sugar: barter.Units, minerals: barter.Units) -> Stock { Stock { sugar, minerals } }
+import ./helpers/rocks { stock }
 
 // A row of cells, each of which borders the next.
 fn row_of(stocks: [Stock]) -> Market {

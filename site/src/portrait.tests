@@ -1,29 +1,29 @@
 import shading { vec2 }
+import ./helpers/rocks { cell_under, line, play }
 import ./lattice
 import ./lichen
 import ./scenes { Scene }
 import ./stroke { Stroke }
 
 fn title_at(rock: Rock, x: F32, y: F32) -> Str {
-  Portrait.of(rock, lattice.cell_at(vec2(x, y)) else panic("it's on the boulder")).livelihood.title
+  Portrait.of(rock, cell_under(vec2(x, y))).livelihood.title
 }
 
 test "the card names each way of making a living" {
   var rock = Rock(1)
-  rock.paint(:sun, Stroke { from: vec2(30, 20), to: vec2(30, 35) })
-  rock.paint(:vein, Stroke { from: vec2(50, 20), to: vec2(50, 35) })
+  rock.paint(:sun, line(30, 20, 30, 35))
+  rock.paint(:vein, line(50, 20, 50, 35))
   rock.paint(:vein, Stroke.dot(vec2(30, 20)))
   expect title_at(rock, 30, 30) == "Bare rock"
 
-  for _ in 0..900 { rock.play_round(:neither) }
-
+  play(edit rock, 900)
   expect title_at(rock, 30, 30) == "A cell in the sun"
   expect title_at(rock, 50, 30) == "A cell on a vein"
   expect title_at(rock, 30, 20) == "A lucky cell"
   expect title_at(rock, 40, 27) == "A middleman"
   expect title_at(rock, 64, 27) == "A newcomer"
 
-  rock.paint(:crack, Stroke { from: vec2(36, -1), to: vec2(36, 56) })
+  rock.paint(:crack, line(36, -1, 36, 56))
   expect title_at(rock, 40, 27) == "A castaway"
 }
 
@@ -50,8 +50,7 @@ test "on every rock, after a shower and in a dry spell, each card's story is tru
   set_time_limit(240s)
   var rock = Scene.all[each(0..Scene.all.size)].rock()
   for round in [2300, 3000] {
-    while rock.round < round { rock.play_round(:neither) }
-
+    play(edit rock, round - rock.round)
     is_middleman = routes.middlemen(rock)
     for cell in 0..lattice.cell_count by 7 {
       story = Portrait.of(rock, cell).livelihood.story

@@ -1,23 +1,12 @@
 import shading { vec2 }
 import ./barter
-
-fn stroke(x1: F32, y1: F32, x2: F32, y2: F32) -> Stroke {
-  Stroke { from: vec2(x1, y1), to: vec2(x2, y2) }
-}
-
-fn cell(x: F32, y: F32) -> CellId {
-  lattice.cell_at(vec2(x, y)) else panic("it's off the boulder")
-}
-
-fn play(edit rock: Rock, rounds: Int) {
-  for _ in 0..rounds { rock.play_round(:neither) }
-}
+import ./helpers/rocks { cell_under, leaks_between, line, play }
 
 // The sun is on the left and the vein is on the right, with plain rock between them.
 fn sun_and_vein() -> Rock {
   var rock = Rock(1)
-  rock.paint(:sun, stroke(28, 25, 28, 30))
-  rock.paint(:vein, stroke(60, 21, 60, 34))
+  rock.paint(:sun, line(28, 25, 28, 30))
+  rock.paint(:vein, line(60, 21, 60, 34))
   rock
 }
 
@@ -33,33 +22,20 @@ fn old_middlemen(rock: Rock) -> Int {
   count
 }
 
-// The cells that goods could get to from this one.
-fn reachable(rock: Rock, start: CellId) -> Set<Int> {
-  var found = Set.of([Int(start)]), waiting: List<CellId> = [start]
-  while waiting.pop() is some(next) {
-    for way in rock.lattice.ways[next] {
-      if rock.market.cracks[way.border] or found.has(way.neighbor) { continue }
-      found.add(way.neighbor)
-      waiting.push(way.neighbor)
-    }
-  }
-
-  found
-}
-
 test "cells far from both supplies live by passing goods along" {
   var rock = sun_and_vein()
   play(edit rock, 3200)
   expect old_middlemen(rock) >= 8
 
-  (sunny, middle, rich) = (cell(28, 27), cell(44, 27), cell(60, 27))
+  (sunny, middle, rich) =
+    (cell_under(vec2(28, 27)), cell_under(vec2(44, 27)), cell_under(vec2(60, 27)))
   expect rock.supplies[middle] == Supply {}
   expect barter.is_keener(rock.market.stocks[sunny], rock.market.stocks[rich])
 }
 
 test "with a crack between the supplies, nobody in the middle lasts" {
   var rock = sun_and_vein()
-  rock.paint(:crack, stroke(50, -1, 50, 56))
+  rock.paint(:crack, line(50, -1, 50, 56))
   play(edit rock, 3200)
   expect old_middlemen(rock) == 0
 }
@@ -83,7 +59,7 @@ test "plain rock where the lichen has died stays bare until a shower, and is the
 
 test "a shower's cloud cuts the harvest of sugar to less than half" {
   var rock = Rock(1)
-  rock.paint(:sun, stroke(30, 25, 30, 30))
+  rock.paint(:sun, line(30, 25, 30, 30))
   play(edit rock, 600)
   in_sunshine = harvest_of_a_turn(edit rock)
   rock.start_shower()
@@ -111,13 +87,13 @@ test "bare rock never holds any goods" {
 fn is_parted_by_crack(bends: [(u8, u8)]) -> Bool {
   var rock = Rock(1), pen = vec2(44, -1)
   for (x, y) in bends {
-    bend = lattice.center(cell(20 + F32(x) * 0.19, 8 + F32(y) * 0.15))
+    bend = lattice.center(cell_under(vec2(20 + F32(x) * 0.19, 8 + F32(y) * 0.15)))
     rock.paint(:crack, Stroke { from: pen, to: bend })
     pen = bend
   }
 
   rock.paint(:crack, Stroke { from: pen, to: vec2(44, 56) })
-  not reachable(rock, cell(8, 27)).has(cell(80, 27))
+  not leaks_between(vec2(8, 27), vec2(80, 27), rock)
 }
 
 test "any crack from top to bottom parts the left from the right" (bends: [(u8, u8); 3]) {
@@ -133,7 +109,7 @@ test "a snail eats a trail, which grows back behind it without any rain" {
   play(edit rock, 700)
   rock.add_snail(vec2(44, 27))
   play(edit rock, 200)
-  bitten = lattice.cell_at(rock.grazers.snails[0].mouth()) else panic("it's on the boulder")
+  bitten = cell_under(rock.grazers.snails[0].mouth())
   expect not rock.lichen.is_alive(bitten) and rock.market.stocks[bitten] == barter.nothing
 
   play(edit rock, 300)
@@ -149,28 +125,29 @@ test "snails go only on the boulder, the oldest makes way, and the eraser lifts 
 
   for k in 0..10 { rock.add_snail(vec2(10 + F32(k) * 7, 27)) }
 
-  rock.paint(:eraser, stroke(38, 27, 60, 27))
+  rock.paint(:eraser, line(38, 27, 60, 27))
   expect rock.grazers.snails.map(snail => snail.at.x) == [24, 31, 66, 73]
 }
 
 test "the eraser takes away sun, ore and cracks where it goes, and nowhere else" {
   var rock = sun_and_vein()
-  rock.paint(:crack, stroke(44, -1, 44, 56))
-  expect not reachable(rock, cell(8, 27)).has(cell(80, 27))
+  rock.paint(:crack, line(44, -1, 44, 56))
+  expect not leaks_between(vec2(8, 27), vec2(80, 27), rock)
 
-  rock.paint(:eraser, stroke(20, 24, 70, 24))
-  expect rock.supplies[cell(28, 24)] == Supply {} and rock.supplies[cell(60, 24)] == Supply {}
-  expect rock.supplies[cell(28, 30)] == Supply { sunlight: 1 }
-  expect rock.supplies[cell(60, 31)] == Supply { ore: 1 }
-  expect reachable(rock, cell(8, 27)).has(cell(80, 27)) and rock.market.cracks.has(true)
+  rock.paint(:eraser, line(20, 24, 70, 24))
+  expect rock.supplies[cell_under(vec2(28, 24))] == Supply {}
+    and rock.supplies[cell_under(vec2(60, 24))] == Supply {}
+  expect rock.supplies[cell_under(vec2(28, 30))] == Supply { sunlight: 1 }
+  expect rock.supplies[cell_under(vec2(60, 31))] == Supply { ore: 1 }
+  expect leaks_between(vec2(8, 27), vec2(80, 27), rock) and rock.market.cracks.has(true)
 }
 
 // There's sun, ore, a crack or a snail all around the middle.
 fn crowded_rock() -> Rock {
   var rock = Rock(1)
-  rock.paint(:sun, stroke(40, 20, 40, 34))
-  rock.paint(:vein, stroke(36, 24, 52, 30))
-  for x in [F32(41), 44, 47] { rock.paint(:crack, stroke(x, -1, x, 56)) }
+  rock.paint(:sun, line(40, 20, 40, 34))
+  rock.paint(:vein, line(36, 24, 52, 30))
+  for x in [F32(41), 44, 47] { rock.paint(:crack, line(x, -1, x, 56)) }
 
   for k in 0..8 { rock.add_snail(vec2(37 + F32(k) * 2, 27)) }
 
@@ -183,11 +160,11 @@ test "outside its ring, a brush takes nothing away and paints only faintly" (
 ) {
   before = crowded_rock()
   [x1, y1, x2, y2] = ends.map(n => F32(n) * 0.06) else panic("there are four")
-  line = stroke(44 + x1, 27 + y1, 44 + x2, 27 + y2)
+  drawn = line(44 + x1, 27 + y1, 44 + x2, 27 + y2)
   var rock = copy before
-  rock.paint(brush, line)
+  rock.paint(brush, drawn)
   for id, at in rock.lattice.centers {
-    if line.distance_to(at) <= brush.ring_radius() { continue }
+    if drawn.distance_to(at) <= brush.ring_radius() { continue }
     (had, has) = (before.supplies[id], rock.supplies[id])
     expect had.sunlight <= has.sunlight <= max(had.sunlight, 0.2)
     expect had.ore <= has.ore <= max(had.ore, 0.2)
@@ -195,12 +172,12 @@ test "outside its ring, a brush takes nothing away and paints only faintly" (
 
   for border, was_cracked in before.market.cracks {
     if was_cracked and not rock.market.cracks[border] {
-      expect line.distance_to(rock.lattice.bridge(border).middle()) <= brush.ring_radius()
+      expect drawn.distance_to(rock.lattice.bridge(border).middle()) <= brush.ring_radius()
     }
   }
 
   for snail in before.grazers.snails {
     is_there = rock.grazers.snails.any(other => other.at == snail.at)
-    expect is_there or line.distance_to(snail.at) <= brush.ring_radius()
+    expect is_there or drawn.distance_to(snail.at) <= brush.ring_radius()
   }
 }

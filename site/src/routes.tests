@@ -1,4 +1,5 @@
 import shading { vec2 }
+import ./helpers/rocks { line, play }
 import ./scenes { Scene }
 import ./stroke { Stroke }
 
@@ -47,10 +48,9 @@ test "the middlemen are the cells that do well with no supply, on an island that
   var rock = Scene.hillside.rock(), times_with_both_kinds = 0
 
   // This leaves the north-east with only ore.
-  rock.paint(:crack, Stroke { from: vec2(40, -1), to: vec2(89, 36) })
+  rock.paint(:crack, line(40, -1, 89, 36))
   for _ in 0..14 {
-    for _ in 0..200 { rock.play_round(:neither) }
-
+    play(edit rock, 200)
     found = dependents(rock)
     expect middlemen(rock) == List.filled_by(cell_count, cell => found.get(cell) == true)
     if found.values().has(true) and found.values().has(false) { times_with_both_kinds += 1 }
@@ -62,11 +62,10 @@ test "the middlemen are the cells that do well with no supply, on an island that
 test "bare rock parts the goods as a crack does" {
   set_time_limit(120s)
   var rock = Rock(1), times_with_castaways = 0
-  rock.paint(:sun, Stroke { from: vec2(8, 22), to: vec2(8, 32) })
+  rock.paint(:sun, line(8, 22, 8, 32))
   rock.paint(:vein, Stroke.dot(vec2(82, 27)))
   for _ in 0..14 {
-    for _ in 0..200 { rock.play_round(:neither) }
-
+    play(edit rock, 200)
     found = dependents(rock)
     expect middlemen(rock) == List.filled_by(cell_count, cell => found.get(cell) == true)
     if found.values().has(false) { times_with_castaways += 1 }

@@ -1,5 +1,5 @@
+import ./helpers/rocks { line }
 import ./world { World }
-import ./fieldwork { line }
 
 // The most trade that crosses any border in the middle of the rock, after a while.
 fn flow_in_middle(scene: Scene) -> F32 {

@@ -1,6 +1,7 @@
 import shading { Vec2, vec2 }
 import ./barter { UpperHand }
-import ./fieldwork { accounts_of, laid_on, line, lines_of, pair }
+import ./helpers/plots { accounts_of, laid_on, lines_of, pair }
+import ./helpers/rocks { line }
 import ./lattice
 import ./market { Totals }
 import ./rock { Brush }

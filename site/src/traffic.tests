@@ -1,9 +1,9 @@
+import ./helpers/rocks { play }
 import ./scenes { Scene }
 
 test "the rivers show each swap on its own border, and in the direction that each good went" {
   var rock = Scene.hillside.rock()
-  for _ in 0..400 { rock.play_round(:neither) }
-
+  play(edit rock, 400)
   var traffic = Traffic(rock)
   traffic.record(rock)
   expect traffic.flows.count(flow => flow != 0) == rock.deals.size > 1000
@@ -21,8 +21,7 @@ test "the rivers show each swap on its own border, and in the direction that eac
 
 test "a river fades once its swaps stop" {
   var rock = Scene.hillside.rock()
-  for _ in 0..400 { rock.play_round(:neither) }
-
+  play(edit rock, 400)
   var traffic = Traffic(rock)
   traffic.record(rock)
   before = copy traffic.flows

@@ -1,7 +1,8 @@
 import shading { vec2 }
+import ./helpers/rocks { line }
 
-const on_boulder = Stroke { from: vec2(30, 20), to: vec2(40, 30) }
-const off_boulder = Stroke { from: vec2(0, 0), to: vec2(2, 2) }
+const on_boulder = line(30, 20, 40, 30)
+const off_boulder = line(0, 0, 2, 2)
 
 // The rock has these plots, and then the orders are given with no frame between them.
 fn is_work_after(plots: [Letter], orders: [Order]) -> Bool {

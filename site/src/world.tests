@@ -1,18 +1,15 @@
 import shading { vec2 }
 import ./barter { Good }
+import ./helpers/rocks { line }
 import ./lattice
 import ./market { Deal }
 import ./scenes { Scene }
 
-fn upright(x: F32, top: F32, bottom: F32) -> Stroke {
-  Stroke { from: vec2(x, top), to: vec2(x, bottom) }
-}
-
 // A river has formed from the sun on the left to the vein on the right.
 fn one_river() -> World {
   var world = World(Rock(1))
-  world.paint(:sun, upright(28, 25, 30))
-  world.paint(:vein, upright(60, 21, 34))
+  world.paint(:sun, line(28, 25, 28, 30))
+  world.paint(:vein, line(60, 21, 60, 34))
   world.play(1500)
   world
 }
@@ -34,7 +31,7 @@ test "sugar travels toward the vein, and minerals toward the sun" {
 
 test "a new crack cuts the river at once, and no parcel passes over it" {
   var world = one_river()
-  world.paint(:crack, upright(45, -1, 56))
+  world.paint(:crack, line(45, -1, 45, 56))
   for border, is_cracked in world.rock.market.cracks {
     expect not is_cracked or world.traffic.flows[border] == 0
   }
@@ -100,8 +97,8 @@ fn place(x: i8, y: i8) -> Vec2 { vec2(44 + F32(x) * 0.4, 27 + F32(y) * 0.3) }
 test "whatever the viewer does, only living cells on the boulder hold goods" (deeds: [Deed; 6]) {
   set_time_limit(240s)
   var world = World(Rock(1))
-  world.paint(:sun, upright(38, 20, 35))
-  world.paint(:vein, upright(46, 20, 35))
+  world.paint(:sun, line(38, 20, 38, 35))
+  world.paint(:vein, line(46, 20, 46, 35))
   for deed in deeds {
     match deed {
       :paint(brush, x1, y1, x2, y2) =>

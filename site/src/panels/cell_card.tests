@@ -1,8 +1,8 @@
 // What the lens's card says of a cell.
 import shading { vec2 }
 import test_tabs { css, wait }
-import ../lattice
-import ../page { drag, look_at, open_rock, round_shown, run_until }
+import ../helpers/page { drag, look_at, open_rock, round_shown, run_until }
+import ../helpers/rocks { cell_under }
 
 with test_tabs
 
@@ -10,7 +10,7 @@ test "a newcomer's card doesn't say that a busy trader lives on its packed lunch
   set_time_limit(480s)
   tab = open_rock("Sealed wall")
   run_until(tab, 3000)
-  look_at(tab, lattice.cell_at(vec2(62.3, 33.9)) else panic("it's on the boulder"))
+  look_at(tab, cell_under(vec2(62.3, 33.9)))
   expect tab.texts(css(".cell h2, .cell h2 + p, #holdings")) == [
     "A newcomer",
     "It came with a packed lunch, and it's too soon to tell whether it can live by trade.",
@@ -37,7 +37,7 @@ test "a cell that has run out is only said to starve if it lacks the supply that
   at = vec2(65, 24.1)
   for brush in brushes.split(' ') { drag(tab, brush, at, at) }
 
-  look_at(tab, lattice.cell_at(at) else panic("it's on the boulder"))
+  look_at(tab, cell_under(at))
   for round in 3000..=3007 {
     expect round_shown(tab) == round
     expect tab.texts(css("#holdings, #valuation"))

@@ -1,6 +1,6 @@
 import shading { vec2 }
 import test_tabs { BrowserTab, css, wait }
-import ../page { canvas, drag, open_rock, run_until }
+import ../helpers/page { canvas, drag, open_rock, run_until }
 
 with test_tabs
 

@@ -1,7 +1,7 @@
 import shading { Vec2, vec2 }
 import test_tabs { BrowserTab, css, wait }
+import ../helpers/page { canvas, drag, open_rock, point_at, round_shown, run_until }
 import ../lattice
-import ../page { canvas, drag, open_rock, point_at, round_shown, run_until }
 
 with test_tabs
 

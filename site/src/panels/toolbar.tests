@@ -1,9 +1,9 @@
 // The choice of upper hand.
 import shading { vec2 }
 import test_tabs { BrowserTab, css, open_blank_tab, wait }
+import ../helpers/page { drag, open_page, open_rock, run_until }
 import ../scenes { Scene }
 import ../world { World }
-import ../page { drag, open_page, open_rock, run_until }
 
 with test_tabs
 

@@ -2,8 +2,10 @@
 import random
 import shading { vec2 }
 import test_tabs { BrowserTab, css, open_tab, wait }
+import ../helpers/page {
+  canvas, colors_along, drag, open_rock, point_at, redraw, round_shown, run_until,
+}
 import ../scenes { Scene }
-import ../page { canvas, colors_along, drag, open_rock, point_at, redraw, round_shown, run_until }
 
 with test_tabs
 

@@ -1,7 +1,7 @@
 // Plots, as the picture shows them.
 import shading { vec2 }
 import test_tabs { BrowserTab }
-import ../page { Color, color_at, colors_along, drag, open_page, point_at, redraw }
+import ../helpers/page { Color, color_at, colors_along, drag, open_page, point_at, redraw }
 import ../viewport { Viewport }
 
 with test_tabs

@@ -1,14 +1,9 @@
 // Helpers for tests of plots.
-import shading { vec2 }
-import ./accounts { Accounts }
-import ./market { Totals }
-import ./scenes { Scene }
-import ./stroke { Stroke }
-import ./world { World }
-
-pub fn line(x1: F32, y1: F32, x2: F32, y2: F32) -> Stroke {
-  Stroke { from: vec2(x1, y1), to: vec2(x2, y2) }
-}
+import ../accounts { Accounts }
+import ../market { Totals }
+import ../scenes { Scene }
+import ../stroke { Stroke }
+import ../world { World }
 
 pub fn play_until(edit world: World, round: Size) { world.play(round - world.rock.round) }
 

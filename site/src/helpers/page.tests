@@ -1,7 +1,8 @@
 // Helpers for tests that open the page. They take places on the rock, and not pixels.
 import shading { Vec2, vec2 }
 import test_tabs { BrowserTab, css, open_blank_tab, wait }
-import ./lattice { CellId }
+import ../lattice { CellId }
+import ./rocks { cell_under }
 
 pub const canvas = css("canvas")
 
@@ -49,7 +50,7 @@ pub fn colors_along(tab: BrowserTab, from: Vec2, to: Vec2) -> List<Color> {
 
 // The color in the middle of a cell, clear of its dark rim.
 pub fn cell_color(tab: BrowserTab, at: Vec2) -> Color {
-  color_at(tab, lattice.center(lattice.cell_at(at) else panic("it's off the boulder")))
+  color_at(tab, lattice.center(cell_under(at)))
 }
 
 pub fn point_at(tab: BrowserTab, at: Vec2) {
