@@ -1,10 +1,9 @@
-import shading { Vec2, vec2 }
 import ./barter { UpperHand }
+import ./helpers/deeds { Deed, Place, busy_rock, carry_out }
 import ./helpers/plots { accounts_of, laid_on, lines_of, pair }
 import ./helpers/rocks { line }
 import ./lattice
 import ./market { Totals }
-import ./rock { Brush }
 import ./world { World }
 
 fn letters(world: World) -> Text {
@@ -48,26 +47,6 @@ test "a fourth plot is refused, and a new one takes the first free letter" {
   expect world.lay_plot(line(10, 10, 30, 30)) == :laid and letters(world) == "AB"
 }
 
-// Anything that a viewer can do, at any place on the rock or off it.
-type Deed =
-  | lay(i8, i8, i8, i8)
-  | remove(Letter)
-  | count_from_now
-  | paint(Brush, i8, i8, i8, i8)
-  | snail(i8, i8)
-  | rain
-  | set_upper_hand(UpperHand)
-  | start_over
-
-fn place(x: i8, y: i8) -> Vec2 { vec2(44 + F32(x) * 0.4, 27 + F32(y) * 0.3) }
-
-fn busy_rock() -> Rock {
-  var rock = Rock(1)
-  rock.paint(:sun, line(38, 20, 38, 35))
-  rock.paint(:vein, line(46, 20, 46, 35))
-  rock
-}
-
 // A slow model of Came in and Went out, which follows each good from its giver to its taker.
 data Notebook { drag: Stroke, came_in: Totals = Totals {}, went_out: Totals = Totals {} }
 
@@ -89,54 +68,37 @@ fn Notebook.note(edit self, rock: Rock) {
 }
 
 test "whatever the viewer does, the accounts balance and the rock plays as it would alone" (
-  deeds: [Deed; 6],
+  deeds: [Deed; 7],
 ) {
   set_time_limit(240s)
   var world = World(busy_rock()), alone = busy_rock(), notebooks = Map<Letter, Notebook>()
   var upper_hand = UpperHand.neither
-  first: List<Deed> = [:lay(-60, -20, -5, 20)]
+  first: List<Deed> = [:lay(Place { x: -60, y: -20 }, Place { x: -5, y: 20 })]
   for deed in first + deeds[..] {
+    outcome = carry_out(deed, edit world)
+    world.play(50)
+
+    var rounds = 50
     match deed {
-      :lay(x1, y1, x2, y2) => {
-        drag = Stroke { from: place(x1, y1), to: place(x2, y2) }
+      :lay(from, to) => if outcome == :laid {
         free = Letter.all.first_where(letter => not notebooks.has(letter))
-        if world.lay_plot(drag) == :laid {
-          notebooks[free else panic("there was no room")] = Notebook { drag }
-        }
+        notebooks[free else panic("there was no room")] = Notebook { drag: from.line_to(to) }
       }
-      :remove(letter) => {
-        world.remove_plot(letter)
-        _ = notebooks.swap_remove(letter)
-      }
-      :count_from_now => world.count_from_now()
-      :paint(brush, x1, y1, x2, y2) => {
-        world.paint(brush, Stroke { from: place(x1, y1), to: place(x2, y2) })
-        alone.paint(brush, Stroke { from: place(x1, y1), to: place(x2, y2) })
-      }
-      :snail(x, y) => {
-        world.add_snail(place(x, y))
-        alone.add_snail(place(x, y))
-      }
-      :rain => {
-        world.start_shower()
-        alone.start_shower()
-      }
-      :set_upper_hand(chosen) => {
-        world.set_upper_hand(chosen)
-        upper_hand = chosen
-      }
-      :start_over => {
-        world.start_over(busy_rock())
-        alone = busy_rock()
-      }
+      :remove(letter) => _ = notebooks.swap_remove(letter)
+      :count_from_now => {}
+      :paint(brush, from, to) => alone.paint(brush, from.line_to(to))
+      :snail(place) => alone.add_snail(place.at())
+      :rain => alone.start_shower()
+      :set_upper_hand(chosen) => upper_hand = chosen
+      :start_over => alone = busy_rock()
+      :wait(more) => rounds += more
     }
 
     if deed is :count_from_now | :start_over {
       for _, edit notebook in notebooks { notebook = Notebook { drag: notebook.drag } }
     }
 
-    world.play(50)
-    for _ in 0..50 {
+    for _ in 0..rounds {
       alone.play_round(upper_hand)
       for _, edit notebook in notebooks { notebook.note(alone) }
     }

@@ -1,5 +1,5 @@
-import shading { vec2 }
 import ./barter { Good }
+import ./helpers/deeds { Deed, busy_rock, carry_out }
 import ./helpers/rocks { line }
 import ./lattice
 import ./market { Deal }
@@ -84,36 +84,16 @@ test "the upper hand sets every price on the rock from the next round, and outla
   expect world.rock.deals.size > 100 and world.rock.deals.all(deal => is_hard_bargain(deal, chosen))
 }
 
-// Anything that a viewer can do, at any place on the rock or off it.
-type Deed =
-  | paint(Brush, i8, i8, i8, i8)
-  | snail(i8, i8)
-  | rain
-  | set_upper_hand(UpperHand)
-  | wait(u8)
-
-fn place(x: i8, y: i8) -> Vec2 { vec2(44 + F32(x) * 0.4, 27 + F32(y) * 0.3) }
-
-test "whatever the viewer does, only living cells on the boulder hold goods" (deeds: [Deed; 6]) {
+test "whatever the viewer does, only living cells on the boulder hold goods" (deeds: [Deed; 11]) {
   set_time_limit(240s)
-  var world = World(Rock(1))
-  world.paint(:sun, line(38, 20, 38, 35))
-  world.paint(:vein, line(46, 20, 46, 35))
+  var world = World(busy_rock())
   for deed in deeds {
-    match deed {
-      :paint(brush, x1, y1, x2, y2) =>
-        world.paint(brush, Stroke { from: place(x1, y1), to: place(x2, y2) })
-      :snail(x, y) => world.add_snail(place(x, y))
-      :rain => world.start_shower()
-      :set_upper_hand(chosen) => world.set_upper_hand(chosen)
-      :wait(rounds) => world.play(rounds)
-    }
-
+    carry_out(deed, edit world)
     world.play(20)
-  }
-
-  for cell, stock in world.rock.market.stocks {
-    is_alive = world.rock.lichen.is_alive(cell)
-    expect (is_alive and lattice.is_on_boulder(cell)) or (not is_alive and stock == barter.nothing)
+    for cell, stock in world.rock.market.stocks {
+      is_alive = world.rock.lichen.is_alive(cell)
+      expect (is_alive and lattice.is_on_boulder(cell))
+        or (not is_alive and stock == barter.nothing)
+    }
   }
 }
