@@ -1,5 +1,5 @@
 import shading { vec2 }
-import ./helpers/plots { accounts_of, laid_on, lines_of, pair, play_until }
+import ./helpers/plots { accounts_of, laid_on, lines_of, pair, play_until, two_passes }
 import ./helpers/rocks { line }
 import ./world { World }
 
@@ -47,7 +47,7 @@ test "the whole rock trades with nobody, and what leaves one half comes into the
 test "every round counts at any speed, and Count from now starts the accounts again" {
   set_time_limit(120s)
   rounds_per_frame = each(1, 4, 16)
-  var world = laid_on(:two_passes, 3000, [line(40, 10, 48, 18), line(40, 39, 48, 47)])
+  var world = two_passes(3000)
   while world.rock.round < 4680 { world.play(rounds_per_frame) }
 
   expect accounts_of(world).map(shown => shown.came_in)

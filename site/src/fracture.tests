@@ -57,6 +57,22 @@ test "a ring around one cell cracks its six borders, and no others" {
   expect rock.market.cracks.count(is_cracked => is_cracked) == 6
 }
 
+// Draws a crack from top to bottom, which bends on cells' centers.
+fn is_parted_by_crack(bends: [(u8, u8)]) -> Bool {
+  var rock = Rock(1)
+  on_centers = bends.map(((x, y)) => Spot { x, y, is_on_center: true }.at())
+  draw(edit rock, [vec2(44, -1)] + on_centers + [vec2(44, 56)])
+  not leaks_between(vec2(8, 27), vec2(80, 27), rock)
+}
+
+test "any crack from top to bottom parts the left from the right" (bends: [(u8, u8); 3]) {
+  expect is_parted_by_crack(bends)
+}
+
+test "a crack that runs from one cell's center to the next leaves no gap" {
+  expect is_parted_by_crack([(0, 0), (7, 0), (0, 13)])
+}
+
 // The first place that's off the boulder, going from its middle in some direction.
 fn edge_toward(angle: F32) -> Vec2 {
   var at = vec2(44, 27)

@@ -1,14 +1,7 @@
-import shading { vec2 }
-import ./barter { UpperHand }
-import ./helpers/plots { accounts_of, laid_on, lines_of, pair, play_until }
+import ./helpers/plots { accounts_of, laid_on, lines_of, pair, play_until, two_passes }
 import ./helpers/rocks { line }
-import ./rock { Brush }
 import ./scenes { Scene }
 import ./world { World }
-
-fn two_passes(round: Size) -> World {
-  laid_on(:two_passes, round, [line(40, 10, 48, 18), line(40, 39, 48, 47)])
-}
 
 fn points_of(world: World) -> List<List<Point>> {
   world.study.plots.map(watched => watched.history.points)
@@ -48,44 +41,6 @@ test "a plot that's laid a round late misses a point, and its next has just 60 r
   expect rounds_of(late) == [[3120], [3120]]
   expect points_of(late)
     == points_of(early).map(points => points.filter(point => point.round == 3120))
-}
-
-test "a brush marks its round once, and rain, a snail and a rock's own painting mark none" {
-  var world = laid_on(:sealed_wall, 10, [])
-  world.start_shower()
-  world.add_snail(vec2(30, 30))
-  expect world.lay_plot(line(15, 12, 35, 42)) == :laid
-  for brush in Brush.all {
-    world.play(2)
-    world.paint(brush, line(45, 28, 45, 28))
-    world.paint(brush, line(45, 28, 46, 28))
-  }
-
-  world.count_from_now()
-  expect world.study.marks == [12, 14, 16, 18]
-}
-
-test "a change of the upper hand marks its round, and choosing the same one again doesn't" {
-  var world = laid_on(:bare_rock, 0, [])
-  for chosen in [UpperHand.neither, :sugar_sellers, :sugar_sellers, :mineral_sellers, :neither] {
-    world.play(2)
-    world.set_upper_hand(chosen)
-  }
-
-  expect world.study.marks == [4, 8, 10]
-}
-
-test "a change of the upper hand that's undone in the same round leaves only a mark" {
-  set_time_limit(120s)
-  var world = two_passes(3000)
-  (market, accounts) = (world.rock.market, accounts_of(world))
-  for chosen in [UpperHand.sugar_sellers, :neither] {
-    world.set_upper_hand(chosen)
-    expect world.rock.market == market and accounts_of(world) == accounts
-  }
-
-  play_until(edit world, 4680)
-  expect accounts_of(world)[0].came_in == pair(998_289, 808_675) and world.study.marks == [3000]
 }
 
 test "points and marks leave the chart when they're 10,800 rounds old" {

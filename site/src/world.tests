@@ -1,15 +1,13 @@
 import ./barter { Good }
 import ./helpers/deeds { Deed, busy_rock, carry_out }
-import ./helpers/rocks { line }
+import ./helpers/rocks { line, sun_and_vein }
 import ./lattice
 import ./market { Deal }
 import ./scenes { Scene }
 
 // A river has formed from the sun on the left to the vein on the right.
 fn one_river() -> World {
-  var world = World(Rock(1))
-  world.paint(:sun, line(28, 25, 28, 30))
-  world.paint(:vein, line(60, 21, 60, 34))
+  var world = World(sun_and_vein())
   world.play(1500)
   world
 }

@@ -4,6 +4,7 @@ import ../market { Totals }
 import ../scenes { Scene }
 import ../stroke { Stroke }
 import ../world { World }
+import ./rocks { line }
 
 pub fn play_until(edit world: World, round: Size) { world.play(round - world.rock.round) }
 
@@ -14,6 +15,11 @@ pub fn laid_on(scene: Scene, round: Size, drags: [Stroke]) -> World {
   for drag in drags { expect world.lay_plot(drag) == :laid }
 
   world
+}
+
+// A plot is on each of its gaps.
+pub fn two_passes(round: Size) -> World {
+  laid_on(:two_passes, round, [line(40, 10, 48, 18), line(40, 39, 48, 47)])
 }
 
 pub fn accounts_of(world: World) -> List<Accounts> {

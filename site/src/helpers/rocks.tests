@@ -13,6 +13,14 @@ pub fn line(x1: F32, y1: F32, x2: F32, y2: F32) -> Stroke {
 
 pub fn cell_under(at: Vec2) -> CellId { cell_at(at) else panic("it's off the boulder") }
 
+// The sun is on the left and the vein is on the right, with plain rock between them.
+pub fn sun_and_vein() -> Rock {
+  var rock = Rock(1)
+  rock.paint(:sun, line(28, 25, 28, 30))
+  rock.paint(:vein, line(60, 21, 60, 34))
+  rock
+}
+
 // Plays some rounds, with no upper hand.
 pub fn play(edit rock: Rock, rounds: Int) {
   for _ in 0..rounds { rock.play_round(:neither) }
