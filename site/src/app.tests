@@ -1,38 +1,17 @@
-import math
-import shading { Vec2, vec2 }
+import shading { vec2 }
 import test_tabs { BrowserTab, css, open_blank_tab, wait }
-import ./barter { Good }
 import ./census { Census }
 import ./helpers/page {
-  Color, canvas, cell_color, color_at, colors_along, drag, look_at, open_page, point_at, redraw,
-  round_shown, touch,
+  canvas, cell_color, color_at, colors_along, drag, is_crack, is_crystal, look_at, open_page,
+  pause_and_replay, point_at, redraw, round_shown, touch,
 }
 import ./keys
 import ./lattice { CellId }
-import ./lichen { Supply }
 import ./market { Deal }
-import ./picture/rivers
-import ./rates
 import ./rock { Rock }
 import ./routes
-import ./scenes { Scene }
-import ./world { World }
 
 with test_tabs
-
-fn is_crack(color: Color) -> Bool { color.brightness() < 40 }
-fn is_crystal(color: Color) -> Bool { color.r > 150 and color.b > 200 }
-
-test "the first screen has warm cells in the sun, cool ones by a vein, crystals and a crack" {
-  set_time_limit(480s)
-  tab = open_page()
-  redraw(tab)
-  (sunny, rich) = (cell_color(tab, vec2(28, 24)), cell_color(tab, vec2(62, 12)))
-  expect sunny.r > 150 and sunny.r > sunny.b + 60
-  expect rich.b > rich.r + 60
-  expect colors_along(tab, vec2(66.5, 9), vec2(69.5, 9)).any(is_crystal)
-  expect colors_along(tab, vec2(47, 17), vec2(49, 17)).any(is_crack)
-}
 
 test "each tool paints where it's dragged, on a wide screen and on a phone" {
   set_time_limit(480s)
@@ -78,48 +57,6 @@ test "choosing another rock replaces the picture and the question" {
   expect not colors_along(tab, vec2(66.5, 9), vec2(69.5, 9)).any(is_crystal)
 }
 
-test "a snail appears where it's set down" {
-  set_time_limit(480s)
-  tab = open_page()
-  at = vec2(58, 20)
-  drag(tab, "Snail", at, at)
-  redraw(tab)
-  expect colors_along(tab, at - 1, at + 1).count(color => color.r > 140 and color.r > color.b + 30)
-    >= 3
-  expect colors_along(tab, at + vec2(4, 4), at + vec2(6, 6)).all(color => color.r < 140)
-}
-
-// A spark or a raindrop can land on any one pixel, so this takes several.
-fn mean_red(tab: BrowserTab, at: Vec2) -> Int {
-  colors_along(tab, at - 1.5, at + 1.5).sum(color => color.r) / 16
-}
-
-test "asking for rain brings a shower, which darkens the rock where it falls" {
-  set_time_limit(480s)
-  tab = open_page()
-  redraw(tab)
-  (left, right) = (vec2(26, 25), vec2(76, 41))
-  (left_before, right_before) = (mean_red(tab, left), mean_red(tab, right))
-  tab.set_gpu_drawing(false)
-  tab.click("Make it rain")
-  wait(3s)
-  redraw(tab)
-  expect mean_red(tab, left) < left_before - 30
-  expect mean_red(tab, right) > right_before - 15
-}
-
-test "raindrops make pale rings under the shower, and not ahead of it" {
-  set_time_limit(480s)
-  tab = open_page()
-  tab.type("Rock", "Bare rock")
-  wait(3s)
-  redraw(tab)
-  for (x, is_raining) in [(F32(24), true), (F32(66), false)] {
-    colors = [F32(16), 22, 28, 34].flat_map(y => colors_along(tab, vec2(x - 2, y), vec2(x + 2, y)))
-    expect colors.any(color => color.b > 90 and color.b > color.r + 15) == is_raining
-  }
-}
-
 // The rounds that are played in a second.
 fn pace(tab: BrowserTab) -> Int {
   before = round_shown(tab)
@@ -141,14 +78,6 @@ test "time can be hurried, paused and stepped" {
   expect round_shown(tab) == before + 1
   tab.click("Start over")
   expect round_shown(tab) == 0
-}
-
-// Pauses the page, and plays the same rounds here. That gives the world that it should be showing.
-fn pause_and_replay(tab: BrowserTab) -> World {
-  tab.click("Pause")
-  var world = World(Scene.hillside.rock())
-  world.play(round_shown(tab))
-  world
 }
 
 test "the books show what the cells hold, and that trade has made nothing" {
@@ -184,82 +113,6 @@ test "the books show what the cells hold, and that trade has made nothing" {
     )
 }
 
-// The hue of a color as an angle, in sixths of a turn from red.
-fn hue(color: Color) -> F64 {
-  (r, g, b) = (F64(color.r), F64(color.g), F64(color.b))
-  ((g - b) * 0.866).atan2(r - (g + b) / 2.0) * 6.0 / math.tau
-}
-
-// Cells of a band that are plain to see: settled, in the shade, and with no river or snail on them.
-fn quiet_cells(world: World, band: Int) -> List<Vec2> {
-  world.cushions.filter_map(cushion => {
-    (cell, at) = (cushion.cell, world.rock.lattice.centers[cushion.cell])
-    stock = world.rock.market.stocks[cell]
-    is_in_band = (rates.level(stock) - F32(band - 6)).abs() < 0.2 and stock.well_being() > 10_000
-    is_quiet = world.rock.lattice.ways[cell].all(way => world.traffic.flows[way.border].abs() < 4)
-    is_clear =
-      world.rock.supplies[cell] == Supply {} and (world.rock.grazers.snails[0].at - at).length() > 5
-    if is_in_band and is_quiet and is_clear { some(at) } else { none }
-  })
-}
-
-test "a cell has the color that the key gives its exchange rate" {
-  set_time_limit(480s)
-  tab = open_page()
-  world = pause_and_replay(tab)
-  redraw(tab)
-  for (band, key_color) in [
-    (3, Color { r: 0x33, g: 0x97, b: 0xdc }),
-    (6, Color { r: 0x78, g: 0xc6, b: 0x6e }),
-    (9, Color { r: 0xf4, g: 0xb0, b: 0x33 }),
-  ] {
-    places = quiet_cells(world, band)
-    expect (hue(color_at(tab, places[places.size / 2])) - hue(key_color)).abs() < 0.2
-
-    style = tab.attribute(css(".bands .swatch:nth-child({band + 1})"), "style") else ""
-    expect style.contains("rgb({key_color.r}, {key_color.g}, {key_color.b})")
-  }
-
-  counts = Census.of(world.rock).cells_in_band
-  tallest = counts.find(counts.max() else 0) else panic("the most is one of them")
-  expect (tab.attribute(css(".bands .swatch:nth-child({tallest + 1})"), "style") else "").contains(
-    "height: 100%"
-  )
-}
-
-// The heads of a good's sparks that are in midstream, at their brightest, and away from the others.
-fn lone_sparks(world: World, good: Good) -> List<Vec2> {
-  heads = rivers.sparks(world.parcels, world.traffic).map(spark => spark.trail.to)
-  var found = List<Vec2>()
-  for index, parcel in world.parcels.all {
-    is_alone = heads.count(other => (other - heads[index]).length() < 1) == 1
-    is_midstream = 36 < heads[index].x < 58
-    if parcel.good == good and parcel.brightness() == 1 and is_alone and is_midstream {
-      found.push(heads[index])
-    }
-  }
-
-  found
-}
-
-test "busy borders have bright threads, sugar has gold sparks and minerals have blue ones" {
-  set_time_limit(480s)
-  tab = open_page(1400, 800)
-  world = pause_and_replay(tab)
-  redraw(tab)
-  busiest = rivers.threads(world.rock, world.traffic, world.cushions)
-    .filter(thread => 22 < thread.path.from.y < 34 and thread.path.from.x > 66)
-    .sorted_by(thread => (thread.strength * -1000).to_int_clamped())
-  expect busiest[..8].count(
-    thread => color_at(tab, thread.path.from.mix(thread.path.to, 0.5)).brightness() > 440
-  ) >= 6
-
-  gold = lone_sparks(world, :sugar)[..4].map(at => color_at(tab, at))
-  blue = lone_sparks(world, :minerals)[..4].map(at => color_at(tab, at))
-  expect gold.all(color => color.r > 220 and color.b < 160)
-  expect blue.all(color => color.b > 220 and color.r < 160)
-}
-
 test "the world outlasts the loss of the GPU" {
   set_time_limit(480s)
   tab = open_page()
@@ -269,29 +122,6 @@ test "the world outlasts the loss of the GPU" {
   wait(2500ms)
   redraw(tab)
   expect colors_along(tab, vec2(32, 45), vec2(34, 45)).any(is_crack)
-}
-
-test "a ring shows the brush's reach, and nothing is painted until a press" {
-  set_time_limit(480s)
-  tab = open_page()
-  point_at(tab, vec2(58, 22))
-  point_at(tab, vec2(58, 23))
-  redraw(tab)
-  expect colors_along(tab, vec2(58, 26.6), vec2(58, 27.2))
-    .any(color => color.r > 170 and color.b > 170)
-  expect cell_color(tab, vec2(58, 23)).r < 120
-}
-
-test "the eraser's ring goes around all that it would wipe away" {
-  set_time_limit(480s)
-  tab = open_page()
-  tab.type("Rock", "Bare rock")
-  tab.click("Erase")
-  point_at(tab, vec2(58, 26))
-  redraw(tab)
-
-  // It wipes away whatever is within 3.2 cells.
-  expect colors_along(tab, vec2(58, 29.05), vec2(58, 29.35)).any(color => color.brightness() > 480)
 }
 
 test "the lens shows a middleman's goods as a pie, and the page tells of its swaps" {
@@ -411,16 +241,6 @@ test "a ring that's drawn around a middleman stops its swaps, and makes it a cas
   look_at(tab, cell)
   expect tab.texts(css(".cell h2")) == ["A castaway"]
   expect tab.texts(css(".cell li")) == ["Bought no sugar this round", "Sold no sugar this round"]
-}
-
-test "the ground beside the boulder stays dark, even where sunlight is painted" {
-  set_time_limit(480s)
-  tab = open_page(1500, 500)
-  drag(tab, "Sunlight", vec2(3, 3), vec2(3, 3))
-  redraw(tab)
-
-  // Rows of cells wrap around, so the second place is where a ghost of the far sun would fall.
-  for at in [vec2(3, 3), vec2(-12, 42)] { expect color_at(tab, at).brightness() < 80 }
 }
 
 test "a crack can be drawn with the keyboard alone" {

@@ -2,6 +2,8 @@
 import shading { Vec2, vec2 }
 import test_tabs { BrowserTab, css, open_blank_tab, wait }
 import ../lattice { CellId }
+import ../scenes { Scene }
+import ../world { World }
 import ./rocks { cell_under }
 
 pub const canvas = css("canvas")
@@ -9,6 +11,9 @@ pub const canvas = css("canvas")
 pub data Color { r: Int, g: Int, b: Int }
 
 pub fn Color.brightness(self) -> Int { @r + @g + @b }
+
+pub fn is_crack(color: Color) -> Bool { color.brightness() < 40 }
+pub fn is_crystal(color: Color) -> Bool { color.r > 150 and color.b > 200 }
 
 pub fn open_page(width: Int = 1100, height: Int = 640, is_phone: Bool = false) -> BrowserTab {
   tab = open_blank_tab()
@@ -111,4 +116,12 @@ pub fn run_until(tab: BrowserTab, round: Int) {
   for _ in round_shown(tab)..round { tab.press(".") }
 
   expect round_shown(tab) == round
+}
+
+// Pauses the page, and plays the same rounds here. That gives the world that it should be showing.
+pub fn pause_and_replay(tab: BrowserTab) -> World {
+  tab.click("Pause")
+  var world = World(Scene.hillside.rock())
+  world.play(round_shown(tab))
+  world
 }

@@ -3,7 +3,7 @@ import random
 import shading { vec2 }
 import test_tabs { BrowserTab, css, open_tab, wait }
 import ../helpers/page {
-  canvas, colors_along, drag, open_rock, point_at, redraw, round_shown, run_until,
+  canvas, colors_along, drag, is_crack, open_rock, point_at, redraw, round_shown, run_until,
 }
 import ../scenes { Scene }
 
@@ -103,7 +103,7 @@ test "a rock runs on while the page asks, and keeps its crack, setting and half-
   wait(100ms)
   redraw(tab)
   expect tab.count(css(".plot")) == 1 and tab.count(css(".mark")) > 0
-  expect colors_along(tab, vec2(32, 45), vec2(34, 45)).any(color => color.brightness() < 40)
+  expect colors_along(tab, vec2(32, 45), vec2(34, 45)).any(is_crack)
 }
 
 test "a finger that's lifted while the page asks doesn't stop the next one from laying a plot" {
