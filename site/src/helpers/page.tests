@@ -86,6 +86,15 @@ pub fn look_at(tab: BrowserTab, cell: CellId) {
   wait(300ms)
 }
 
+// The first cell on the left of the rock, well away from where `look_at` parks the lens.
+pub fn find_cell(is_wanted: fn(CellId) -> Bool) -> CellId {
+  for cell in 0..lattice.cell_count {
+    if lattice.center(cell).x < 60 and is_wanted(cell) { return cell }
+  }
+
+  panic("no cell is like that")
+}
+
 pub fn round_shown(tab: BrowserTab) -> Int {
   wait(300ms)
   words = tab.texts(css("#round"))[0]

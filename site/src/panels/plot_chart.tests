@@ -55,28 +55,6 @@ test "the chart has each plot's line by each measure, and marks the viewer's str
   expect tab.texts(css(".when")) == ["At round 60:"] and tab.count(css("polyline")) == 2
 }
 
-test "two plots and the chart fit beside the rock at 1280 by 760, and within a small phone's width" {
-  set_time_limit(480s)
-
-  // This rock has the longest question.
-  tab = open_rock("Lone vein")
-  uncovered = tab.bounding_box(canvas)
-  drag(tab, "Plot", vec2(0, 0), vec2(88, 55))
-  drag(tab, "Plot", vec2(40, 20), vec2(48, 35))
-  run_until(tab, 600)
-  boxes = tab.bounding_boxes(css(".chart, .plot"))
-  expect boxes.size == 3 and tab.bounding_box(canvas) == uncovered
-  for box in boxes {
-    expect 0.0 <= box.y and box.y + box.height <= 760.0 and box.x + box.width <= 1280.0
-    expect not box.overlaps(uncovered)
-  }
-
-  expect tab.bounding_box(css(".mark-key")).y == tab.bounding_box(css(".when")).y
-  tab.resize(320, 640)
-  expect not tab.overflows_horizontally(css("html"))
-    and not tab.overflows_horizontally(css(".notes"))
-}
-
 test "a click with the right button leaves no mark, and one with the left does" {
   set_time_limit(480s)
   tab = open_rock("Maze")

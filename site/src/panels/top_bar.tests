@@ -1,13 +1,37 @@
-// Starting over, and choosing another rock.
+// The controls for time, starting over, and choosing another rock.
 import random
 import shading { vec2 }
 import test_tabs { BrowserTab, css, open_tab, wait }
 import ../helpers/page {
-  canvas, colors_along, drag, is_crack, open_rock, point_at, redraw, round_shown, run_until,
+  canvas, colors_along, drag, is_crack, is_crystal, open_page, open_rock, point_at, redraw,
+  round_shown, run_until,
 }
 import ../scenes { Scene }
 
 with test_tabs
+
+// The rounds that are played in a second.
+fn pace(tab: BrowserTab) -> Int {
+  before = round_shown(tab)
+  wait(1700ms)
+  (round_shown(tab) - before) / 2
+}
+
+test "time can be hurried, paused and stepped" {
+  set_time_limit(480s)
+  tab = open_page()
+  expect 52 <= pace(tab) <= 68
+  tab.click("Fast forward")
+  expect 208 <= pace(tab) <= 272
+  tab.click("Pause")
+  expect pace(tab) == 0
+
+  before = round_shown(tab)
+  tab.click("Play one round")
+  expect round_shown(tab) == before + 1
+  tab.click("Start over")
+  expect round_shown(tab) == 0
+}
 
 test "Start over leaves a paused rock paused at round 0, and a running one running" {
   set_time_limit(480s)
@@ -53,6 +77,17 @@ test "no button but those that play or pause ever starts or stops time" {
     tab.press("escape")
     expect (name, tab.is_visible("Play")) == (name, is_paused)
   }
+}
+
+test "choosing another rock replaces the picture and the question" {
+  set_time_limit(480s)
+  tab = open_page()
+  tab.type("Rock", "Sealed wall")
+  redraw(tab)
+  expect tab.texts(css(".question"))
+    == ["Each side has a glut of one good. Erase a little of the wall. Who gains?"]
+  expect colors_along(tab, vec2(44, 47), vec2(46, 47)).any(is_crack)
+  expect not colors_along(tab, vec2(66.5, 9), vec2(69.5, 9)).any(is_crystal)
 }
 
 test "a stray key in the list of rocks only asks, and Escape or Enter keeps the rock" {
