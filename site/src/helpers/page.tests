@@ -1,6 +1,7 @@
 // Helpers for tests that open the page. They take places on the rock, and not pixels.
 import shading { Vec2, vec2 }
 import test_tabs { BrowserTab, css, open_blank_tab, wait }
+import ../barter { UpperHand }
 import ../lattice { CellId }
 import ../scenes { Scene }
 import ../world { World }
@@ -101,6 +102,20 @@ pub fn round_shown(tab: BrowserTab) -> Int {
   words.replace("round ", "").replace(",", "").to_int() else panic("it's a number")
 }
 
+// The letters of the plots that have a card.
+pub fn letters_shown(tab: BrowserTab) -> Text {
+  wait(100ms)
+  tab.texts(css(".plot h2")).join("")
+}
+
+pub fn tool_shown(tab: BrowserTab) -> Text {
+  tab.texts(css(".tools [aria-pressed=true]")).join(", ")
+}
+
+pub fn upper_hand_shown(tab: BrowserTab) -> Text {
+  tab.texts(css(".upper-hand [aria-pressed=true]")).join(", ")
+}
+
 // Chooses a rock, and pauses it at round 0. Frames are slow from here on, which saves time.
 pub fn open_rock(title: Str, width: Int = 1280, height: Int = 760) -> BrowserTab {
   tab = open_page(width, height)
@@ -133,4 +148,15 @@ pub fn pause_and_replay(tab: BrowserTab) -> World {
   var world = World(Scene.hillside.rock())
   world.play(round_shown(tab))
   world
+}
+
+// Whether the page's books are those of a rock that has had this upper hand from its first round.
+pub fn has_played(tab: BrowserTab, scene: Scene, upper_hand: UpperHand, rounds: Size) -> Bool {
+  var world = World(scene.rock())
+  world.set_upper_hand(upper_hand)
+  world.play(rounds)
+  held = world.rock.market.held()
+  tab.click("Notes and books")
+  tab.texts(css(".books dd"))[4..6]
+    == ["{held.sugar.with_commas()} sugar", "{held.minerals.with_commas()} minerals"]
 }

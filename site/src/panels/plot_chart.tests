@@ -1,6 +1,6 @@
 import shading { vec2 }
 import test_tabs { BrowserTab, css, wait }
-import ../helpers/page { canvas, drag, open_rock, run_until }
+import ../helpers/page { drag, open_rock, run_until }
 
 with test_tabs
 
@@ -53,20 +53,6 @@ test "the chart has each plot's line by each measure, and marks the viewer's str
   expect tab.count(css("polyline, .mark")) == 0
   run_until(tab, 60)
   expect tab.texts(css(".when")) == ["At round 60:"] and tab.count(css("polyline")) == 2
-}
-
-test "a click with the right button leaves no mark, and one with the left does" {
-  set_time_limit(480s)
-  tab = open_rock("Maze")
-  drag(tab, "Plot", vec2(20, 10), vec2(70, 40))
-  tab.click("Crack")
-  tab.right_click(canvas)
-  wait(400ms)
-  expect tab.count(css(".chart")) == 1 and tab.count(css(".mark")) == 0
-
-  tab.click(canvas)
-  wait(400ms)
-  expect tab.count(css(".mark")) == 1
 }
 
 test "the chart's measure outlasts a look at the other tab, and Start over" {

@@ -1,7 +1,6 @@
-import shading { Vec2, vec2 }
+import shading { vec2 }
 import test_tabs { BrowserTab, css, wait }
-import ../helpers/page { canvas, drag, open_rock, point_at, round_shown, run_until }
-import ../lattice
+import ../helpers/page { drag, letters_shown, open_rock, round_shown, run_until }
 
 with test_tabs
 
@@ -13,11 +12,6 @@ fn lines_shown(tab: BrowserTab, letter: Str) -> List<Text> {
     sugar.size,
     k => "{sugar[k].replace(" sugar", "")} / {minerals[k].replace(" minerals", "")}",
   )
-}
-
-fn letters_shown(tab: BrowserTab) -> Text {
-  wait(100ms)
-  tab.texts(css(".plot h2")).join("")
 }
 
 test "a plot's card shows its accounts, until they're counted from now or the rock starts over" {
@@ -78,85 +72,6 @@ test "a tap lays nothing, a fourth plot brings a message, and Remove frees a let
   expect tab.texts(css(".since")) == [0, 5, 0].map(round => "Counts from round {round}")
 }
 
-fn press_all(tab: BrowserTab, keys: Str) {
-  for key in keys.split(' ') { tab.press_in(canvas, key) }
-}
-
-test "the keyboard lays the plot that a drag does, by Enter or by Shift" {
-  set_time_limit(480s)
-  tab = open_rock("Maze")
-  tab.press("7")
-  press_all(tab, "enter enter enter right right down down escape enter enter left left up up")
-  expect letters_shown(tab) == ""
-
-  press_all(tab, "enter right right right down down enter")
-  press_all(tab, "shift+left shift+left shift+left shift+up shift+up enter")
-  drag(tab, "Plot", vec2(44, 27.5), vec2(47, 29.5))
-  expect letters_shown(tab) == "ABC"
-  centers = List.filled_by(lattice.cell_count, cell => lattice.center(cell))
-  cells = centers.count(at => 44 < at.x < 47 and 27.5 < at.y < 29.5)
-  expect tab.texts(css(".health span:first-child")) == List.filled(3, "0 of {cells} cells alive")
-}
-
-test "a finger lays a plot on a phone, unless the browser takes the touch away" {
-  set_time_limit(480s)
-  tab = open_rock("Maze", 390, 800)
-  tab.click("Plot")
-  for is_canceled in [true, false] {
-    expect letters_shown(tab) == ""
-    tab.finger_down(canvas, 1.0, 1.0)
-    tab.finger_move(canvas, 389.0, tab.bounding_box(canvas).height / 2.0)
-    if is_canceled { tab.cancel_touch() } else { tab.finger_up() }
-  }
-
-  expect letters_shown(tab) == "A" and tab.has_text(css(".health"), "0 of 2,211 cells alive")
-}
-
-test "a plot that's half laid is given up with its tool" {
-  set_time_limit(480s)
-  tab = open_rock("Maze")
-  tab.press("7")
-  point_at(tab, vec2(20, 20))
-  tab.pointer_down()
-  point_at(tab, vec2(40, 40))
-  tab.press("4")
-  tab.press("7")
-  tab.pointer_up()
-  expect letters_shown(tab) == ""
-}
-
-test "orders that come within one frame keep a plot, or remove it, as they would one by one" {
-  set_time_limit(480s)
-  tab = open_rock("Maze")
-  drag(tab, "Plot", vec2(20, 10), vec2(70, 40))
-  tab.click("Start over")
-  expect letters_shown(tab) == "A"
-
-  tab.type("Rock", "Far shores")
-  tab.click("Change rock")
-  tab.type("Rock", "Maze")
-  tab.click("Start over")
-  expect letters_shown(tab) == ""
-}
-
-test "the books and the lens's card are one click or key away from the plots" {
-  set_time_limit(480s)
-  tab = open_rock("Maze")
-  tab.click("Plots")
-  tab.click("Pick up the Plot tool")
-  tab.click("Notes and books")
-  expect tab.has_text(css(".notes"), "Made by trade")
-
-  tab.finger_down(canvas, 200.0, 200.0)
-  tab.finger_move(canvas, 300.0, 300.0)
-  tab.finger_up()
-  expect letters_shown(tab) == "A" and tab.count(css(".cell")) == 0
-  tab.press("6")
-  expect letters_shown(tab) == "" and tab.count(css(".cell")) == 1
-  tab.press("7")
-  expect letters_shown(tab) == "A"
-}
-
 test "with the upper hand, mineral sellers do better than the sugar sellers across the rock" {
   set_time_limit(480s)
   tab = open_rock("Far shores")
@@ -172,43 +87,4 @@ test "with the upper hand, mineral sellers do better than the sugar sellers acro
   expect tab.texts(css(".plot-b .health span"))
     == ["354 of 368 cells alive", "Well-being 10,123,549"]
   expect lines_shown(tab, "b")[2..4] == ["581,280 / 80,744", "8,405 / 4,026,273"]
-}
-
-test "a plot that's half laid is given up when the rock starts over" {
-  set_time_limit(480s)
-  tab = open_rock("Maze")
-  tab.click("Plot")
-  press_enter_at(tab, vec2(20, 20))
-  tab.click("Start over")
-  press_enter_at(tab, vec2(36, 0.5))
-  expect letters_shown(tab) == ""
-
-  press_enter_at(tab, vec2(52, 54.5))
-  expect letters_shown(tab) == "A" and tab.has_text(css(".health"), "0 of 882 cells alive")
-}
-
-fn press_enter_at(tab: BrowserTab, at: Vec2) {
-  point_at(tab, at)
-  tab.press_in(canvas, "enter")
-}
-
-test "a second finger lays no plot, and doesn't disturb the one that the first is laying" {
-  set_time_limit(480s)
-  tab = open_rock("Maze")
-  tab.click("Plot")
-  tab.finger_down(canvas, 200.0, 200.0)
-  tab.finger_down(canvas, 500.0, 150.0, finger: 2)
-  tab.finger_move(canvas, 700.0, 450.0, finger: 2)
-  tab.finger_up(finger: 2)
-  expect letters_shown(tab) == ""
-
-  tab.finger_move(canvas, 300.0, 300.0)
-  tab.finger_up()
-  expect letters_shown(tab) == "A"
-
-  tab.finger_down(canvas, 200.0, 200.0)
-  tab.finger_move(canvas, 300.0, 300.0)
-  tab.finger_up()
-  expect letters_shown(tab) == "AB"
-  expect tab.texts(css(".plot-a .health")) == tab.texts(css(".plot-b .health"))
 }

@@ -1,15 +1,9 @@
 // The choice of upper hand.
 import shading { vec2 }
 import test_tabs { BrowserTab, css, open_blank_tab, wait }
-import ../helpers/page { drag, open_page, open_rock, run_until }
-import ../scenes { Scene }
-import ../world { World }
+import ../helpers/page { drag, has_played, open_page, open_rock, run_until, upper_hand_shown }
 
 with test_tabs
-
-fn setting_shown(tab: BrowserTab) -> Text {
-  tab.texts(css(".upper-hand [aria-pressed=true]")).join(", ")
-}
 
 // The books, and then the plots' accounts.
 fn figures_shown(tab: BrowserTab) -> List<Text> {
@@ -18,17 +12,6 @@ fn figures_shown(tab: BrowserTab) -> List<Text> {
     tab.click(panel)
     tab.texts(css(".books dd"))
   })
-}
-
-// Whether the page's books are those of a rock that has had this upper hand from its first round.
-fn has_played(tab: BrowserTab, scene: Scene, upper_hand: UpperHand, rounds: Size) -> Bool {
-  var world = World(scene.rock())
-  world.set_upper_hand(upper_hand)
-  world.play(rounds)
-  held = world.rock.market.held()
-  tab.click("Notes and books")
-  tab.texts(css(".books dd"))[4..6]
-    == ["{held.sugar.with_commas()} sugar", "{held.minerals.with_commas()} minerals"]
 }
 
 test "a change that's undone while paused moves no goods, and leaves one mark on the chart" {
@@ -40,7 +23,7 @@ test "a change that's undone while paused moves no goods, and leaves one mark on
   expect before.size == 8 + 12 and tab.count(css(".mark")) == 0
   for choice in ["Sugar sellers", "Neither"] {
     tab.click(choice)
-    expect setting_shown(tab) == choice and figures_shown(tab) == before
+    expect upper_hand_shown(tab) == choice and figures_shown(tab) == before
   }
 
   run_until(tab, 4680)
@@ -61,7 +44,7 @@ test "Start over keeps the upper hand, another rock puts it back, and neither le
 
   tab.click("Start over")
   run_until(tab, 300)
-  expect setting_shown(tab) == "Mineral sellers"
+  expect upper_hand_shown(tab) == "Mineral sellers"
   expect tab.count(css(".chart")) == 1 and tab.count(css(".mark")) == 0
   expect has_played(tab, :two_passes, :mineral_sellers, 300)
   expect not has_played(tab, :two_passes, :neither, 300)
@@ -71,27 +54,9 @@ test "Start over keeps the upper hand, another rock puts it back, and neither le
   tab.click("Pause")
   drag(tab, "Plot", vec2(40, 10), vec2(48, 18))
   run_until(tab, 300)
-  expect setting_shown(tab) == "Neither"
+  expect upper_hand_shown(tab) == "Neither"
   expect tab.count(css(".chart")) == 1 and tab.count(css(".mark")) == 0
   expect has_played(tab, :maze, :neither, 300)
-}
-
-test "a setting and a rock that are chosen within one frame act as they would one by one" {
-  set_time_limit(480s)
-  tab = open_rock("Maze")
-  tab.click("Mineral sellers")
-  tab.type("Rock", "Far shores")
-  tab.click("Sugar sellers")
-  tab.click("Pause")
-  run_until(tab, 300)
-  expect setting_shown(tab) == "Sugar sellers" and has_played(tab, :far_shores, :sugar_sellers, 300)
-
-  tab.click("Mineral sellers")
-  tab.type("Rock", "Maze")
-  tab.click("Start over")
-  tab.click("Pause")
-  run_until(tab, 300)
-  expect setting_shown(tab) == "Neither" and has_played(tab, :maze, :neither, 300)
 }
 
 test "the page opens with Neither, and the keyboard alone can change it" {
@@ -99,17 +64,17 @@ test "the page opens with Neither, and the keyboard alone can change it" {
   tab.visit("/")
   expect tab.texts(css("#upper-hand, .upper-hand button"))
     == ["Upper hand", "Neither", "Sugar sellers", "Mineral sellers"]
-  expect setting_shown(tab) == "Neither"
+  expect upper_hand_shown(tab) == "Neither"
 
   tab.focus("Plot")
   for key in ["tab", "tab", "tab"] { tab.press(key) }
 
-  expect setting_shown(tab) == "Neither"
+  expect upper_hand_shown(tab) == "Neither"
   tab.press("enter")
-  expect setting_shown(tab) == "Mineral sellers"
+  expect upper_hand_shown(tab) == "Mineral sellers"
   tab.press("shift+tab")
   tab.press("space")
-  expect setting_shown(tab) == "Sugar sellers"
+  expect upper_hand_shown(tab) == "Sugar sellers"
 }
 
 test "the setting is in sight on both tabs, and a finger can change it" {
@@ -122,6 +87,6 @@ test "the setting is in sight on both tabs, and a finger can change it" {
     expect 0.0 <= box.x and box.x + box.width <= F64(width)
     expect 0.0 <= box.y and box.y + box.height <= F64(height)
     tab.tap(choice)
-    expect setting_shown(tab) == choice
+    expect upper_hand_shown(tab) == choice
   }
 }

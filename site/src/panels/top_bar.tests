@@ -4,7 +4,7 @@ import shading { vec2 }
 import test_tabs { BrowserTab, css, open_tab, wait }
 import ../helpers/page {
   canvas, colors_along, drag, is_crack, is_crystal, open_page, open_rock, point_at, redraw,
-  round_shown, run_until,
+  round_shown, run_until, tool_shown, upper_hand_shown,
 }
 import ../scenes { Scene }
 
@@ -90,6 +90,11 @@ test "choosing another rock replaces the picture and the question" {
   expect not colors_along(tab, vec2(66.5, 9), vec2(69.5, 9)).any(is_crystal)
 }
 
+// The rock, the upper hand and whether it's paused.
+fn settings_shown(tab: BrowserTab) -> (Text, Text, Bool) {
+  (tab.value("Rock"), upper_hand_shown(tab), tab.is_visible("Play"))
+}
+
 test "a stray key in the list of rocks only asks, and Escape or Enter keeps the rock" {
   set_time_limit(480s)
   tab = open_rock("Two passes")
@@ -131,7 +136,7 @@ test "a rock runs on while the page asks, and keeps its crack, setting and half-
   expect tab.is_focused("Keep this rock") and round_shown(tab) > asked_at + 50
 
   tab.press("escape")
-  expect settings_shown(tab) == ("two_passes", ["Sugar sellers"], false)
+  expect settings_shown(tab) == ("two_passes", "Sugar sellers", false)
   for key in ["right", "right", "down", "down", "enter"] { tab.press_in(canvas, key) }
 
   tab.set_frame_rate(60)
@@ -165,7 +170,7 @@ test "Change rock opens the other rock, and nothing is asked when there's no wor
   expect tab.count(css("dialog"), showing: "Change to Far shores?") == 1
   tab.click("Change rock")
   expect tab.value("Rock") == "far_shores" and 0 < round_shown(tab) < 30
-  expect tab.texts(css(".upper-hand [aria-pressed=true]")) == ["Neither"]
+  expect upper_hand_shown(tab) == "Neither"
 
   drag(tab, "Snail", vec2(40, 30), vec2(40, 30))
   tab.click("Mineral sellers")
@@ -177,6 +182,34 @@ test "Change rock opens the other rock, and nothing is asked when there's no wor
   expect tab.count(css("dialog")) == 0
   tab.type("Rock", "Maze")
   expect tab.count(css("dialog")) == 0 and tab.has_text(css(".question"), "No cell can see past")
+}
+
+test "choosing the rock that's already showing does nothing" {
+  tab = open_tab("/")
+  tab.click("Sugar sellers")
+  tab.click("Pause")
+  tab.fire_event("Rock", "change")
+  expect settings_shown(tab) == ("hillside", "Sugar sellers", true)
+}
+
+test "Fast forward and the tool in hand outlast Start over and another rock" {
+  set_time_limit(480s)
+  tab = open_rock("Maze")
+  tab.click("Fast forward")
+  tab.click("Vein")
+  tab.click("Start over")
+  wait(100ms)
+  expect tab.attribute("Fast forward", "aria-pressed") == "true"
+  expect tool_shown(tab) == "Vein"
+
+  tab.type("Rock", "Far shores")
+  wait(1s)
+  expect tab.attribute("Fast forward", "aria-pressed") == "true"
+  expect tool_shown(tab) == "Vein"
+
+  // The figures lag by up to a quarter of a second, so this stops the rock to let them catch up.
+  tab.click("Pause")
+  expect tab.value("Rock") == "far_shores" and round_shown(tab) > 200
 }
 
 // What the viewer would lose with the rock, going by what they've done.
@@ -232,19 +265,6 @@ fn carry_out(tab: BrowserTab, deed: Deed, edit work: Work, edit dice: random.Rng
   }
 }
 
-test "choosing the rock that's already showing does nothing" {
-  tab = open_tab("/")
-  tab.click("Sugar sellers")
-  tab.click("Pause")
-  tab.fire_event("Rock", "change")
-  expect settings_shown(tab) == ("hillside", ["Sugar sellers"], true)
-}
-
-// The rock, the upper hand and whether it's paused.
-fn settings_shown(tab: BrowserTab) -> (Text, List<Text>, Bool) {
-  (tab.value("Rock"), tab.texts(css(".upper-hand [aria-pressed=true]")), tab.is_visible("Play"))
-}
-
 // No frame comes between two steps unless the test waits, so some deeds are still only orders when
 // the rock is chosen.
 test "whatever the viewer has done, choosing a rock asks just when there's work to lose" {
@@ -269,28 +289,8 @@ test "whatever the viewer has done, choosing a rock asks just when there's work 
       expect tab.count(css(".plot")) == work.plots
     } else {
       if has_work { tab.click("Change rock") }
-      expect settings_shown(tab) == (chosen.name, ["Neither"], false)
+      expect settings_shown(tab) == (chosen.name, "Neither", false)
       work = Work {}
     }
   }
-}
-
-test "Fast forward and the tool in hand outlast Start over and another rock" {
-  set_time_limit(480s)
-  tab = open_rock("Maze")
-  tab.click("Fast forward")
-  tab.click("Vein")
-  tab.click("Start over")
-  wait(100ms)
-  expect tab.attribute("Fast forward", "aria-pressed") == "true"
-  expect tab.texts(css(".tools [aria-pressed=true]")) == ["Vein"]
-
-  tab.type("Rock", "Far shores")
-  wait(1s)
-  expect tab.attribute("Fast forward", "aria-pressed") == "true"
-  expect tab.texts(css(".tools [aria-pressed=true]")) == ["Vein"]
-
-  // The figures lag by up to a quarter of a second, so this stops the rock to let them catch up.
-  tab.click("Pause")
-  expect tab.value("Rock") == "far_shores" and round_shown(tab) > 200
 }
