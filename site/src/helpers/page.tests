@@ -1,4 +1,10 @@
 // Helpers for tests that open the page. They take places on the rock, and not pixels.
+//
+// Nearly every such test begins with `set_time_limit(480s)`. The page plays 1,100 rounds as it
+// opens, and its GPU is drawn in software, so on a busy machine even a short test can reach the
+// usual limit of 30 seconds. The longest takes about two minutes, and 480 seconds allows for a
+// machine that's four times slower. Stet only accepts the limit as a literal in the test itself, so
+// it can't be a constant or go in a helper.
 import shading { Vec2, vec2 }
 import test_tabs { BrowserTab, css, open_blank_tab, wait }
 import ../barter { UpperHand }
